@@ -1,0 +1,171 @@
+// Where each speck of water is, and which leaves it has touched. Other modules can only change a
+// Ledger through these methods, so its rules hold however the water moves.
+
+pub const speck_count = 1500
+pub const leaf_count = 14
+
+pub type SpeckId = Int where 0 <= it < speck_count
+pub type LeafId = Int where 0 <= it < leaf_count
+
+// The cloud and the mist count as air.
+pub type Place = air | leaf(LeafId) | soil | pot
+
+// `route` has the leaves that the speck has touched since it last evaporated, in the order in which
+// it first touched them.
+pub data Speck { place: Place = :air, route: List<LeafId> = [] }
+
+// A route that has led to the pot, and how many specks have taken it.
+pub data Chain { route: List<LeafId>, deliveries: Int }
+
+// The specks that are on a leaf, and those that have just struck it. Only a Ledger can make one.
+pub type Load { pub readonly carried: Size, pub readonly caught: Size }
+
+pub type Ledger {
+  pub readonly specks: List<Speck>,
+  pub readonly chains: List<Chain> = [],
+  carried: List<Size>,
+  caught: List<Size>,
+} where specks.size == speck_count and carried.size == leaf_count and caught.size == leaf_count
+  claim every leaf in 0..leaf_count {
+    @carried[leaf] == @specks.count(speck => speck.place == :leaf(leaf))
+  }
+
+pub fn Ledger.new() -> Ledger {
+  claim every speck in result.specks { speck.place == :air and speck.route.is_empty() }
+  claim result.chains.is_empty()
+
+  Ledger {
+    specks: List.filled(speck_count, Speck {}),
+    carried: List.filled(leaf_count, 0),
+    caught: List.filled(leaf_count, 0),
+  }
+}
+
+// ## Counting
+
+pub data Tally { air: Int = 0, leaves: Int = 0, soil: Int = 0, pot: Int = 0 }
+
+pub fn Ledger.tally(self) -> Tally {
+  claim result.air + result.leaves + result.soil + result.pot == speck_count
+  claim result.air == @specks.count(speck => speck.place == :air)
+  claim result.soil == @specks.count(speck => speck.place == :soil)
+  claim result.pot == @specks.count(speck => speck.place == :pot)
+
+  var tally = Tally {}
+  for counted, speck in @specks {
+    invariant tally.air + tally.leaves + tally.soil + tally.pot == counted
+
+    match speck.place {
+      :air => tally.air += 1
+      :leaf(_) => tally.leaves += 1
+      :soil => tally.soil += 1
+      :pot => tally.pot += 1
+    }
+  }
+
+  tally
+}
+
+// How many deliveries a leaf has had a part in.
+pub fn Ledger.credit(self, leaf: LeafId) -> Int {
+  @chains.sum(chain => if chain.route.has(leaf) { chain.deliveries } else { 0 })
+}
+
+// What's on a leaf, and what it has caught since it was last weighed.
+pub fn Ledger.weigh(edit self, leaf: LeafId) -> Load {
+  claim result.carried == @specks.count(speck => speck.place == :leaf(leaf))
+  claim result.caught == old @caught[leaf] and @caught[leaf] == 0
+  claim @specks == old @specks and @chains == old @chains
+
+  Load { carried: @carried[leaf], caught: replace(edit @caught[leaf], 0) }
+}
+
+// ## Moving a speck
+
+spec fn differ_only_at(id: SpeckId, before: [Speck], after: [Speck]) -> Bool {
+  before.size == after.size
+    and every other in 0..before.size { other == id or after[other] == before[other] }
+}
+
+// This is the only way for a leaf to join a route.
+pub fn Ledger.land(edit self, id: SpeckId, leaf: LeafId) {
+  require @specks[id].place == :air
+  spec route = old @specks[id].route
+  claim @specks[id].place == :leaf(leaf)
+  claim @specks[id].route == if route.has(leaf) { route } else { route + [leaf] }
+  claim every other in 0..leaf_count {
+    @caught[other] == (old @caught)[other] + (if other == leaf { 1 } else { 0 })
+  }
+
+  claim differ_only_at(id, old @specks, @specks) and @chains == old @chains
+
+  if not @specks[id].route.has(leaf) { @specks[id].route.push(leaf) }
+  @specks[id].place = :leaf(leaf)
+  @carried[leaf] += 1
+  @caught[leaf] += 1
+}
+
+pub fn Ledger.leave(edit self, id: SpeckId, leaf: LeafId) {
+  require @specks[id].place == :leaf(leaf)
+  claim @specks[id].place == :air and @specks[id].route == old @specks[id].route
+  claim differ_only_at(id, old @specks, @specks) and @chains == old @chains
+  claim @caught == old @caught
+
+  @specks[id].place = :air
+  @carried[leaf] -= 1
+}
+
+pub fn Ledger.soak(edit self, id: SpeckId) {
+  require @specks[id].place == :air
+  claim @specks[id].place == :soil and @specks[id].route == old @specks[id].route
+  claim differ_only_at(id, old @specks, @specks) and @chains == old @chains
+  claim @caught == old @caught
+
+  @specks[id].place = :soil
+}
+
+// Puts a speck in the pot, and returns the position of the chain that brought it.
+pub fn Ledger.deliver(edit self, id: SpeckId) -> Size {
+  require @specks[id].place == :air
+  spec touched = old @specks[id].route
+  claim @specks[id].place == :pot and @specks[id].route == touched
+  claim result < @chains.size and @chains[result].route == touched
+  claim every leaf in 0..leaf_count {
+    @credit(leaf) == (old self).credit(leaf) + (if touched.has(leaf) { 1 } else { 0 })
+  }
+
+  claim differ_only_at(id, old @specks, @specks) and @caught == old @caught
+
+  @specks[id].place = :pot
+  route = @specks[id].route
+  if @chains.find_where(chain => chain.route == route) is some(known) {
+    @chains[known].deliveries += 1
+    return known
+  }
+
+  @chains.push(Chain { route, deliveries: 1 })
+  @chains.size - 1
+}
+
+// A speck that returns to the air starts afresh, so that one shower's leaves get no credit for the
+// next shower's deliveries.
+pub fn Ledger.evaporate(edit self, id: SpeckId) {
+  require @specks[id].place is :soil | :pot
+  claim @specks[id].place == :air and @specks[id].route.is_empty()
+  claim differ_only_at(id, old @specks, @specks) and @chains == old @chains
+  claim @caught == old @caught
+
+  @specks[id] = Speck {}
+}
+
+// A new plant's leaves take over the old ones' ids, but mustn't take over their credit.
+pub fn Ledger.forget_routes(edit self) {
+  claim every id in 0..speck_count {
+    @specks[id].place == (old @specks)[id].place and @specks[id].route.is_empty()
+  }
+
+  claim @chains.is_empty() and @caught == old @caught
+
+  @specks = @specks.map(speck => Speck { place: speck.place })
+  @chains = []
+}
