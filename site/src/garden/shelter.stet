@@ -5,6 +5,7 @@ import ./space { ground }
 // The roof rises from its eave toward the right.
 pub const eave = vec2(133, 53)
 pub const roof_slope: F32 = -0.3
+pub const roof_end: F32 = 175
 
 pub fn roof_height(x: F32) -> F32 { eave.y + (x - eave.x) * roof_slope }
 

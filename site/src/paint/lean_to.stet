@@ -1,0 +1,53 @@
+// The shelter and the pot.
+import shading { Rgb, Vec2, black, random, srgb, vec2 }
+import ../garden/shelter { eave, pot_mouth, pot_radius, roof_end, roof_height }
+import ../garden/space { ground }
+import ./shapes { Shape, oval, slab, stroke }
+
+const plank_color = srgb(0x4a3a3a)
+const beam_color = srgb(0x8a6244)
+const tile_color = srgb(0xb8503c)
+const clay_color = srgb(0xd9834f)
+
+pub fn shelter_shapes() -> List<Shape> { wall() + frame() + tiles() }
+
+fn under_roof(x: F32, gap: F32) -> Vec2 { vec2(x, roof_height(x) + gap) }
+
+fn wall() -> List<Shape> {
+  List.filled_by(8, k => {
+    x = eave.x + 8 + F32(k) * 4.2
+    color = plank_color * (0.8 + random(k) * 0.45)
+    slab(under_roof(x, 2), vec2(x, ground), 2.15, color * 0.3).blending_to(color)
+  })
+}
+
+fn frame() -> List<Shape> {
+  (left, right) = (eave.x + 5.5, roof_end - 3)
+  [
+    slab(under_roof(left, 9), under_roof(left + 8, 2.5), 0.55, beam_color * 0.5),
+    slab(under_roof(right, 12), under_roof(right - 7, 2.5), 0.55, beam_color * 0.5),
+    slab(under_roof(left, 2), vec2(left, ground), 0.9, beam_color * 0.4).blending_to(beam_color),
+    slab(under_roof(right, 2), vec2(right, ground), 0.9, beam_color * 0.4).blending_to(beam_color),
+    slab(under_roof(eave.x + 1.5, 2.4), under_roof(roof_end, 2.4), 0.9, beam_color),
+  ]
+}
+
+fn tiles() -> List<Shape> {
+  spacing = (roof_end - eave.x) / 10
+  List.filled_by(10, k => {
+    x = eave.x + F32(k) * spacing
+    color = tile_color * (0.8 + random(k + 20) * 0.4)
+    stroke(under_roof(x + 1.2, 0.7), under_roof(x + spacing + 0.8, 1.2), 1.15, color)
+      .tapering_to(0.85)
+      .blending_to(color * 0.55)
+  })
+}
+
+pub fn pot_shapes() -> List<Shape> {
+  (rim, foot) = (pot_mouth + vec2(0, 2.3), vec2(pot_mouth.x, ground + 0.3))
+  [
+    oval(foot - vec2(8, 0), foot + vec2(7, 0), 0.9, black).faded(0.5),
+    slab(rim, foot, pot_radius - 0.6, clay_color * 0.6).tapering_to(4.4).blending_to(clay_color),
+    slab(pot_mouth, rim, pot_radius + 0.2, clay_color * 1.1),
+  ]
+}
