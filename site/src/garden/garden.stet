@@ -1,11 +1,26 @@
 // The whole garden, moved a step at a time. Nothing here knows about the screen.
 import random { Rng }
-import ../rules/ledger { leaf_count }
+import shading { Vec2 }
+import ../rules/ledger { Ledger, SpeckId, leaf_count }
+import ./drop { Drop }
 import ./leaf { Leaf }
 import ./plant
+import ./pot { Pot }
+import ./shelter
+import ./soil { Soil }
 import ./space { step_seconds }
+import ./weather { Weather }
 
-pub type Garden { pub readonly leaves: List<Leaf>, pub readonly seconds: F64 = 0, rng: Rng }
+pub type Garden {
+  pub readonly ledger: Ledger = Ledger(),
+  pub readonly leaves: List<Leaf>,
+  pub readonly drops: List<Drop> = [],
+  pub readonly weather: Weather = Weather(),
+  pub readonly soil: Soil = Soil(),
+  pub readonly pot: Pot = Pot(),
+  pub readonly seconds: F64 = 0,
+  rng: Rng,
+}
 
 pub fn Garden.new(seed: Int) -> Garden {
   var rng = random.new(seed)
@@ -17,4 +32,34 @@ fn grow_leaves(edit rng: Rng) -> List<Leaf> {
   List.filled_by(leaf_count, id => Leaf(id, blades[id]))
 }
 
-pub fn Garden.step(edit self) { @seconds += step_seconds }
+pub fn Garden.step(edit self) {
+  @seconds += step_seconds
+  if @weather.step(edit @rng) is some(raindrop) { @drops.push(raindrop) }
+  @move_drops()
+  for seep in @soil.step(@weather.sun, edit @rng) { @evaporate(seep.speck, seep.at()) }
+  if @pot.step() is some(speck) { @evaporate(speck, shelter.pot_mouth) }
+}
+
+pub fn Garden.run_for(edit self, seconds: Int) {
+  for _ in 0..seconds * space.steps_per_second { @step() }
+}
+
+fn Garden.move_drops(edit self) {
+  for edit drop in @drops { drop.fly() }
+  for drop in replace(edit @drops, []) {
+    if drop.is_in_pot() {
+      _ = @ledger.deliver(drop.speck)
+      @pot.fill(drop.speck)
+    } else if drop.is_in_soil() {
+      @ledger.soak(drop.speck)
+      @soil.soak(drop.speck, drop.at.x)
+    } else {
+      @drops.push(drop)
+    }
+  }
+}
+
+fn Garden.evaporate(edit self, speck: SpeckId, at: Vec2) {
+  @ledger.evaporate(speck)
+  @weather.lift(speck, at)
+}

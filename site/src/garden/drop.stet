@@ -1,0 +1,40 @@
+// A speck that's flying through the air.
+import shading { Vec2, abs, sign, vec2 }
+import ../rules/ledger { SpeckId }
+import ./shelter { eave, pot_mouth, pot_radius, roof_end, roof_height, roof_slope }
+import ./space { gravity, ground, step_seconds }
+
+// A drop falls at most one unit in a step, so it can't skip through a leaf, the roof or the pot.
+const top_speed: F32 = 60
+
+pub data Drop { speck: SpeckId, at: Vec2, velocity: Vec2 }
+
+pub fn Drop.fly(edit self) {
+  @velocity.y = min(@velocity.y + gravity * step_seconds, top_speed)
+  was_above_roof = @at.y <= roof_height(@at.x)
+  was_below_rim = @at.y > pot_mouth.y
+  @at += @velocity * step_seconds
+
+  if was_above_roof and eave.x <= @at.x <= roof_end and @at.y > roof_height(@at.x) {
+    @slide_down_roof()
+  }
+
+  if was_below_rim and @is_in_pot() { @glance_off_pot() }
+}
+
+fn Drop.slide_down_roof(edit self) {
+  downhill = -vec2(1, roof_slope).normalize_or_zero()
+  @velocity = downhill * @velocity.dot(downhill) * 0.95
+  @at.y = roof_height(@at.x)
+}
+
+fn Drop.glance_off_pot(edit self) {
+  @at.x = pot_mouth.x + sign(@at.x - pot_mouth.x) * (pot_radius + 0.1)
+  @velocity.x *= -0.2
+}
+
+pub fn Drop.is_in_pot(self) -> Bool {
+  @at.y > pot_mouth.y and abs(@at.x - pot_mouth.x) < pot_radius
+}
+
+pub fn Drop.is_in_soil(self) -> Bool { @at.y >= ground }

@@ -1,0 +1,31 @@
+import ../rules/ledger { Place, speck_count }
+
+// Every speck that the garden would draw, and where.
+fn sightings(garden: Garden) -> List<(SpeckId, Place)> {
+  var seen = List<(SpeckId, Place)>()
+  for speck in garden.weather.cloud { seen.push((speck, :air)) }
+  for wisp in garden.weather.mist { seen.push((wisp.speck, :air)) }
+  for drop in garden.drops { seen.push((drop.speck, :air)) }
+  for seep in garden.soil.seeps { seen.push((seep.speck, :soil)) }
+  for speck in garden.pot.specks { seen.push((speck, :pot)) }
+  seen
+}
+
+// Each speck is seen exactly once, in the place that the ledger has for it.
+fn agrees_with_ledger(garden: Garden) -> Bool {
+  sightings(garden).sorted_by(((speck, _)) => speck)
+    == List.filled_by(speck_count, id => (SpeckId(id), garden.ledger.specks[id].place))
+}
+
+test "a shower wets the soil, and the sun lifts the water back to the cloud" {
+  var garden = Garden(1)
+  garden.run_for(21)
+  wet = garden.ledger.tally().soil
+  expect wet > 400 and not garden.weather.is_raining and agrees_with_ledger(garden)
+
+  garden.run_for(7)
+  expect garden.ledger.tally().soil < wet / 2 and agrees_with_ledger(garden)
+
+  garden.run_for(2)
+  expect garden.weather.is_raining
+}

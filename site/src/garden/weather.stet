@@ -1,0 +1,76 @@
+// The cloud, its showers, and the mist that fills it again when the sun comes out.
+import random { Rng }
+import shading { Vec2, sin, vec2 }
+import ../rules/ledger { SpeckId, speck_count }
+import ./drop { Drop }
+import ./space { approach, between, step_seconds }
+
+const shower_seconds: F32 = 20
+const sunny_seconds: F32 = 9
+const cloud_height: F32 = 13
+pub const cloud_radius: F32 = 24
+
+// This share of the rain is blown anywhere over the garden, including the roof.
+const drizzle = 0.1
+
+// A speck that's rising to the cloud.
+pub data Wisp { speck: SpeckId, at: Vec2, age: F32 = 0 }
+
+// `sun` eases between 0 in a shower and 1 after it.
+pub type Weather {
+  pub readonly cloud: List<SpeckId>,
+  pub readonly mist: List<Wisp> = [],
+  pub readonly is_raining: Bool = true,
+  pub readonly sun: F32 = 0,
+  seconds_left: F32 = shower_seconds,
+  seconds: F64 = 0,
+}
+
+pub fn Weather.new() -> Weather { Weather { cloud: List.filled_by(speck_count, id => id) } }
+
+// The cloud wanders over the plant, so that different leaves get their turn.
+pub fn Weather.cloud_center(self) -> Vec2 {
+  vec2(60 + F32((@seconds * 0.11).sin()) * 14, cloud_height)
+}
+
+pub fn Weather.start_shower(edit self) { (@is_raining, @seconds_left) = (true, shower_seconds) }
+
+pub fn Weather.lift(edit self, speck: SpeckId, at: Vec2) { @mist.push(Wisp { speck, at }) }
+
+// Returns the drop that falls in this step, if one does.
+pub fn Weather.step(edit self, edit rng: Rng) -> Drop? {
+  @seconds += step_seconds
+  @seconds_left -= step_seconds
+  if @seconds_left <= 0 {
+    @is_raining = not @is_raining
+    @seconds_left = if @is_raining { shower_seconds } else { sunny_seconds }
+  }
+
+  @sun = approach(@sun, if @is_raining { 0 } else { 1 }, 0.5)
+  @gather_mist()
+  if @is_raining { @shed_drop(edit rng) } else { none }
+}
+
+fn Weather.gather_mist(edit self) {
+  center = @cloud_center()
+  for edit wisp in @mist {
+    wisp.age += step_seconds
+    berth = center.x + (shading.random(wisp.speck) * 2 - 1) * cloud_radius
+    drift = (berth - wisp.at.x) * wisp.age * 0.2 + sin(wisp.age * 2 + F32(wisp.speck)) * 3
+    wisp.at += vec2(drift, -4 - wisp.age * 4) * step_seconds
+    if wisp.at.y <= center.y { @cloud.push(wisp.speck) }
+  }
+
+  @mist.retain(wisp => wisp.at.y > center.y)
+}
+
+fn Weather.shed_drop(edit self, edit rng: Rng) -> Drop? {
+  speck = try @cloud.pop()
+  x = if rng.chance(drizzle) {
+    between(edit rng, 0, space.width)
+  } else {
+    @cloud_center().x + between(edit rng, -cloud_radius, cloud_radius)
+  }
+
+  Drop { speck, at: vec2(x, cloud_height), velocity: vec2(0, between(edit rng, 15, 30)) }
+}
