@@ -6,7 +6,12 @@ pub const segment_count = 12
 pub const most_tilt: F32 = 1.1
 pub const shortest_trim: F32 = 0.4
 
-pub type Surface = waxy | wettable
+// `drag` slows a bead, `pinning` holds a small one still, and `grip` is how fast the leaf has to
+// rise to throw one off.
+pub table Surface | drag: F32 | pinning: F32 | grip: F32 {
+  waxy            | 1.4       | 0.03         | 13
+  wettable        | 9         | 0.1          | 20
+}
 
 // How a leaf has been arranged. `facing` is 1 for right and -1 for left, and passes through 0 as
 // the leaf swings round. `tilt` is in radians below level, and `kept` is the share that's uncut.
@@ -16,7 +21,7 @@ pub data Blade { base: Vec2, full_length: F32, surface: Surface, pose: Pose = Po
 
 // The midrib of a blade, as evenly spaced points from its base to its tip. A place on it is given
 // by `along`, its distance from the base.
-pub type Midrib { pub readonly points: List<Vec2>, pub readonly length: F32 }
+pub type Midrib { pub readonly points: List<Vec2>, pub readonly length: F32, full_length: F32 }
   where points.size == segment_count + 1
 
 pub fn Blade.midrib(self, bend: F32 = 0) -> Midrib {
@@ -29,7 +34,7 @@ pub fn Blade.midrib(self, bend: F32 = 0) -> Midrib {
     points[k + 1] = points[k] + heading * vec2(@pose.facing, 1) * (length / F32(segment_count))
   }
 
-  Midrib { points, length }
+  Midrib { points, length, full_length: @full_length }
 }
 
 // How far a blade's edge is from its midrib, at a distance from its base.
@@ -59,6 +64,11 @@ pub fn Midrib.heading_at(self, along: F32) -> Vec2 {
 // The direction straight out of the leaf's upper face.
 pub fn Midrib.up_at(self, along: F32) -> Vec2 {
   @heading_at(along).perpendicular() * (if @points[1].x < @points[0].x { 1 } else { -1 })
+}
+
+// The point on the blade's lower edge, below a place on the midrib.
+pub fn Midrib.edge_at(self, along: F32) -> Vec2 {
+  @point_at(along) - @up_at(along) * half_width(along, @full_length)
 }
 
 pub fn Midrib.middle(self) -> Vec2 { @points[segment_count / 2] }

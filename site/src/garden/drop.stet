@@ -1,15 +1,20 @@
 // A speck that's flying through the air.
 import shading { Vec2, abs, sign, vec2 }
-import ../rules/ledger { SpeckId }
+import ../rules/ledger { LeafId, SpeckId }
 import ./shelter { eave, pot_mouth, pot_radius, roof_end, roof_height, roof_slope }
 import ./space { gravity, ground, step_seconds }
 
 // A drop falls at most one unit in a step, so it can't skip through a leaf, the roof or the pot.
 const top_speed: F32 = 60
 
-pub data Drop { speck: SpeckId, at: Vec2, velocity: Vec2 }
+// `source` is the leaf that it came from, and `age` is how many seconds ago.
+pub data Drop { speck: SpeckId, at: Vec2, velocity: Vec2, source: LeafId? = none, age: F32 = 0 }
+
+// A drop needs a moment to get clear of its leaf, or it would be caught again at once.
+pub fn Drop.has_just_left(self, leaf: LeafId) -> Bool { @source == leaf and @age < 0.45 }
 
 pub fn Drop.fly(edit self) {
+  @age += step_seconds
   @velocity.y = min(@velocity.y + gravity * step_seconds, top_speed)
   was_above_roof = @at.y <= roof_height(@at.x)
   was_below_rim = @at.y > pot_mouth.y

@@ -3,6 +3,7 @@ import random { Rng }
 import shading { Vec2 }
 import ../rules/ledger { Ledger, SpeckId, leaf_count }
 import ./drop { Drop }
+import ./landing
 import ./leaf { Leaf }
 import ./plant
 import ./pot { Pot }
@@ -35,6 +36,7 @@ fn grow_leaves(edit rng: Rng) -> List<Leaf> {
 pub fn Garden.step(edit self) {
   @seconds += step_seconds
   if @weather.step(edit @rng) is some(raindrop) { @drops.push(raindrop) }
+  for edit leaf in @leaves { @drops.append(leaf.step(edit @ledger, edit @rng)) }
   @move_drops()
   for seep in @soil.step(@weather.sun, edit @rng) { @evaporate(seep.speck, seep.at()) }
   if @pot.step() is some(speck) { @evaporate(speck, shelter.pot_mouth) }
@@ -47,16 +49,23 @@ pub fn Garden.run_for(edit self, seconds: Int) {
 fn Garden.move_drops(edit self) {
   for edit drop in @drops { drop.fly() }
   for drop in replace(edit @drops, []) {
-    if drop.is_in_pot() {
-      _ = @ledger.deliver(drop.speck)
-      @pot.fill(drop.speck)
-    } else if drop.is_in_soil() {
-      @ledger.soak(drop.speck)
-      @soil.soak(drop.speck, drop.at.x)
-    } else {
-      @drops.push(drop)
+    match landing.find(drop, @leaves) {
+      some(:leaf(id, along)) => @leaves[id].receive(drop, along, edit @ledger, edit @rng)
+      some(:pot) => @deliver(drop)
+      some(:soil) => @soak(drop)
+      none => @drops.push(drop)
     }
   }
+}
+
+fn Garden.deliver(edit self, drop: Drop) {
+  _ = @ledger.deliver(drop.speck)
+  @pot.fill(drop.speck)
+}
+
+fn Garden.soak(edit self, drop: Drop) {
+  @ledger.soak(drop.speck)
+  @soil.soak(drop.speck, drop.at.x)
 }
 
 fn Garden.evaporate(edit self, speck: SpeckId, at: Vec2) {

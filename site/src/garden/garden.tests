@@ -6,6 +6,10 @@ fn sightings(garden: Garden) -> List<(SpeckId, Place)> {
   for speck in garden.weather.cloud { seen.push((speck, :air)) }
   for wisp in garden.weather.mist { seen.push((wisp.speck, :air)) }
   for drop in garden.drops { seen.push((drop.speck, :air)) }
+  for leaf in garden.leaves {
+    for speck in leaf.beads.flat_map(bead => bead.specks) { seen.push((speck, :leaf(leaf.id))) }
+  }
+
   for seep in garden.soil.seeps { seen.push((seep.speck, :soil)) }
   for speck in garden.pot.specks { seen.push((speck, :pot)) }
   seen

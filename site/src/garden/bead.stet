@@ -1,0 +1,82 @@
+// Specks that cling together on a leaf.
+import shading { Vec2, abs, sqrt }
+import ../rules/ledger { SpeckId }
+import ./blade { Midrib, Surface }
+import ./space { approach, gravity, step_seconds }
+
+// A bead rolls on a leaf's face until it reaches an end, and there it pours until only its `dregs`
+// are left. On a wettable leaf it can also creep round to hang from the lower edge.
+pub type Motion = rolling | pouring(dregs: Int) | hanging
+
+// `sag` goes from 0 on the midrib to 1 on the lower edge. `carried_at` is the velocity of the leaf
+// beneath the bead.
+pub data Bead {
+  specks: List<SpeckId>,
+  along: F32,
+  speed: F32 = 0,
+  motion: Motion = :rolling,
+  sag: F32 = 0,
+  carried_at: Vec2 = Vec2.zero(),
+}
+
+pub fn Bead.radius(self) -> F32 { 0.42 * sqrt(F32(@specks.size)) }
+
+pub fn Bead.at(self, midrib: Midrib) -> Vec2 {
+  midrib.point_at(@along).mix(midrib.edge_at(@along), @sag)
+}
+
+pub fn Bead.slide(edit self, midrib: Midrib, surface: Surface) {
+  if @motion is :pouring(_) { return }
+  if @motion is :hanging { @sag = approach(@sag, 1, 1.2) }
+
+  slope = if @motion is :hanging {
+    (midrib.edge_at(@along + 1) - midrib.edge_at(@along - 1)).normalize_or_zero().y
+  } else {
+    midrib.heading_at(@along).y
+  }
+
+  // A small bead stays pinned to a gentle slope until another sweeps it up.
+  if abs(@speed) < 1 and abs(slope) * @radius() < surface.pinning {
+    @speed = 0
+  } else {
+    @speed += (gravity * slope - @speed * surface.drag) * step_seconds
+  }
+
+  @along += @speed * step_seconds
+}
+
+// Joins every pair of beads that touch.
+pub fn merged(take beads: List<Bead>) -> List<Bead> {
+  beads.sort_by(bead => (bead.motion is :hanging, bead.along))
+  var apart = List<Bead>()
+  for bead in take beads {
+    if apart.last() is some(neighbor) and neighbor.touches(bead) {
+      apart[apart.size - 1].absorb(bead)
+    } else {
+      apart.push(bead)
+    }
+  }
+
+  apart
+}
+
+fn Bead.touches(self, other: Bead) -> Bool {
+  @motion == other.motion
+    and abs(@sag - other.sag) < 0.3
+    and abs(@along - other.along) < @radius() + other.radius()
+}
+
+fn Bead.absorb(edit self, other: Bead) {
+  @specks.extend(other.specks)
+  share = F32(other.specks.size) / F32(@specks.size)
+  @along = shading.mix(@along, other.along, share)
+  @speed = shading.mix(@speed, other.speed, share)
+}
+
+// A rising leaf throws off a bead at the moment that it begins to slow down. This returns the
+// velocity of the throw.
+pub fn Bead.ride(edit self, leaf_velocity: Vec2, surface: Surface) -> Vec2? {
+  before = replace(edit @carried_at, leaf_velocity)
+  is_slowing = leaf_velocity.y > before.y + gravity * step_seconds
+  if is_slowing and -before.y > surface.grip { before } else { none }
+}

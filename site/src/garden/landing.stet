@@ -1,0 +1,17 @@
+// Where a drop's flight ends.
+import ../rules/ledger { LeafId }
+import ./drop { Drop }
+import ./leaf { Leaf }
+
+pub type Landing = leaf(id: LeafId, along: F32) | pot | soil
+
+// Returns none if the drop is still in the air.
+pub fn find(drop: Drop, leaves: [Leaf]) -> Landing? {
+  if drop.is_in_pot() { return :pot }
+  if drop.is_in_soil() { return :soil }
+  for leaf in leaves {
+    if leaf.intercept(drop) is some(along) { return :leaf(leaf.id, along) }
+  }
+
+  none
+}

@@ -1,0 +1,82 @@
+import ./blade { Pose, Surface }
+
+// One leaf by itself, and all that it has spilled.
+type Bench {
+  leaf: Leaf,
+  ledger: Ledger = Ledger(),
+  rng: Rng = random.new(1),
+  given: Int = 0,
+  spilled: List<Drop> = [],
+}
+
+fn Bench.new(surface: Surface, pose: Pose = Pose {}) -> Bench {
+  Bench { leaf: Leaf(0, Blade { base: vec2(50, 50), full_length: 25, surface, pose }) }
+}
+
+fn Bench.add(edit self, along: F32, count: Int = 1) {
+  for _ in 0..count {
+    drop = Drop { speck: @given, at: Vec2.zero(), velocity: Vec2.zero() }
+    @leaf.receive(drop, along, edit @ledger, edit @rng)
+    @given += 1
+  }
+}
+
+fn Bench.run(edit self, steps: Int) {
+  for _ in 0..steps { @spilled.append(@leaf.step(edit @ledger, edit @rng)) }
+}
+
+fn Bench.fill_until_it_spills(edit self) {
+  while @spilled.is_empty() {
+    @add(10)
+    @run(10)
+  }
+}
+
+test "specks gather into one pool in the hollow, and weigh the leaf down" {
+  var bench = Bench(:waxy)
+  dry_tip = bench.leaf.midrib.tip()
+  for along in 8..20 { bench.add(F32(along)) }
+  bench.run(600)
+  expect bench.leaf.beads.map(bead => bead.specks.size) == [12]
+  expect bench.leaf.midrib.tip().y > dry_tip.y + 0.3
+}
+
+test "a full leaf dumps its pool, and then springs back and flicks the rest away" {
+  var bench = Bench(:waxy)
+  bench.fill_until_it_spills()
+  expect bench.given > 30 and bench.leaf.spring.bend > 400_000
+
+  bench.run(8)
+  expect bench.spilled.size > 25 and bench.spilled.all(drop => drop.velocity.y > -10)
+  bench.run(40)
+  expect bench.spilled.count(drop => drop.velocity.y < -20) >= 5
+}
+
+test "a bead rolls down a waxy leaf far faster than it creeps down a wettable one" {
+  var waxy = Bench(:waxy, pose: Pose { tilt: 0.5 })
+  var wettable = Bench(:wettable, pose: Pose { tilt: 0.5 })
+  waxy.add(1)
+  wettable.add(1)
+  waxy.run(50)
+  wettable.run(50)
+  expect waxy.leaf.beads[0].along > wettable.leaf.beads[0].along * 2 > 4
+}
+
+test "water creeps round a wettable leaf's edge, and drips from beneath it" {
+  var bench = Bench(:wettable, pose: Pose { tilt: 0.6 })
+  bench.add(20, count: 5)
+  bench.run(900)
+  expect bench.spilled.is_empty()
+  expect bench.leaf.beads.all(bead => bead.motion == :hanging and bead.sag == 1)
+
+  bench.add(20, count: 5)
+  bench.run(900)
+  expect bench.spilled.size >= drip_size - 1
+  expect bench.spilled.all(drop => drop.velocity.x.abs() <= 1)
+}
+
+test "a leaf with its lip trimmed off holds no pool" {
+  var bench = Bench(:waxy, pose: Pose { tilt: 0.2, kept: 0.5 })
+  bench.fill_until_it_spills()
+  expect bench.given < 8
+}
