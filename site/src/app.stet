@@ -22,9 +22,16 @@ task find_gpu {
   }
 }
 
+// The page opens partway through a shower, so that there's already water on the leaves.
+fn opening_garden() -> Garden {
+  var garden = Garden(1)
+  garden.run_for(6)
+  garden
+}
+
 // The garden keeps nothing on the GPU, so it outlasts the loss of one.
 task play {
-  var garden = Garden(1)
+  var garden = opening_garden()
   var last_frame = await Window.next_frame(), unspent = step_seconds / 4
   loop {
     now = await Window.next_frame()

@@ -24,11 +24,12 @@ fn agrees_with_ledger(garden: Garden) -> Bool {
 test "a shower wets the soil, and the sun lifts the water back to the cloud" {
   var garden = Garden(1)
   garden.run_for(21)
-  wet = garden.ledger.tally().soil
-  expect wet > 400 and not garden.weather.is_raining and agrees_with_ledger(garden)
+  wet = garden.soil.seeps.map(seep => seep.speck)
+  expect wet.size > 400 and not garden.weather.is_raining and agrees_with_ledger(garden)
 
   garden.run_for(7)
-  expect garden.ledger.tally().soil < wet / 2 and agrees_with_ledger(garden)
+  expect wet.count(speck => garden.ledger.specks[speck].place == :soil) < wet.size / 2
+  expect agrees_with_ledger(garden)
 
   garden.run_for(2)
   expect garden.weather.is_raining

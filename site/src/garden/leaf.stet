@@ -72,9 +72,10 @@ pub fn Leaf.step(edit self, edit ledger: Ledger, edit rng: Rng) -> List<Drop> {
 // Leverage grows so steeply toward the tip that a full leaf gives way all at once: bending moves
 // the pool outward, which bends the leaf further.
 fn Leaf.leverage(self) -> Leverage {
-  moment = @beads.sum(bead => F32(bead.specks.size) * (bead.along / 25).powi(3))
+  moment =
+    @beads.sum(bead => F32(bead.specks.size) * (bead.along * 110 + bead.along.powi(3) * 0.88))
   weight = max(@beads.sum(bead => bead.specks.size), 1)
-  (moment / F32(weight) * 17_000).to_int_clamped(0, most_leverage)
+  (moment / F32(weight)).to_int_clamped(0, most_leverage)
 }
 
 // Some specks that are about to leave a bead. `scatter` is how much their velocities differ.

@@ -7,11 +7,12 @@ import ./space { approach, between, step_seconds }
 
 const shower_seconds: F32 = 20
 const sunny_seconds: F32 = 9
-const cloud_height: F32 = 13
+const cloud_height: F32 = 14
 pub const cloud_radius: F32 = 24
 
-// This share of the rain is blown anywhere over the garden, including the roof.
+// This share of the rain falls from high up, anywhere over the garden or the roof.
 const drizzle = 0.1
+const drizzle_height: F32 = -40
 
 // A speck that's rising to the cloud.
 pub data Wisp { speck: SpeckId, at: Vec2, age: F32 = 0 }
@@ -66,11 +67,11 @@ fn Weather.gather_mist(edit self) {
 
 fn Weather.shed_drop(edit self, edit rng: Rng) -> Drop? {
   speck = try @cloud.pop()
-  x = if rng.chance(drizzle) {
-    between(edit rng, 0, space.width)
+  at = if rng.chance(drizzle) {
+    vec2(between(edit rng, 0, space.width), drizzle_height)
   } else {
-    @cloud_center().x + between(edit rng, -cloud_radius, cloud_radius)
+    @cloud_center() + vec2(between(edit rng, -cloud_radius, cloud_radius), 0)
   }
 
-  Drop { speck, at: vec2(x, cloud_height), velocity: vec2(0, between(edit rng, 15, 30)) }
+  Drop { speck, at, velocity: vec2(0, between(edit rng, 15, 30)) }
 }
