@@ -1,7 +1,8 @@
 // The whole garden, moved a step at a time. Nothing here knows about the screen.
 import random { Rng }
 import shading { Vec2 }
-import ../rules/ledger { Ledger, SpeckId, leaf_count }
+import ../rules/ledger { LeafId, Ledger, SpeckId, leaf_count }
+import ./clipping { Clipping }
 import ./drop { Drop }
 import ./landing
 import ./leaf { Leaf }
@@ -16,6 +17,7 @@ pub type Garden {
   pub readonly ledger: Ledger = Ledger(),
   pub readonly leaves: List<Leaf>,
   pub readonly drops: List<Drop> = [],
+  pub readonly clippings: List<Clipping> = [],
   pub readonly weather: Weather = Weather(),
   pub readonly soil: Soil = Soil(),
   pub readonly pot: Pot = Pot(),
@@ -33,8 +35,26 @@ fn grow_leaves(edit rng: Rng) -> List<Leaf> {
   List.filled_by(leaf_count, id => Leaf(id, blades[id]))
 }
 
+// ## What the player can do
+
+pub fn Garden.turn(edit self, id: LeafId, facing: F32, tilt: F32) { @leaves[id].turn(facing, tilt) }
+
+pub fn Garden.trim(edit self, id: LeafId, kept: F32) {
+  if @leaves[id].trim(kept) is some(clipping) { @clippings.push(clipping) }
+}
+
+pub fn Garden.start_shower(edit self) { @weather.start_shower() }
+
+// ## What happens by itself
+
 pub fn Garden.step(edit self) {
   @seconds += step_seconds
+  @move_water()
+  for edit clipping in @clippings { clipping.step() }
+  @clippings.retain(clipping => clipping.opacity() > 0)
+}
+
+fn Garden.move_water(edit self) {
   if @weather.step(edit @rng) is some(raindrop) { @drops.push(raindrop) }
   for edit leaf in @leaves { @drops.append(leaf.step(edit @ledger, edit @rng)) }
   @move_drops()

@@ -5,9 +5,10 @@ import shading { Vec2, vec2 }
 import ../rules/ledger { LeafId, Ledger }
 import ../rules/spring { Leverage, Spring, most_leverage }
 import ./bead { Bead, merged }
-import ./blade { Blade, Midrib }
+import ./blade { Blade, Midrib, Pose, most_tilt, shortest_trim }
+import ./clipping { Clipping }
 import ./drop { Drop }
-import ./space { between, step_seconds }
+import ./space { approach, between, step_seconds }
 
 // A drop is caught within this distance of the midrib.
 const thickness: F32 = 1.1
@@ -19,15 +20,51 @@ const most_wrapped = 10
 
 const fastest_flick: F32 = 46
 
+// A trimmed leaf waits this long before it grows back.
+const healing_seconds: F32 = 60
+
+// `aim` is the pose that the blade is moving toward.
 pub type Leaf {
   pub readonly id: LeafId,
   pub readonly blade: Blade,
+  pub readonly aim: Pose,
   pub readonly midrib: Midrib,
   pub readonly spring: Spring = Spring(),
   pub readonly beads: List<Bead> = [],
+  healing: F32 = 0,
 }
 
-pub fn Leaf.new(id: LeafId, blade: Blade) -> Leaf { Leaf { id, blade, midrib: blade.midrib() } }
+pub fn Leaf.new(id: LeafId, blade: Blade) -> Leaf {
+  Leaf { id, blade, aim: blade.pose, midrib: blade.midrib() }
+}
+
+// ## Turning and trimming
+
+pub fn Leaf.turn(edit self, facing: F32, tilt: F32) {
+  (@aim.facing, @aim.tilt) = (facing, tilt.clamp(-most_tilt, most_tilt))
+}
+
+// Returns the piece that's cut off, unless the leaf is already that short.
+pub fn Leaf.trim(edit self, share: F32) -> Clipping? {
+  kept = max(share, shortest_trim)
+  if kept >= @blade.pose.kept { return none }
+
+  clipping = Clipping { blade: @blade, cut_at: kept * @blade.full_length }
+  (@blade.pose.kept, @aim.kept, @healing) = (kept, kept, healing_seconds)
+  clipping
+}
+
+fn Leaf.follow_aim(edit self) {
+  @healing = approach(@healing, 0, 1)
+  if @healing == 0 { @aim.kept = 1 }
+
+  pose = @blade.pose
+  @blade.pose = Pose {
+    facing: approach(pose.facing, @aim.facing, 5),
+    tilt: approach(pose.tilt, @aim.tilt, 0.2 + min((@aim.tilt - pose.tilt).abs() * 9, 4)),
+    kept: approach(pose.kept, @aim.kept, 0.04),
+  }
+}
 
 // ## Catching
 
@@ -52,6 +89,7 @@ pub fn Leaf.receive(edit self, drop: Drop, along: F32, edit ledger: Ledger, edit
 
 // Returns the drops that leave the leaf.
 pub fn Leaf.step(edit self, edit ledger: Ledger, edit rng: Rng) -> List<Drop> {
+  @follow_aim()
   @spring.step(ledger.weigh(@id), @leverage())
   before = replace(edit @midrib, @blade.midrib(bend: F32(@spring.bend) / 1e6))
 

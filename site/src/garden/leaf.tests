@@ -80,3 +80,13 @@ test "a leaf with its lip trimmed off holds no pool" {
   bench.fill_until_it_spills()
   expect bench.given < 8
 }
+
+test "turning and trimming a dry leaf never bends it" (changes: List<(Bool, i8, u8)>) {
+  var bench = Bench(:waxy)
+  for (faces_left, tilt, kept) in changes {
+    bench.leaf.turn(if faces_left { -1 } else { 1 }, F32(tilt) / 50)
+    _ = bench.leaf.trim(F32(kept) / 255)
+    bench.run(12)
+    expect bench.leaf.midrib == bench.leaf.blade.midrib(bend: 0)
+  }
+}

@@ -1,0 +1,46 @@
+import shading { vec2 }
+import ./garden/blade { most_tilt, shortest_trim }
+
+fn played(gestures: [Gesture]) -> Garden {
+  var garden = Garden(1), hand = Hand()
+  for gesture in gestures { hand.apply(gesture, edit garden) }
+  garden.run_for(2)
+  garden
+}
+
+test "dragging a leaf across its stalk turns it to face the pointer" {
+  leaf = Garden(1).leaves[0]
+  goal = leaf.blade.base + vec2(-leaf.blade.pose.facing * 16, 9)
+  turned = played([:press(leaf.midrib.middle()), :move(goal), :release, :move(vec2(0, 0))])
+  expect turned.leaves[0].blade.midrib().nearest(goal, 2.5) is not none
+}
+
+test "pointing at a leaf, or holding it still, changes nothing" {
+  leaf = Garden(1).leaves[0]
+  at = leaf.midrib.middle()
+  for gestures in [[Gesture.move(at), :move(at + 3)], [:press(at), :move(at)]] {
+    expect played(gestures).leaves[0].blade.pose.tilt.is_near(leaf.blade.pose.tilt, 0.001)
+  }
+}
+
+test "the shears cut where they're pressed, and the leaf later grows back" {
+  var garden = played([:choose(:trim), :press(Garden(1).leaves[0].midrib.point_at(14))])
+  expect garden.leaves[0].midrib.length.is_near(14, 0.01)
+  garden.run_for(80)
+  expect garden.leaves[0].blade.pose.kept == 1
+}
+
+test "the keys can't tilt a leaf upside down, or snip it away" {
+  repeated = List.filled(20, Gesture.snip) + List.filled(20, Gesture.tilt(0.1))
+  pose = played([Gesture.select(1), :select(-1)] + repeated).leaves[leaf_count - 1].blade.pose
+  expect pose.kept == shortest_trim and pose.tilt == most_tilt
+}
+
+test "a touch on the cloud brings the next shower" {
+  var garden = Garden(1), hand = Hand()
+  garden.run_for(21)
+  hand.apply(:press(vec2(170, 14)), edit garden)
+  expect not garden.weather.is_raining
+  hand.apply(:press(garden.weather.cloud_center()), edit garden)
+  expect garden.weather.is_raining
+}
