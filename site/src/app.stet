@@ -1,65 +1,36 @@
-// The page: it steps the garden 60 times a second, and paints it on each frame.
+// The page: a canvas that fills the window, with the controls over it.
 import browser
-import gpu
-import graphics
-import ./garden/garden { Garden }
-import ./garden/space { step_seconds }
-import ./paint/picture
+import shading { Vec2, vec2 }
+import widgets/tooltips { Tooltips }
+import ./controls { Toolbar }
+import ./paint/light { camera }
+import ./play
 
-var screen: HTMLCanvasElement? = none
-var has_gpu: Bool? = none
-
-// A browser may take its GPU away, as after a long sleep, and then have none for a while.
-task find_gpu {
-  loop {
-    @has_gpu = await gpu.start()
-    if @has_gpu == true {
-      await gpu.lost()
-      @has_gpu = none
-    }
-
-    await sleep(2s)
-  }
-}
-
-// The page opens partway through a shower, so that there's already water on the leaves.
-fn opening_garden() -> Garden {
-  var garden = Garden(1)
-  garden.run_for(6)
-  garden
-}
-
-// The garden keeps nothing on the GPU, so it outlasts the loss of one.
-task play {
-  var garden = opening_garden()
-  var last_frame = await Window.next_frame(), unspent = step_seconds / 4
-  loop {
-    now = await Window.next_frame()
-
-    // Steps are all the same length. A hidden tab gets no frames, so the gap is limited.
-    unspent = min(unspent + F32(now - last_frame) / 1000, 6.25 * step_seconds)
-    last_frame = now
-    while unspent >= step_seconds {
-      garden.step()
-      unspent -= step_seconds
-    }
-
-    if @has_gpu == true and @screen is some(canvas) {
-      graphics.resize_to_display(canvas)
-      picture.draw(garden, canvas)
-    }
-  }
+// Where the pointer is in the garden.
+fn place_of(event: PointerEvent) -> Vec2 {
+  size = vec2(F32(event.width), F32(event.height)).max(vec2(1, 1))
+  shown = camera(size.x / size.y)
+  shown.top_left + vec2(F32(event.x), F32(event.y)) / size * shown.size
 }
 
 view Page() {
-  <main>
+  <main class="dark" on.keydown={controls.press_key(event)}>
     <canvas
       role="img"
       aria-label="A big plant stands between a rain cloud and a pot that's sheltered by a roof."
-      on.mount={@screen = element}
+      class="tool-{play.player.tool.name}"
+      class.over-leaf={play.player.pointing_along is not none}
+      on.mount={play.paint_on(element)}
+      on.pointerdown={if event.button == 0 { play.send(:press(place_of(event))) }}
+      on.pointermove={play.send(:move(place_of(event)))}
+      on.pointerup={play.send(:release)}
+      on.pointerleave={play.send(:withdraw)}
+      on.pointercancel={play.send(:withdraw)}
     ></canvas>
-    if @has_gpu == false {
-      <p role="alert">"This page needs a browser that has WebGPU."</p>
+    <footer><Toolbar/></footer>
+    if play.has_gpu == false {
+      <p class="no-gpu" role="alert">"This page needs a browser that has WebGPU."</p>
     }
+    <Tooltips/>
   </main>
 }

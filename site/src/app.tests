@@ -1,5 +1,7 @@
 import shading { Vec2, vec2 }
 import test_tabs { BrowserTab, css, open_blank_tab, open_tab, wait }
+import ./garden/garden { Garden }
+import ./garden/leaf { Leaf }
 import ./garden/shelter
 
 with test_tabs
@@ -18,7 +20,7 @@ fn open_garden() -> BrowserTab {
 
 // The garden is deterministic, so this twin says where things should be in the first picture.
 fn first_frame() -> Garden {
-  var twin = opening_garden()
+  var twin = play.opening_garden()
   for _ in 0..2 { twin.step() }
   twin
 }
@@ -30,13 +32,14 @@ fn color_at(tab: BrowserTab, at: Vec2) -> Color {
   Color { r: seen.r, g: seen.g, b: seen.b }
 }
 
-fn Color.is_sea_green(self) -> Bool { @g > 110 and @g > @b > @r + 15 }
+fn Color.is_sea_green(self) -> Bool { @g > 110 and @g - 12 > @b > @r + 15 }
 fn Color.is_lime(self) -> Bool { @g > 110 and @g > @r > @b + 30 }
 fn Color.is_glint(self) -> Bool { @b >= @r > 220 }
 fn Color.is_water(self) -> Bool { (@b > 150 and @b > @g > @r) or @is_glint() }
 fn Color.is_clay(self) -> Bool { @r > 120 and @r > @g + 35 and @g > @b }
 
 test "the picture has the sky, the soil, the roof, the pot and both kinds of leaf" {
+  set_time_limit(3m)
   tab = open_garden()
   (sky, soil) = (color_at(tab, vec2(105, 3)), color_at(tab, vec2(170, 100)))
   expect sky.b > sky.r + 20 and sky.b > 120
@@ -50,6 +53,7 @@ test "the picture has the sky, the soil, the roof, the pot and both kinds of lea
 }
 
 test "water is painted in the cloud, in the air, on the leaves and in the soil" {
+  set_time_limit(3m)
   (tab, twin) = (open_garden(), first_frame())
   belly = color_at(tab, twin.weather.cloud_center())
   expect belly.b > belly.g + 25
@@ -65,6 +69,80 @@ test "water is painted in the cloud, in the air, on the leaves and in the soil" 
 
   damp = color_at(tab, twin.soil.seeps[0].at())
   expect damp.b > damp.r + 20
+}
+
+fn point_at(tab: BrowserTab, at: Vec2) {
+  tab.point_at(css("canvas"), F64(at.x) * scale, F64(at.y) * scale)
+}
+
+// Painting is slow in a test, so only the last frames are painted.
+fn skip(tab: BrowserTab, time: Duration) {
+  tab.set_gpu_drawing(false)
+  tab.set_frame_rate(10)
+  wait(time - 200ms)
+  tab.set_gpu_drawing(true)
+  wait(200ms)
+}
+
+// This leaf has only dark trees behind it, and has nothing on its other side.
+fn lone_leaf() -> Leaf {
+  first_frame().leaves.max_by(leaf => leaf.blade.base.x) else panic("a plant has leaves")
+}
+
+test "a leaf that's dragged is painted where it was put" {
+  set_time_limit(3m)
+  (tab, leaf) = (open_garden(), lone_leaf())
+  (from, to) = (leaf.midrib.point_at(10), leaf.blade.base + vec2(-8, -6))
+  expect not color_at(tab, to + vec2(-1, 1)).is_sea_green()
+  point_at(tab, from)
+  tab.pointer_down()
+  point_at(tab, to)
+  tab.pointer_up()
+  skip(tab, 1s)
+  expect color_at(tab, to + vec2(-1, 1)).is_sea_green()
+  expect not color_at(tab, from + vec2(0, 2)).is_sea_green()
+}
+
+test "the shears show where they'll cut, and the tip falls away" {
+  set_time_limit(3m)
+  (tab, leaf) = (open_garden(), lone_leaf())
+  (kept, cut) = (leaf.midrib.point_at(9) + vec2(0, 2), leaf.midrib.point_at(18) + vec2(0, 1.5))
+  tab.click("Trim")
+  point_at(tab, leaf.midrib.point_at(13))
+  wait(50ms)
+  expect color_at(tab, cut).r > 180
+  tab.pointer_down()
+  skip(tab, 800ms)
+  expect color_at(tab, cut + vec2(3, 5)).is_sea_green()
+  skip(tab, 2s)
+  expect color_at(tab, kept).is_sea_green() and color_at(tab, cut).g < 100
+}
+
+test "the keys pick a leaf and turn it round" {
+  set_time_limit(3m)
+  (tab, leaf) = (open_garden(), first_frame().leaves[0])
+  behind = leaf.blade.base + vec2(-leaf.blade.pose.facing * 7, 5)
+  expect not color_at(tab, behind).is_sea_green()
+  tab.press("right")
+  tab.press("f")
+  skip(tab, 1s)
+  expect color_at(tab, behind).is_sea_green()
+}
+
+test "the help opens and closes" {
+  tab = open_tab("/")
+  tab.click("Help")
+  expect tab.is_visible("Snip its tip")
+  tab.click("Back to the garden")
+  expect not tab.is_visible("Snip its tip")
+}
+
+test "the picture comes back after the GPU is lost" {
+  set_time_limit(3m)
+  tab = open_garden()
+  tab.lose_gpu(missing_for: 1s)
+  skip(tab, 3s)
+  expect color_at(tab, shelter.pot_mouth + vec2(3, 1)).is_clay()
 }
 
 test "a browser without a GPU is told why there's no picture" {

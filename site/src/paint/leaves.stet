@@ -3,8 +3,11 @@
 import gpu
 import graphics { RenderPass }
 import shading { Rgb, Rgba, Vec2, abs, fract, noise, sin, smoothstep, srgb, step, vec2, white }
-import ../garden/blade { Surface, half_width, segment_count }
+import ../garden/blade { Blade, Midrib, Surface, half_width, segment_count, shortest_trim }
+import ../garden/clipping { Clipping }
+import ../garden/garden { Garden }
 import ../garden/leaf { Leaf }
+import ../hand { Hand }
 import ./light { Light }
 
 const waxy_dark = srgb(0x1c8068)
@@ -13,16 +16,25 @@ const wettable_dark = srgb(0x6c9420)
 const wettable_pale = srgb(0xc6d653)
 const wettable_vein = srgb(0xa8503c)
 
-// `cut_at` is how far from its base the blade ends.
-data Look { surface: Surface, full_length: F32, cut_at: F32, seed: F32 }
+// The blade is painted from `start` to `end`, and is pale beyond where the shears would cut it.
+data Look {
+  surface: Surface,
+  full_length: F32,
+  start: F32 = 0,
+  end: F32,
+  shears_at: F32,
+  is_chosen: Bool = false,
+  opacity: F32 = 1,
+}
 
 // A line across a leaf.
 data Rib { center: Vec2, up: Vec2, along: F32 }
 
 data Panel { from: Rib, to: Rib, look: Look }
 
-pub fn draw(edit pass: RenderPass, leaves: [Leaf], light: Light) {
-  all_panels = leaves.flat_map(leaf => panels_of(leaf))
+pub fn draw(edit pass: RenderPass, garden: Garden, hand: Hand, light: Light) {
+  all_panels = garden.leaves.flat_map(leaf => leaf_panels(leaf, hand))
+    + garden.clippings.flat_map(clipping_panels)
   (panels, camera) = (gpu.Buffer.of(all_panels), pass.camera)
   pass.draw(
     :triangle_strip,
@@ -39,15 +51,29 @@ pub fn draw(edit pass: RenderPass, leaves: [Leaf], light: Light) {
   )
 }
 
-fn panels_of(leaf: Leaf) -> List<Panel> {
-  midrib = leaf.midrib
-  look = Look {
-    surface: leaf.blade.surface,
-    full_length: leaf.blade.full_length,
-    cut_at: midrib.length,
-    seed: shading.random(leaf.id),
+fn leaf_panels(leaf: Leaf, hand: Hand) -> List<Panel> {
+  var look = look_of(leaf.blade)
+  if hand.leaf == leaf.id {
+    look.is_chosen = true
+    if hand.tool == :trim and hand.pointing_along is some(along) {
+      look.shears_at = max(along, shortest_trim * look.full_length)
+    }
   }
 
+  panels_along(leaf.midrib, look)
+}
+
+fn clipping_panels(clipping: Clipping) -> List<Panel> {
+  look = Look { ..look_of(clipping.blade), start: clipping.cut_at, opacity: clipping.opacity() }
+  panels_along(clipping.blade.midrib(), look)
+}
+
+fn look_of(blade: Blade) -> Look {
+  (surface, full_length) = (blade.surface, blade.full_length)
+  Look { surface, full_length, end: full_length * blade.pose.kept, shears_at: full_length }
+}
+
+fn panels_along(midrib: Midrib, look: Look) -> List<Panel> {
   ribs = List.filled_by(segment_count + 1, k => {
     along = midrib.length * F32(k) / F32(segment_count)
     Rib { center: midrib.points[k], up: midrib.up_at(along), along }
@@ -74,9 +100,11 @@ fn Look.color_at(self, place: Vec2, light: Light) -> Rgba {
     :wettable => wettable_skin(place, side, veins)
   }
 
-  edge = max(abs(place.y) - width, place.x - @cut_at + light.pixel)
-  rim = 1 + smoothstep(-0.4, -0.2, edge) * 0.45
-  light.on(skin * (rim * (0.78 + from_vein * 0.14 + @seed * 0.22))).with_alpha(light.cover(edge))
+  edge = max(abs(place.y) - width, max(place.x - @end + light.pixel, @start - place.x))
+  rim = smoothstep(-0.45, -0.25, edge)
+  shaded = skin * ((1 + rim * 0.45) * (0.88 + from_vein * 0.14))
+  highlight = if @is_chosen { max(rim, light.cover(@shears_at - place.x) * 0.55) } else { 0 }
+  light.on(shaded).mix(white, highlight).with_alpha(light.cover(edge) * @opacity)
 }
 
 // The far half of a leaf is shaded toward the fold, and the near half toward its edge.

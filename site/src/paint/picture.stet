@@ -3,6 +3,7 @@ import browser
 import graphics { Frame, RenderPass }
 import shading { black, transparent }
 import ../garden/garden { Garden }
+import ../hand { Hand }
 import ./backdrop
 import ./lean_to
 import ./leaves
@@ -15,7 +16,7 @@ import ./water
 
 const scenery = meadow.wild_flowers() + lean_to.shelter_shapes() + meadow.grass()
 
-pub fn draw(garden: Garden, canvas: HTMLCanvasElement) {
+pub fn draw(garden: Garden, hand: Hand, canvas: HTMLCanvasElement) {
   var frame = Frame.new(canvas)
   view = camera(F32(frame.width) / F32(frame.height))
   light = Light {
@@ -26,7 +27,7 @@ pub fn draw(garden: Garden, canvas: HTMLCanvasElement) {
 
   scene = frame.render_to_texture(frame.width, frame.height, transparent, (edit pass) => {
     pass.camera = view
-    draw_behind_water(edit pass, garden, light)
+    draw_behind_water(edit pass, garden, hand, light)
   })
 
   field = frame.render_to_texture(frame.width, frame.height, transparent, (edit pass) => {
@@ -41,11 +42,11 @@ pub fn draw(garden: Garden, canvas: HTMLCanvasElement) {
   })
 }
 
-fn draw_behind_water(edit pass: RenderPass, garden: Garden, light: Light) {
+fn draw_behind_water(edit pass: RenderPass, garden: Garden, hand: Hand, light: Light) {
   pass.fill(pixel => backdrop.color_at(pixel.position_2d(), light))
   shapes.draw(edit pass, scenery, light)
   shapes.draw(edit pass, garden.leaves.flat_map(stalks.shapes_of), light)
-  leaves.draw(edit pass, garden.leaves, light)
+  leaves.draw(edit pass, garden, hand, light)
 }
 
 fn foreground(garden: Garden, light: Light) -> List<Shape> {

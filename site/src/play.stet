@@ -1,0 +1,63 @@
+// The running game: it steps the garden 60 times a second, and paints it on each frame.
+import browser
+import gpu
+import graphics
+import ./garden/garden { Garden }
+import ./garden/space { step_seconds }
+import ./hand { Gesture, Hand }
+import ./paint/picture
+
+pub var has_gpu: Bool? = none
+pub var player = Hand()
+pub var is_slow = false
+
+var screen: HTMLCanvasElement? = none
+var gestures: List<Gesture> = []
+
+pub fn paint_on(canvas: HTMLCanvasElement) { @screen = canvas }
+pub fn send(gesture: Gesture) { @gestures.push(gesture) }
+pub fn toggle_slow_motion() { @is_slow = not @is_slow }
+
+// A browser may take its GPU away, as after a long sleep, and then have none for a while.
+task find_gpu {
+  loop {
+    @has_gpu = await gpu.start()
+    if @has_gpu == true {
+      await gpu.lost()
+      @has_gpu = none
+    }
+
+    await sleep(2s)
+  }
+}
+
+// The page opens partway through a shower, so that there's already water on the leaves.
+pub fn opening_garden() -> Garden {
+  var garden = Garden(1)
+  garden.run_for(6)
+  garden
+}
+
+// The garden keeps nothing on the GPU, so it outlasts the loss of one.
+task run {
+  var garden = opening_garden()
+  var last_frame = await Window.next_frame(), unspent = step_seconds / 4
+  loop {
+    now = await Window.next_frame()
+    for gesture in replace(edit @gestures, []) { @player.apply(gesture, edit garden) }
+
+    // Steps are all the same length. A hidden tab gets no frames, so the gap is limited.
+    elapsed = F32(now - last_frame) / (if @is_slow { 3000 } else { 1000 })
+    unspent = min(unspent + elapsed, 6.25 * step_seconds)
+    last_frame = now
+    while unspent >= step_seconds {
+      garden.step()
+      unspent -= step_seconds
+    }
+
+    if @has_gpu == true and @screen is some(canvas) {
+      graphics.resize_to_display(canvas)
+      picture.draw(garden, @player, canvas)
+    }
+  }
+}
