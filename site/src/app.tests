@@ -47,7 +47,9 @@ test "the picture has the sky, the soil, the roof, the pot and both kinds of lea
   expect color_at(tab, shelter.eave + vec2(1.5, 0.3)).is_clay()
   expect color_at(tab, shelter.pot_mouth + vec2(3, 1)).is_clay()
   for leaf in first_frame().leaves {
-    seen = color_at(tab, leaf.midrib.point_at(6) - leaf.midrib.up_at(6) * 2)
+    is_behind_child = (leaf.midrib.point_at(6) - vec2(first_frame().child.x, 82)).length() < 6
+    along: F32 = if is_behind_child { 14 } else { 6 }
+    seen = color_at(tab, leaf.midrib.point_at(along) - leaf.midrib.up_at(along) * 2)
     expect if leaf.blade.surface == :waxy { seen.is_sea_green() } else { seen.is_lime() }
   }
 }
@@ -62,8 +64,7 @@ test "water is painted in the cloud, in the air, on the leaves and in the soil" 
   expect falling.size > 10
   for drop in falling[..10] { expect color_at(tab, drop.at).is_water() }
 
-  pools =
-    twin.leaves.filter_map(leaf => leaf.beads.max_by(bead => bead.specks.size)?.at(leaf.midrib))
+  pools = twin.leaves.filter_map(leaf => leaf.beads.first()?.at(leaf.midrib))
   expect pools.size > 5
   for pool in pools { expect color_at(tab, pool - vec2(0, 0.2)).is_water() }
 
@@ -112,6 +113,7 @@ test "the shears show where they'll cut, and the tip falls away" {
   wait(50ms)
   expect color_at(tab, cut).r > 180
   tab.pointer_down()
+  point_at(tab, vec2(5, 50))
   skip(tab, 800ms)
   expect color_at(tab, cut + vec2(3, 5)).is_sea_green()
   skip(tab, 2s)
@@ -127,6 +129,28 @@ test "the keys pick a leaf and turn it round" {
   tab.press("f")
   skip(tab, 1s)
   expect color_at(tab, behind).is_sea_green()
+}
+
+fn Color.is_yellow(self) -> Bool { @r > 170 and @r > @g > @b + 70 }
+
+test "the child runs to her work, the pot fills, and the flower blooms" {
+  set_time_limit(3m)
+  tab = open_garden()
+  var twin = first_frame()
+  (gauge, petal) = (shelter.pot_mouth + vec2(0, 5), shelter.pot_mouth + vec2(4, -26))
+  expect color_at(tab, vec2(twin.child.x - 1, 90)).is_yellow()
+  expect not color_at(tab, gauge).is_water() and not color_at(tab, petal).is_yellow()
+
+  var seconds = 0
+  while not twin.pot.is_in_bloom() {
+    twin.run_for(1)
+    seconds += 1
+  }
+
+  skip(tab, 1s * seconds)
+  expect (twin.child.x - first_frame().child.x).abs() > 10
+  expect color_at(tab, vec2(twin.child.x - 1, 88)).is_yellow()
+  expect color_at(tab, gauge).is_water() and color_at(tab, petal).is_yellow()
 }
 
 test "the help opens and closes" {

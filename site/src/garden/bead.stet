@@ -39,11 +39,14 @@ pub fn Bead.slide(edit self, midrib: Midrib, surface: Surface) {
   if abs(@speed) < 1 and abs(slope) * @radius() < surface.pinning {
     @speed = 0
   } else {
-    @speed += (gravity * slope - @speed * surface.drag) * step_seconds
+    @speed += (gravity * slope - @speed * @drag(surface)) * step_seconds
   }
 
   @along += @speed * step_seconds
 }
+
+// The larger a bead is, the less of it touches the leaf.
+fn Bead.drag(self, surface: Surface) -> F32 { 1.2 + surface.drag / (1 + @radius() * 1.3) }
 
 // Joins every pair of beads that touch.
 pub fn merged(take beads: List<Bead>) -> List<Bead> {

@@ -9,8 +9,8 @@ pub const shortest_trim: F32 = 0.4
 // `drag` slows a bead, `pinning` holds a small one still, and `grip` is how fast the leaf has to
 // rise to throw one off.
 pub table Surface | drag: F32 | pinning: F32 | grip: F32 {
-  waxy            | 1.4       | 0.03         | 13
-  wettable        | 9         | 0.1          | 20
+  waxy            | 0.6       | 0.03         | 13
+  wettable        | 12        | 0.1          | 20
 }
 
 // How a leaf has been arranged. `facing` is 1 for right and -1 for left, and passes through 0 as
@@ -30,7 +30,7 @@ pub fn Blade.midrib(self, bend: F32 = 0) -> Midrib {
   for k in 0..segment_count {
     share = (F32(k) + 0.5) / F32(segment_count) * @pose.kept
     spoon = 0.3 - 0.9 * share * share
-    heading = direction(@pose.tilt + spoon + bend * share * (0.7 + 0.4 * share))
+    heading = direction(@pose.tilt + spoon + bend * share * (0.35 + 0.8 * share))
     points[k + 1] = points[k] + heading * vec2(@pose.facing, 1) * (length / F32(segment_count))
   }
 

@@ -17,14 +17,14 @@ pub fn Drop.fly(edit self) {
   @age += step_seconds
   @velocity.y = min(@velocity.y + gravity * step_seconds, top_speed)
   was_above_roof = @at.y <= roof_height(@at.x)
-  was_below_rim = @at.y > pot_mouth.y
+  was_beside_pot = @at.y > pot_mouth.y and not @is_in_pot()
   @at += @velocity * step_seconds
 
   if was_above_roof and eave.x <= @at.x <= roof_end and @at.y > roof_height(@at.x) {
     @slide_down_roof()
   }
 
-  if was_below_rim and @is_in_pot() { @glance_off_pot() }
+  if was_beside_pot and @is_in_pot() { @glance_off_pot() }
 }
 
 fn Drop.slide_down_roof(edit self) {
@@ -38,8 +38,9 @@ fn Drop.glance_off_pot(edit self) {
   @velocity.x *= -0.2
 }
 
+// A drop that's far below the rim has fallen behind the pot.
 pub fn Drop.is_in_pot(self) -> Bool {
-  @at.y > pot_mouth.y and abs(@at.x - pot_mouth.x) < pot_radius
+  0 < @at.y - pot_mouth.y < 4 and abs(@at.x - pot_mouth.x) < pot_radius
 }
 
 pub fn Drop.is_in_soil(self) -> Bool { @at.y >= ground }

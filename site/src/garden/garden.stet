@@ -2,10 +2,12 @@
 import random { Rng }
 import shading { Vec2 }
 import ../rules/ledger { LeafId, Ledger, SpeckId, leaf_count }
+import ./child { Child }
 import ./clipping { Clipping }
 import ./drop { Drop }
 import ./landing
 import ./leaf { Leaf }
+import ./planner { Chore, needs_trim }
 import ./plant
 import ./pot { Pot }
 import ./shelter
@@ -21,6 +23,7 @@ pub type Garden {
   pub readonly weather: Weather = Weather(),
   pub readonly soil: Soil = Soil(),
   pub readonly pot: Pot = Pot(),
+  pub readonly child: Child = Child(),
   pub readonly seconds: F64 = 0,
   rng: Rng,
 }
@@ -37,21 +40,36 @@ fn grow_leaves(edit rng: Rng) -> List<Leaf> {
 
 // ## What the player can do
 
-pub fn Garden.turn(edit self, id: LeafId, facing: F32, tilt: F32) { @leaves[id].turn(facing, tilt) }
-
-pub fn Garden.trim(edit self, id: LeafId, kept: F32) {
-  if @leaves[id].trim(kept) is some(clipping) { @clippings.push(clipping) }
+pub fn Garden.turn(edit self, id: LeafId, facing: F32, tilt: F32) {
+  @child.follow_player(id)
+  @leaves[id].turn(facing, tilt)
 }
 
+pub fn Garden.trim(edit self, id: LeafId, kept: F32) {
+  @child.follow_player(id)
+  @cut(id, kept)
+}
+
+pub fn Garden.toggle_help(edit self) { @child.toggle_help() }
 pub fn Garden.start_shower(edit self) { @weather.start_shower() }
 
 // ## What happens by itself
 
 pub fn Garden.step(edit self) {
   @seconds += step_seconds
+  if @child.step(@leaves) is some(chore) { @carry_out(chore) }
   @move_water()
   for edit clipping in @clippings { clipping.step() }
   @clippings.retain(clipping => clipping.opacity() > 0)
+}
+
+fn Garden.carry_out(edit self, chore: Chore) {
+  if needs_trim(@leaves[chore.leaf], chore.pose) { @cut(chore.leaf, chore.pose.kept) }
+  @leaves[chore.leaf].turn(chore.pose.facing, chore.pose.tilt)
+}
+
+fn Garden.cut(edit self, id: LeafId, kept: F32) {
+  if @leaves[id].trim(kept) is some(clipping) { @clippings.push(clipping) }
 }
 
 fn Garden.move_water(edit self) {

@@ -17,13 +17,15 @@ const thickness: F32 = 1.1
 const poured_each_step = 4
 const drip_size = 8
 const most_wrapped = 10
+const largest_pool = 120
 
 const fastest_flick: F32 = 46
 
 // A trimmed leaf waits this long before it grows back.
 const healing_seconds: F32 = 60
 
-// `aim` is the pose that the blade is moving toward.
+// `aim` is the pose that the blade is moving toward, and `usual_landing` is how far along it water
+// has been arriving lately.
 pub type Leaf {
   pub readonly id: LeafId,
   pub readonly blade: Blade,
@@ -31,6 +33,7 @@ pub type Leaf {
   pub readonly midrib: Midrib,
   pub readonly spring: Spring = Spring(),
   pub readonly beads: List<Bead> = [],
+  pub readonly usual_landing: F32 = 9,
   healing: F32 = 0,
 }
 
@@ -76,6 +79,7 @@ pub fn Leaf.intercept(self, drop: Drop) -> F32? {
 
 pub fn Leaf.receive(edit self, drop: Drop, along: F32, edit ledger: Ledger, edit rng: Rng) {
   ledger.land(drop.speck, @id)
+  @usual_landing = shading.mix(@usual_landing, along, 0.02)
   strays = @blade.surface == :wettable and rng.chance(0.12)
   @beads.push(Bead {
     specks: [drop.speck],
@@ -111,13 +115,15 @@ pub fn Leaf.step(edit self, edit ledger: Ledger, edit rng: Rng) -> List<Drop> {
 // the pool outward, which bends the leaf further.
 fn Leaf.leverage(self) -> Leverage {
   moment =
-    @beads.sum(bead => F32(bead.specks.size) * (bead.along * 110 + bead.along.powi(3) * 0.88))
+    @beads.sum(bead => F32(bead.specks.size) * (bead.along * 260 + bead.along.powi(3) * 0.62))
   weight = max(@beads.sum(bead => bead.specks.size), 1)
   (moment / F32(weight)).to_int_clamped(0, most_leverage)
 }
 
 // Some specks that are about to leave a bead. `scatter` is how much their velocities differ.
 data Spill { count: Int, velocity: Vec2, scatter: F32 }
+
+const slop_over_side = Spill { count: 1, velocity: vec2(0, 6), scatter: 2 }
 
 // `before` is where the leaf was a step ago.
 fn Leaf.spill_from(self, edit bead: Bead, before: Midrib) -> Spill? {
@@ -129,8 +135,9 @@ fn Leaf.spill_from(self, edit bead: Bead, before: Midrib) -> Spill? {
   is_past_end = not 0 <= bead.along <= @midrib.length
   bead.along = bead.along.clamp(0, @midrib.length)
   match bead.motion {
+    :rolling if bead.specks.size > largest_pool and not is_past_end => slop_over_side
     :rolling => {
-      if is_past_end { bead.motion = :pouring(@dregs_of(bead)) }
+      if is_past_end { @start_pouring(edit bead) }
       none
     }
     :pouring(dregs) => @pour(edit bead, dregs)
@@ -144,6 +151,13 @@ fn Leaf.spill_from(self, edit bead: Bead, before: Midrib) -> Spill? {
       none
     }
   }
+}
+
+// A pool's own weight pushes it over the end, however slowly it got there.
+fn Leaf.start_pouring(self, edit bead: Bead) {
+  speed = max(bead.speed.abs(), min(3 + bead.radius() * 3.5, 12))
+  bead.speed = if bead.along > 0 { speed } else { -speed }
+  bead.motion = :pouring(@dregs_of(bead))
 }
 
 // How many of a bead's specks stay on the leaf when the rest pour off.
@@ -161,9 +175,8 @@ fn Leaf.pour(self, edit bead: Bead, dregs: Int) -> Spill? {
     return none
   }
 
-  speed = max(bead.speed.abs(), 8) * (if bead.along > 0 { 1 } else { -1 })
   count = min(poured_each_step, bead.specks.size - dregs)
-  Spill { count, velocity: @midrib.heading_at(bead.along) * speed, scatter: 4 }
+  Spill { count, velocity: @midrib.heading_at(bead.along) * bead.speed, scatter: 3.5 }
 }
 
 // The swing also slings the water outward, toward the tip.

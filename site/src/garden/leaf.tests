@@ -46,10 +46,9 @@ test "a full leaf dumps its pool, and then springs back and flicks the rest away
   bench.fill_until_it_spills()
   expect bench.given > 30 and bench.leaf.spring.bend > 400_000
 
-  bench.run(8)
-  expect bench.spilled.size > 25 and bench.spilled.all(drop => drop.velocity.y > -10)
-  bench.run(40)
-  expect bench.spilled.count(drop => drop.velocity.y < -20) >= 5
+  bench.run(48)
+  expect bench.spilled[..30].all(drop => drop.velocity.y > -10)
+  expect bench.spilled[30..].count(drop => drop.velocity.y < -20) >= 5
 }
 
 test "a bead rolls down a waxy leaf far faster than it creeps down a wettable one" {
@@ -89,4 +88,11 @@ test "turning and trimming a dry leaf never bends it" (changes: List<(Bool, i8, 
     bench.run(12)
     expect bench.leaf.midrib == bench.leaf.blade.midrib(bend: 0)
   }
+}
+
+test "a pool that's too wide for its leaf slops over the side" {
+  var bench = Bench(:waxy, pose: Pose { tilt: -0.25 })
+  bench.add(6, count: 130)
+  bench.run(30)
+  expect bench.spilled.size == 10
 }

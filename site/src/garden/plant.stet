@@ -8,7 +8,7 @@ import ./shelter
 import ./space { between, ground }
 
 // All the stalks rise from here.
-pub const crown = vec2(68, ground)
+pub const crown = vec2(72, ground)
 
 const stair_count = 5
 
@@ -18,26 +18,27 @@ pub fn sprout(edit rng: Rng) -> List<Blade> {
   while blades.size < leaf_count { blades.push(fill_gap(blades, edit rng)) }
   for edit blade in blades { blade.pose.tilt = between(edit rng, -0.15, 0.25) }
 
-  // Two stairs are always badly out of place, so that there's something to put right.
-  askew = rng.sample([0, 1, 2, 3], 2)
+  // There's always something to put right: one stair is backward, one upright and one overgrown.
+  askew = rng.sample([0, 1, 2, 3], 3)
   blades[askew[0]].pose.facing = -1
   blades[askew[1]].pose.tilt = -0.8
+  blades[askew[2]].full_length *= 1.35
   blades.sorted_by(blade => blade.base.y)
 }
 
 // Works up from the pot, placing each leaf so that it spills on the one before.
 fn staircase(edit rng: Rng) -> List<Blade> {
   var stairs = List<Blade>(), target = shelter.pot_mouth
-  wettable_stair = rng.below(stair_count)
+  wettable_stair = rng.between(1, stair_count - 1)
   for stair in 0..stair_count {
     full_length = between(edit rng, 24, 28)
     surface: Surface = if stair == wettable_stair { :wettable } else { :waxy }
 
     // Water flies off the end of a waxy leaf, but drips from beneath a wettable one.
-    throw = if surface == :waxy { full_length + 1 } else { full_length * 0.75 }
+    throw = if surface == :waxy { full_length } else { full_length * 0.72 }
     base = target - vec2(throw, between(edit rng, 10.4, 11.4))
     stairs.push(Blade { base, full_length, surface })
-    target = base + vec2(full_length * 0.28, 0)
+    target = base + vec2(full_length * 0.33, 0)
   }
 
   stairs
@@ -55,7 +56,7 @@ fn fill_gap(blades: [Blade], edit rng: Rng) -> Blade {
 }
 
 fn random_blade(edit rng: Rng) -> Blade {
-  base = vec2(between(edit rng, 32, 98), between(edit rng, 31, 80))
+  base = vec2(between(edit rng, 36, 104), between(edit rng, 31, 80))
   Blade {
     base,
     full_length: between(edit rng, 18, 25),

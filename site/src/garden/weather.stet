@@ -31,7 +31,7 @@ pub fn Weather.new() -> Weather { Weather { cloud: List.filled_by(speck_count, i
 
 // The cloud wanders over the plant, so that different leaves get their turn.
 pub fn Weather.cloud_center(self) -> Vec2 {
-  vec2(60 + F32((@seconds * 0.11).sin()) * 14, cloud_height)
+  vec2(70 + F32((@seconds * 0.11).sin()) * 14, cloud_height)
 }
 
 pub fn Weather.start_shower(edit self) { (@is_raining, @seconds_left) = (true, shower_seconds) }

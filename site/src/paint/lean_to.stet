@@ -7,6 +7,7 @@ import ./shapes { Shape, oval, slab, stroke }
 const plank_color = srgb(0x4a3a3a)
 const beam_color = srgb(0x8a6244)
 const tile_color = srgb(0xb8503c)
+const water_color = srgb(0x60bcf8)
 const clay_color = srgb(0xd9834f)
 
 pub fn shelter_shapes() -> List<Shape> { wall() + frame() + tiles() }
@@ -43,11 +44,15 @@ fn tiles() -> List<Shape> {
   })
 }
 
-pub fn pot_shapes() -> List<Shape> {
+// A glass gauge in the pot's side shows how full it is.
+pub fn pot_shapes(fullness: F32) -> List<Shape> {
   (rim, foot) = (pot_mouth + vec2(0, 2.3), vec2(pot_mouth.x, ground + 0.3))
+  (empty, full) = (foot - vec2(0, 2), rim + vec2(0, 1.8))
   [
     oval(foot - vec2(8, 0), foot + vec2(7, 0), 0.9, black).faded(0.5),
     slab(rim, foot, pot_radius - 0.6, clay_color * 0.6).tapering_to(4.4).blending_to(clay_color),
     slab(pot_mouth, rim, pot_radius + 0.2, clay_color * 1.1),
+    stroke(empty, full, 1.2, clay_color * 0.12),
+    stroke(empty, empty.mix(full, fullness), 0.85, water_color).faded(min(fullness * 50, 1)),
   ]
 }

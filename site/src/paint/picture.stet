@@ -3,8 +3,12 @@ import browser
 import graphics { Frame, RenderPass }
 import shading { black, transparent }
 import ../garden/garden { Garden }
+import ../garden/shelter { pot_mouth }
 import ../hand { Hand }
 import ./backdrop
+import ./flower
+import ./gardener
+import ./guide
 import ./lean_to
 import ./leaves
 import ./light { Light, camera }
@@ -38,7 +42,7 @@ pub fn draw(garden: Garden, hand: Hand, canvas: HTMLCanvasElement) {
   frame.render_to_screen(black, (edit pass) => {
     pass.camera = view
     pass.fill(pixel => water.over_scene(pixel, scene, field, light))
-    shapes.draw(edit pass, foreground(garden, light), light)
+    shapes.draw(edit pass, foreground(garden, hand, light), light)
   })
 }
 
@@ -46,12 +50,15 @@ fn draw_behind_water(edit pass: RenderPass, garden: Garden, hand: Hand, light: L
   pass.fill(pixel => backdrop.color_at(pixel.position_2d(), light))
   shapes.draw(edit pass, scenery, light)
   shapes.draw(edit pass, garden.leaves.flat_map(stalks.shapes_of), light)
+  shapes.draw(edit pass, flower.shapes_of(pot_mouth, garden.pot.growth, 0), light)
   leaves.draw(edit pass, garden, hand, light)
 }
 
-fn foreground(garden: Garden, light: Light) -> List<Shape> {
+fn foreground(garden: Garden, hand: Hand, light: Light) -> List<Shape> {
   vapor.damp(garden.soil)
     + vapor.mist(garden.weather)
     + vapor.cloud(garden.weather, light)
-    + lean_to.pot_shapes()
+    + guide.shapes_of(garden, hand)
+    + lean_to.pot_shapes(garden.pot.fullness())
+    + gardener.shapes_of(garden.child, garden.pot.is_in_bloom(), light.time)
 }

@@ -45,9 +45,13 @@ fn bead_blob(bead: Bead, leaf: Leaf) -> Quad {
   radius = bead.radius() + 0.08
   lying = (if leaf.blade.surface == :waxy { 0.95 } else { 1.25 }) + min(radius, 3) * 0.17
   spread = mix(lying, 0.92, bead.sag)
-  up = leaf.midrib.up_at(bead.along)
+
+  // A pool at the lip backs up along the leaf, and doesn't jut out beyond it.
+  along = min(bead.along, leaf.midrib.length - radius * spread * 0.75)
+  up = leaf.midrib.up_at(along)
+  place = leaf.midrib.point_at(along).mix(leaf.midrib.edge_at(along), bead.sag)
   Quad {
-    center: bead.at(leaf.midrib) + up * (radius / spread * mix(0.6, -0.3, bead.sag)),
+    center: place + up * (radius / spread * mix(0.6, -0.3, bead.sag)),
     across: up.perpendicular() * (radius * spread),
     down: up * (radius / spread),
   }

@@ -1,7 +1,7 @@
 // Where each speck of water is, and which leaves it has touched. Other modules can only change a
 // Ledger through these methods, so its rules hold however the water moves.
 
-pub const speck_count = 2000
+pub const speck_count = 2400
 pub const leaf_count = 14
 
 pub type SpeckId = Int where 0 <= it < speck_count

@@ -10,7 +10,7 @@ test "the tally follows specks to a leaf, the soil and the pot" {
   for id in 0..3 { ledger.land(id, 5) }
   for id in 3..5 { ledger.soak(id) }
   _ = ledger.deliver(5)
-  expect ledger.tally() == Tally { air: 1994, leaves: 3, soil: 2, pot: 1 }
+  expect ledger.tally() == Tally { air: 2394, leaves: 3, soil: 2, pot: 1 }
 }
 
 test "a leaf that catches the same speck twice is credited once" {

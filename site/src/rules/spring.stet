@@ -2,7 +2,7 @@
 // nothing but water can bend a leaf. Angles are whole microradians, and a positive one is downward.
 import ./ledger { Load }
 
-pub const most_bend = 1_200_000
+pub const most_bend = 800_000
 
 // With 60 steps to a second, a leaf swings one and a half times a second, and soon settles.
 const inertia = 40

@@ -1,0 +1,44 @@
+// Works out where a leaf would send its water, by raining on a copy of it. The copy has a ledger of
+// its own, so none of this is the garden's water.
+import random
+import shading { Vec2 }
+import ../rules/ledger { Ledger }
+import ./blade { Blade, Pose }
+import ./drop { Drop }
+import ./landing { Landing }
+import ./leaf { Leaf }
+
+const rehearsal_steps = 450
+const sample_size = 16
+
+// An even sample of the drops that a leaf would spill in this pose.
+pub fn spills(leaf: Leaf, pose: Pose) -> List<Drop> {
+  blade = Blade { ..leaf.blade, pose }
+  var model = Leaf(leaf.id, blade), ledger = Ledger(), rng = random.new(1), spilled = List<Drop>()
+  for step in 0..rehearsal_steps {
+    // The water comes in bursts, as it would from the leaf above.
+    if step % 90 < 30 {
+      raindrop = Drop { speck: step, at: blade.base, velocity: Vec2.zero() }
+      model.receive(raindrop, leaf.usual_landing, edit ledger, edit rng)
+    }
+
+    spilled.append(model.step(edit ledger, edit rng))
+  }
+
+  count = min(spilled.size, sample_size)
+  List.filled_by(count, k => spilled[k * spilled.size / count])
+}
+
+pub data Flight { path: List<Vec2>, ends: Landing }
+
+// Follows a drop to wherever it lands, apart from on the leaf that it came from.
+pub fn flight(start: Drop, leaves: [Leaf]) -> Flight {
+  var drop = start, path = List<Vec2>()
+  loop {
+    path.push(drop.at)
+    drop.fly()
+    ends = landing.find(drop, leaves) else continue
+    if ends is :leaf(id, _) and drop.source == id { continue }
+    return Flight { path, ends }
+  }
+}

@@ -1,0 +1,70 @@
+// The flower in the pot, which begins as a wilted seedling.
+import math { pi, tau }
+import shading { Rgb, Vec2, direction, mix, smoothstep, sqrt, srgb, vec2 }
+import ./shapes { Shape, disc, glow, oval, stroke }
+
+const wilted_color = srgb(0xa88c50)
+const fresh_color = srgb(0x58b04a)
+const pollen_color = srgb(0xffd860)
+const heart_color = srgb(0x6a3418)
+
+data Species { petal_count: Int, petal_width: F32, inner: Rgb, outer: Rgb }
+
+const all_species: [Species; _] = [
+  Species { petal_count: 16, petal_width: 0.85, inner: srgb(0xf07818), outer: srgb(0xffe040) },
+  Species { petal_count: 8, petal_width: 1.5, inner: srgb(0xc82078), outer: srgb(0xffc0e0) },
+  Species { petal_count: 12, petal_width: 1.0, inner: srgb(0x5038d0), outer: srgb(0xa8d0ff) },
+  Species { petal_count: 5, petal_width: 2.3, inner: srgb(0x981020), outer: srgb(0xff6848) },
+  Species { petal_count: 18, petal_width: 0.65, inner: srgb(0xb088e0), outer: srgb(0xffffff) },
+]
+
+const stem_pieces = 12
+
+// `growth` runs from 0 to 1. Each `variety` is a different flower, until they come round again.
+pub fn shapes_of(root: Vec2, growth: F32, variety: Size) -> List<Shape> {
+  vigor = smoothstep(0, 0.35, growth)
+  green = wilted_color.mix(fresh_color, vigor)
+  var stem = List<Shape>(), at = root
+  for k in 0..stem_pieces {
+    share = F32(k) / F32(stem_pieces)
+    lean = mix(share * share * 3.2, 0.45 - share * 0.6, vigor)
+    next = at + direction(lean - pi / 2) * (mix(8, 22, growth) / F32(stem_pieces))
+    stem.push(stroke(at, next, mix(0.22, 0.42, growth), green))
+    if k is 3 | 4 | 7 | 8 {
+      outward = direction(mix(0.9, -0.5, vigor)) * vec2(if k % 2 == 0 { 1 } else { -1 }, 1)
+      stem.push(oval(next, next + outward * mix(1.8, 5.5, growth), mix(0.35, 1.2, growth), green))
+    }
+
+    at = next
+  }
+
+  stem + blossom(at, growth, all_species[variety % all_species.size], green)
+}
+
+// The petals begin as a bud that points straight up, and fan out into a circle.
+fn blossom(center: Vec2, growth: F32, species: Species, green: Rgb) -> List<Shape> {
+  openness = smoothstep(0.8, 1, growth)
+  length = smoothstep(0.3, 1.1, growth) * 7
+  var parts: List<Shape> = [glow(center, 20, species.outer).faded(openness * 0.22)]
+  for ring in 0..2 {
+    for k in 0..species.petal_count {
+      turn = (F32(k) + F32(ring) / 2) / F32(species.petal_count) - 0.5
+      reach =
+        direction(turn * tau * mix(0.1, 1, openness) - pi / 2) * length * (1 - F32(ring) * 0.2)
+      shade = 0.65 + F32(ring) * 0.35
+      petal = oval(center, center + reach, species.petal_width * length / 7, species.inner * shade)
+      parts.push(petal.blending_to(species.outer * shade))
+    }
+  }
+
+  parts.push(disc(center, 0.5 + growth * 0.4 + openness, green.mix(heart_color, openness)))
+  parts + pollen(center, openness)
+}
+
+fn pollen(center: Vec2, openness: F32) -> List<Shape> {
+  golden_angle: F32 = 2.4
+  List.filled_by(24, k => {
+    offset = direction(F32(k) * golden_angle) * (sqrt(F32(k) + 0.5) * 0.33 * openness)
+    disc(center + offset, 0.17, pollen_color).faded(openness)
+  })
+}
