@@ -3,6 +3,8 @@ import test_tabs { BrowserTab, css, open_blank_tab, open_tab, wait }
 import ./garden/garden { Garden }
 import ./garden/leaf { Leaf }
 import ./garden/shelter
+import ./garden/trails { Dye }
+import ./paint/ribbons
 
 with test_tabs
 
@@ -151,6 +153,34 @@ test "the child runs to her work, the pot fills, and the flower blooms" {
   expect (twin.child.x - first_frame().child.x).abs() > 10
   expect color_at(tab, vec2(twin.child.x - 1, 88)).is_yellow()
   expect color_at(tab, gauge).is_water() and color_at(tab, petal).is_yellow()
+}
+
+// Compares hues, since a trail's brightness pulses.
+fn Color.is_dyed(self, dye: Dye) -> Bool {
+  seen = shading.vec3(F32(@r), F32(@g), F32(@b))
+  wanted = shading.vec3(F32(dye.hex >> 16), F32((dye.hex >> 8) & 255), F32(dye.hex & 255))
+  seen.length() > 220 and seen.normalize_or_zero().dot(wanted.normalize_or_zero()) > 0.985
+}
+
+test "a trail marks each leaf of its chain and no other, and runs to the pot" {
+  set_time_limit(3m)
+  tab = open_garden()
+  var twin = first_frame()
+  twin.run_for(22)
+  skip(tab, 22s)
+
+  // The last trail is painted over the others.
+  trail = twin.trails.shown.last() else panic("there have been deliveries")
+  route = twin.ledger.chains[trail.chain].route
+  expect route.size > 1
+  for leaf in twin.leaves {
+    seen = color_at(tab, ribbons.stud_place(leaf.midrib, trail.dye))
+    expect seen.is_dyed(trail.dye) == route.has(leaf.id)
+  }
+
+  path = ribbons.path_through(route.map(id => twin.leaves[id].midrib), trail.dye)
+  near_pot = path.last_where(at => at.y < shelter.pot_mouth.y - 2) else panic("it starts high up")
+  expect (near_pot - shelter.pot_mouth).length() < 8 and color_at(tab, near_pot).is_dyed(trail.dye)
 }
 
 test "the help opens and closes" {

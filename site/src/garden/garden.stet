@@ -13,6 +13,7 @@ import ./pot { Pot }
 import ./shelter
 import ./soil { Soil }
 import ./space { step_seconds }
+import ./trails { Trails }
 import ./weather { Weather }
 
 pub type Garden {
@@ -23,6 +24,7 @@ pub type Garden {
   pub readonly weather: Weather = Weather(),
   pub readonly soil: Soil = Soil(),
   pub readonly pot: Pot = Pot(),
+  pub readonly trails: Trails = Trails(),
   pub readonly child: Child = Child(),
   pub readonly seconds: F64 = 0,
   rng: Rng,
@@ -59,6 +61,7 @@ pub fn Garden.step(edit self) {
   @seconds += step_seconds
   if @child.step(@leaves) is some(chore) { @carry_out(chore) }
   @move_water()
+  @trails.step()
   for edit clipping in @clippings { clipping.step() }
   @clippings.retain(clipping => clipping.opacity() > 0)
 }
@@ -97,7 +100,8 @@ fn Garden.move_drops(edit self) {
 }
 
 fn Garden.deliver(edit self, drop: Drop) {
-  _ = @ledger.deliver(drop.speck)
+  chain = @ledger.deliver(drop.speck)
+  @trails.note_delivery(chain, @ledger.chains)
   @pot.fill(drop.speck)
 }
 

@@ -65,11 +65,14 @@ fn random_blade(edit rng: Rng) -> Blade {
   }
 }
 
-// Leaves are long and flat, so room above and below counts for more than room beside.
+// The bases need room too, because a leaf may be turned round.
 fn room_around(blade: Blade, others: [Blade]) -> F32 {
-  gaps = others.map(other => ((middle(other) - middle(blade)) * vec2(1, 2)).length())
+  gaps = others.map(other => min(gap(middle(other), middle(blade)), gap(other.base, blade.base)))
   gaps.min() else F32.infinity()
 }
+
+// Leaves are long and flat, so room above and below counts for more than room beside.
+fn gap(a: Vec2, b: Vec2) -> F32 { ((a - b) * vec2(1, 2)).length() }
 
 fn middle(blade: Blade) -> Vec2 {
   blade.base + vec2(blade.pose.facing * blade.full_length / 2, 0)

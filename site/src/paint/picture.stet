@@ -13,6 +13,7 @@ import ./lean_to
 import ./leaves
 import ./light { Light, camera }
 import ./meadow
+import ./ribbons
 import ./shapes { Shape }
 import ./stalks
 import ./vapor
@@ -52,6 +53,7 @@ fn draw_behind_water(edit pass: RenderPass, garden: Garden, hand: Hand, light: L
   shapes.draw(edit pass, garden.leaves.flat_map(stalks.shapes_of), light)
   shapes.draw(edit pass, flower.shapes_of(pot_mouth, garden.pot.growth, 0), light)
   leaves.draw(edit pass, garden, hand, light)
+  shapes.draw(edit pass, ribbons.shapes_of(garden, light.time), light)
 }
 
 fn foreground(garden: Garden, hand: Hand, light: Light) -> List<Shape> {
