@@ -15,6 +15,7 @@ const commands: List<Command<Action>> = [
   Command { id: :gesture(:flip), label: "Turn it round", keys: "f" },
   Command { id: :gesture(:snip), label: "Snip its tip", keys: "x" },
   Command { id: :gesture(:call_rain), label: "Start a shower", keys: "r" },
+  Command { id: :gesture(:replant), label: "Grow a new plant", keys: "n" },
   Command { id: :slow_motion, label: "Slow motion", keys: "s" },
   Command { id: :help, label: "Help", keys: "?" },
 ]
@@ -57,6 +58,9 @@ pub view Toolbar() {
       on.click={play.toggle_slow_motion()}
     >
       <Icon name={icons.snail}/>
+    </IconButton>
+    <IconButton label="Grow a new plant" on.click={play.send(:replant)}>
+      <Icon name={icons.sprout}/>
     </IconButton>
     <IconButton label="Help" on.click={@shows_help = true}><Icon name={icons.info}/></IconButton>
   </div>

@@ -21,6 +21,8 @@ pub type Gesture =
   | flip
   | snip
   | call_rain
+  | replant
+  | toggle_help
 
 // `leaf` is the one that the player has hold of, is pointing at, or has picked with the keys.
 // `slack` is there during a drag. It's the leaf's tilt less the pointer's bearing when the drag
@@ -50,6 +52,8 @@ pub fn Hand.apply(edit self, gesture: Gesture, edit garden: Garden) {
     :flip => @adjust(edit garden, pose => Pose { ..pose, facing: -pose.facing })
     :snip => if @leaf is some(id) { garden.trim(id, garden.leaves[id].blade.pose.kept - 0.15) }
     :call_rain => garden.start_shower()
+    :replant => garden.replant()
+    :toggle_help => garden.toggle_help()
   }
 }
 

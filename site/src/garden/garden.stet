@@ -1,6 +1,6 @@
 // The whole garden, moved a step at a time. Nothing here knows about the screen.
 import random { Rng }
-import shading { Vec2 }
+import shading { Vec2, smoothstep, vec2 }
 import ../rules/ledger { LeafId, Ledger, SpeckId, leaf_count }
 import ./child { Child }
 import ./clipping { Clipping }
@@ -12,10 +12,14 @@ import ./plant
 import ./pot { Pot }
 import ./shelter
 import ./soil { Soil }
-import ./space { step_seconds }
+import ./space { approach, between, step_seconds }
 import ./trails { Trails }
 import ./weather { Weather }
 
+// How long the child admires a flower before she starts on the next.
+const admiring_seconds: F32 = 14
+
+// `stature` falls from 1 to 0 as a plant withers, and rises again as the next one grows.
 pub type Garden {
   pub readonly ledger: Ledger = Ledger(),
   pub readonly leaves: List<Leaf>,
@@ -27,6 +31,8 @@ pub type Garden {
   pub readonly trails: Trails = Trails(),
   pub readonly child: Child = Child(),
   pub readonly seconds: F64 = 0,
+  pub readonly stature: F32 = 1,
+  is_withering: Bool = false,
   rng: Rng,
 }
 
@@ -55,15 +61,35 @@ pub fn Garden.trim(edit self, id: LeafId, kept: F32) {
 pub fn Garden.toggle_help(edit self) { @child.toggle_help() }
 pub fn Garden.start_shower(edit self) { @weather.start_shower() }
 
+pub fn Garden.replant(edit self) {
+  @is_withering = true
+  @pot.plant_out()
+  @child.start_over(10)
+}
+
 // ## What happens by itself
 
 pub fn Garden.step(edit self) {
   @seconds += step_seconds
   if @child.step(@leaves) is some(chore) { @carry_out(chore) }
+  @grow()
   @move_water()
   @trails.step()
   for edit clipping in @clippings { clipping.step() }
   @clippings.retain(clipping => clipping.opacity() > 0)
+}
+
+fn Garden.grow(edit self) {
+  if @pot.seconds_in_bloom > admiring_seconds and @child.is_in_charge() { @replant() }
+  @stature = approach(@stature, if @is_withering { 0 } else { 1 }, 0.42)
+  if @stature == 0 { @replace_plant() }
+  for edit leaf in @leaves { leaf.grow_to(smoothstep(0, 1, @stature)) }
+}
+
+fn Garden.replace_plant(edit self) {
+  for edit leaf in @leaves { @drops.append(leaf.shake_dry(edit @ledger, edit @rng)) }
+  @ledger.forget_plant()
+  (@leaves, @trails, @is_withering) = (grow_leaves(edit @rng), Trails(), false)
 }
 
 fn Garden.carry_out(edit self, chore: Chore) {
@@ -80,7 +106,9 @@ fn Garden.move_water(edit self) {
   for edit leaf in @leaves { @drops.append(leaf.step(edit @ledger, edit @rng)) }
   @move_drops()
   for seep in @soil.step(@weather.sun, edit @rng) { @evaporate(seep.speck, seep.at()) }
-  if @pot.step() is some(speck) { @evaporate(speck, shelter.pot_mouth) }
+  for speck in @pot.step(is_drying: @is_withering) {
+    @evaporate(speck, shelter.pot_mouth + vec2(between(edit @rng, -5, 5), 1))
+  }
 }
 
 pub fn Garden.run_for(edit self, seconds: Int) {

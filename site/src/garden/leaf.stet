@@ -8,6 +8,7 @@ import ./bead { Bead, merged }
 import ./blade { Blade, Midrib, Pose, most_tilt, shortest_trim }
 import ./clipping { Clipping }
 import ./drop { Drop }
+import ./plant { crown }
 import ./space { approach, between, step_seconds }
 
 // A drop is caught within this distance of the midrib.
@@ -34,11 +35,30 @@ pub type Leaf {
   pub readonly spring: Spring = Spring(),
   pub readonly beads: List<Bead> = [],
   pub readonly usual_landing: F32 = 9,
+  full_grown: Blade,
   healing: F32 = 0,
 }
 
 pub fn Leaf.new(id: LeafId, blade: Blade) -> Leaf {
-  Leaf { id, blade, aim: blade.pose, midrib: blade.midrib() }
+  Leaf { id, blade, full_grown: blade, aim: blade.pose, midrib: blade.midrib() }
+}
+
+// ## Growing and withering
+
+// Scales the leaf and its stalk about the plant's crown, where 1 is full size.
+pub fn Leaf.grow_to(edit self, size: F32) {
+  @blade.base = @full_grown.base.mix(crown, 1 - size)
+  @blade.full_length = @full_grown.full_length * max(size, 0.05)
+}
+
+pub fn Leaf.shake_dry(edit self, edit ledger: Ledger, edit rng: Rng) -> List<Drop> {
+  var spilled = List<Drop>(), beads = replace(edit @beads, [])
+  for edit bead in beads {
+    everything = Spill { count: bead.specks.size, velocity: Vec2.zero(), scatter: 8 }
+    spilled.append(@shed(edit bead, everything, edit ledger, edit rng))
+  }
+
+  spilled
 }
 
 // ## Turning and trimming
@@ -83,7 +103,7 @@ pub fn Leaf.receive(edit self, drop: Drop, along: F32, edit ledger: Ledger, edit
   strays = @blade.surface == :wettable and rng.chance(0.12)
   @beads.push(Bead {
     specks: [drop.speck],
-    along: along.clamp(0.5, @midrib.length - 0.5),
+    along: along.clamp(@midrib.length * 0.02, @midrib.length * 0.98),
     speed: drop.velocity.dot(@midrib.heading_at(along)) * 0.3,
     motion: if strays { :hanging } else { :rolling },
   })
@@ -101,11 +121,10 @@ pub fn Leaf.step(edit self, edit ledger: Ledger, edit rng: Rng) -> List<Drop> {
   for edit bead in beads {
     bead.slide(@midrib, @blade.surface)
     if @spill_from(edit bead, before) is some(spill) {
-      spilled.append(@shed(edit bead, spill, edit rng))
+      spilled.append(@shed(edit bead, spill, edit ledger, edit rng))
     }
   }
 
-  for drop in spilled { ledger.leave(drop.speck, @id) }
   beads.retain(bead => not bead.specks.is_empty())
   @beads = merged(beads)
   spilled
@@ -186,9 +205,16 @@ fn Leaf.flick(self, bead: Bead, throw: Vec2) -> Spill {
   Spill { count: bead.specks.size, velocity: heading * speed * 0.85, scatter: speed * 0.2 }
 }
 
-fn Leaf.shed(self, edit bead: Bead, spill: Spill, edit rng: Rng) -> List<Drop> {
+fn Leaf.shed(
+  self,
+  edit bead: Bead,
+  spill: Spill,
+  edit ledger: Ledger,
+  edit rng: Rng,
+) -> List<Drop> {
   var drops = List<Drop>()
   while drops.size < spill.count and bead.specks.pop() is some(speck) {
+    ledger.leave(speck, @id)
     stray = shading.direction(between(edit rng, 0, math.tau)) * between(edit rng, 0, 1).sqrt()
     velocity = spill.velocity + stray * spill.scatter
     drops.push(Drop { speck, at: bead.at(@midrib) + stray * 0.6, velocity, source: @id })

@@ -1,6 +1,9 @@
-// The flower in the pot, which begins as a wilted seedling.
+// The flowers, each of which begins as a wilted seedling in the pot.
 import math { pi, tau }
 import shading { Rgb, Vec2, direction, mix, smoothstep, sqrt, srgb, vec2 }
+import ../garden/pot { Pot }
+import ../garden/shelter { pot_mouth }
+import ../garden/space { ground }
 import ./shapes { Shape, disc, glow, oval, stroke }
 
 const wilted_color = srgb(0xa88c50)
@@ -20,8 +23,26 @@ const all_species: [Species; _] = [
 
 const stem_pieces = 12
 
+// The flower bed has room for the latest flowers, at these distances from the garden's left side.
+const beds: [F32; _] = [12, 124, 30, 96, 4, 48, 110, 21, 86, 39, 131, 57]
+
+// The flower in the pot, and those that have been planted out.
+pub fn shapes_of(pot: Pot) -> List<Shape> {
+  var all = flower(pot_mouth, pot.growth, pot.planted_out)
+  for variety in max(pot.planted_out - beds.size, 0)..pot.planted_out {
+    settled = if variety == pot.planted_out - 1 { smoothstep(0, 1, pot.settled) } else { 1 }
+    leap = vec2(0, settled * (settled - 1) * 70)
+    root = pot_mouth.mix(vec2(beds[variety % beds.size], ground), settled) + leap
+    for part in flower(Vec2.zero(), 1, variety) {
+      all.push(part.placed(root, mix(1, 0.58, settled)))
+    }
+  }
+
+  all
+}
+
 // `growth` runs from 0 to 1. Each `variety` is a different flower, until they come round again.
-pub fn shapes_of(root: Vec2, growth: F32, variety: Size) -> List<Shape> {
+fn flower(root: Vec2, growth: F32, variety: Size) -> List<Shape> {
   vigor = smoothstep(0, 0.35, growth)
   green = wilted_color.mix(fresh_color, vigor)
   var stem = List<Shape>(), at = root

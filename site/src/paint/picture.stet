@@ -3,7 +3,6 @@ import browser
 import graphics { Frame, RenderPass }
 import shading { black, transparent }
 import ../garden/garden { Garden }
-import ../garden/shelter { pot_mouth }
 import ../hand { Hand }
 import ./backdrop
 import ./flower
@@ -50,8 +49,12 @@ pub fn draw(garden: Garden, hand: Hand, canvas: HTMLCanvasElement) {
 fn draw_behind_water(edit pass: RenderPass, garden: Garden, hand: Hand, light: Light) {
   pass.fill(pixel => backdrop.color_at(pixel.position_2d(), light))
   shapes.draw(edit pass, scenery, light)
-  shapes.draw(edit pass, garden.leaves.flat_map(stalks.shapes_of), light)
-  shapes.draw(edit pass, flower.shapes_of(pot_mouth, garden.pot.growth, 0), light)
+  shapes.draw(
+    edit pass,
+    garden.leaves.flat_map(leaf => stalks.shapes_of(leaf, garden.stature)),
+    light,
+  )
+  shapes.draw(edit pass, flower.shapes_of(garden.pot), light)
   leaves.draw(edit pass, garden, hand, light)
   shapes.draw(edit pass, ribbons.shapes_of(garden, light.time), light)
 }

@@ -50,6 +50,11 @@ pub fn Shape.blending_to(self, end_color: Rgb) -> Shape { Shape { ..self, end_co
 pub fn Shape.faded(self, opacity: F32) -> Shape { Shape { ..self, opacity } }
 pub fn Shape.flat(self) -> Shape { Shape { ..self, relief: 0 } }
 
+// Scales a shape about the origin, and then moves it.
+pub fn Shape.placed(self, at: Vec2, scale: F32) -> Shape {
+  Shape { ..self, from: at + @from * scale, to: at + @to * scale, radii: @radii * scale }
+}
+
 // Later shapes cover earlier ones.
 pub fn draw(edit pass: RenderPass, shapes: [Shape], light: Light) {
   pass.draw_quads(

@@ -10,7 +10,7 @@ const joint_color = srgb(0x8fbf6a)
 
 const pieces = 22
 
-pub fn shapes_of(leaf: Leaf) -> List<Shape> {
+pub fn shapes_of(leaf: Leaf, stature: F32) -> List<Shape> {
   base = leaf.blade.base
   tone = 0.65 + shading.random(leaf.id) * 0.35
   stalk = List.filled_by(pieces, k => {
@@ -20,7 +20,8 @@ pub fn shapes_of(leaf: Leaf) -> List<Shape> {
       .blending_to(color_at(to) * tone)
   })
 
-  tendril(point_at(base, 0.55 + tone * 0.2), sign(base.x - crown.x))
+  shoot = point_at(base, 0.55 + tone * 0.2)
+  tendril(sign(base.x - crown.x)).map(piece => piece.placed(shoot, stature))
     + stalk
     + [disc(base, 0.7, joint_color)]
 }
@@ -38,8 +39,8 @@ fn point_at(base: Vec2, share: F32) -> Vec2 {
 }
 
 // A shoot that curls ever more tightly, to the right if `side` is 1 and to the left if it's -1.
-fn tendril(start: Vec2, side: F32) -> List<Shape> {
-  var curl = List<Shape>(), at = start
+fn tendril(side: F32) -> List<Shape> {
+  var curl = List<Shape>(), at = Vec2.zero()
   for k in 0..20 {
     share = F32(k) / 20
     next = at + direction(share * share * 9 - 0.9) * vec2(side, 1) * mix(0.9, 0.25, share)

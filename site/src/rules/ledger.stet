@@ -158,14 +158,16 @@ pub fn Ledger.evaporate(edit self, id: SpeckId) {
   @specks[id] = Speck {}
 }
 
-// A new plant's leaves take over the old ones' ids, but mustn't take over their credit.
-pub fn Ledger.forget_routes(edit self) {
+// A new plant's leaves take over the old ones' ids, but mustn't take over their credit or be
+// bent by their catches.
+pub fn Ledger.forget_plant(edit self) {
   claim every id in 0..speck_count {
     @specks[id].place == (old @specks)[id].place and @specks[id].route.is_empty()
   }
 
-  claim @chains.is_empty() and @caught == old @caught
+  claim @chains.is_empty() and every count in @caught { count == 0 }
 
   @specks = @specks.map(speck => Speck { place: speck.place })
   @chains = []
+  @caught = List.filled(leaf_count, 0)
 }
