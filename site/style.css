@@ -27,3 +27,42 @@ main > footer > :is(.toolbar, dialog) { pointer-events: auto; }
 
 .toolbar { display: flex; gap: 0.2rem; align-items: center; padding: 0.3rem; }
 .toolbar [aria-pressed="true"] { color: #ffd75e; }
+.toolbar label { margin: 0 0.5rem; white-space: nowrap; }
+
+.advice { flex: 0 1 25rem; margin: 0; color: #f3e3c8; font: italic 1.05rem var(--font-heading); }
+
+.panel { position: fixed; top: 0.75rem; padding: 0.6rem 0.9rem; font-size: 0.85rem; pointer-events: none; }
+.panel :is(dl, ol, p) { margin: 0.25rem 0 0; padding: 0; font-variant-numeric: tabular-nums; }
+.panel h1 { margin: 0; color: #bdf0cf; font-size: 1.5rem; font-style: italic; }
+.panel h2 { margin: 0; color: #bdf0cf; font: italic bold 1.1rem var(--font-heading); }
+.panel dl { display: grid; grid-template-columns: auto 4.6rem; gap: 0 0.5rem; }
+.panel dt { color: #b9cfd4; font-size: inherit; }
+.panel dd { margin: 0; text-align: right; }
+
+header.panel { left: 0.75rem; }
+.flowers { display: flex; gap: 0.4rem; align-items: center; color: #ffd75e; }
+
+.chains { right: 0.75rem; min-width: 9rem; }
+.chains li { display: flex; gap: 0.75rem; align-items: center; justify-content: space-between; }
+.chains span { display: flex; }
+
+/* These are the colors of Dye, in garden/trails.stet. */
+.dye-rose { color: #ff5c8a; }
+.dye-amber { color: #ffb028; }
+.dye-violet { color: #b583ff; }
+.dye-lemon { color: #fff27a; }
+.dye-azure { color: #48b4ff; }
+.dye-coral { color: #ff7448; }
+
+@media (max-width: 60rem) {
+  .advice { flex-basis: 100%; text-align: center; font-size: 0.95rem; }
+  .toolbar { flex-wrap: wrap; justify-content: center; }
+}
+
+/* On a phone that's held sideways, the advice goes in the sky, since the soil has no room. */
+@media (max-height: 36rem) and (max-width: 60rem) {
+  .advice { position: fixed; inset: 0.1rem 11rem auto; text-shadow: 0 0 0.3rem black; }
+  .panel { font-size: 0.7rem; }
+  .panel h1 { font-size: 1.1rem; }
+  main > footer { bottom: 0.2rem; }
+}

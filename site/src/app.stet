@@ -4,6 +4,7 @@ import shading { Vec2, vec2 }
 import widgets/tooltips { Tooltips }
 import ./controls { Toolbar }
 import ./paint/light { camera }
+import ./panels { Chains, Summary }
 import ./play
 
 // Where the pointer is in the garden.
@@ -27,7 +28,12 @@ view Page() {
       on.pointerleave={play.send(:withdraw)}
       on.pointercancel={play.send(:withdraw)}
     ></canvas>
-    <footer><Toolbar/></footer>
+    <Summary report={play.figures}/>
+    <Chains rows={play.figures.chains}/>
+    <footer>
+      <p class="advice">{play.figures.advice}</p>
+      <Toolbar/>
+    </footer>
     if play.has_gpu == false {
       <p class="no-gpu" role="alert">"This page needs a browser that has WebGPU."</p>
     }

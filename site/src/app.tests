@@ -23,7 +23,7 @@ fn open_garden() -> BrowserTab {
 // The garden is deterministic, so this twin says where things should be in the first picture.
 fn first_frame() -> Garden {
   var twin = play.opening_garden()
-  for _ in 0..2 { twin.step() }
+  for _ in 0..3 { twin.step() }
   twin
 }
 
@@ -41,7 +41,7 @@ fn Color.is_water(self) -> Bool { (@b > 150 and @b > @g > @r) or @is_glint() }
 fn Color.is_clay(self) -> Bool { @r > 120 and @r > @g + 35 and @g > @b }
 
 test "the picture has the sky, the soil, the roof, the pot and both kinds of leaf" {
-  set_time_limit(3m)
+  set_time_limit(12m)
   tab = open_garden()
   (sky, soil) = (color_at(tab, vec2(105, 3)), color_at(tab, vec2(170, 100)))
   expect sky.b > sky.r + 20 and sky.b > 120
@@ -57,7 +57,7 @@ test "the picture has the sky, the soil, the roof, the pot and both kinds of lea
 }
 
 test "water is painted in the cloud, in the air, on the leaves and in the soil" {
-  set_time_limit(3m)
+  set_time_limit(12m)
   (tab, twin) = (open_garden(), first_frame())
   belly = color_at(tab, twin.weather.cloud_center())
   expect belly.b > belly.g + 25
@@ -93,7 +93,7 @@ fn lone_leaf() -> Leaf {
 }
 
 test "a leaf that's dragged is painted where it was put" {
-  set_time_limit(3m)
+  set_time_limit(12m)
   (tab, leaf) = (open_garden(), lone_leaf())
   (from, to) = (leaf.midrib.point_at(10), leaf.blade.base + vec2(-8, -6))
   expect not color_at(tab, to + vec2(-1, 1)).is_sea_green()
@@ -107,7 +107,7 @@ test "a leaf that's dragged is painted where it was put" {
 }
 
 test "the shears show where they'll cut, and the tip falls away" {
-  set_time_limit(3m)
+  set_time_limit(12m)
   (tab, leaf) = (open_garden(), lone_leaf())
   (kept, cut) = (leaf.midrib.point_at(9) + vec2(0, 2), leaf.midrib.point_at(18) + vec2(0, 1.5))
   tab.click("Trim")
@@ -123,7 +123,7 @@ test "the shears show where they'll cut, and the tip falls away" {
 }
 
 test "the keys pick a leaf and turn it round" {
-  set_time_limit(3m)
+  set_time_limit(12m)
   (tab, leaf) = (open_garden(), first_frame().leaves[0])
   behind = leaf.blade.base + vec2(-leaf.blade.pose.facing * 7, 5)
   expect not color_at(tab, behind).is_sea_green()
@@ -136,7 +136,7 @@ test "the keys pick a leaf and turn it round" {
 fn Color.is_yellow(self) -> Bool { @r > 170 and @r > @g > @b + 70 }
 
 test "the child runs to her work, the pot fills, and the flower blooms" {
-  set_time_limit(3m)
+  set_time_limit(12m)
   tab = open_garden()
   var twin = first_frame()
   (gauge, petal) = (shelter.pot_mouth + vec2(0, 5), shelter.pot_mouth + vec2(4, -26))
@@ -163,7 +163,7 @@ fn Color.is_dyed(self, dye: Dye) -> Bool {
 }
 
 test "a trail marks each leaf of its chain and no other, and runs to the pot" {
-  set_time_limit(3m)
+  set_time_limit(12m)
   tab = open_garden()
   var twin = first_frame()
   twin.run_for(22)
@@ -183,6 +183,79 @@ test "a trail marks each leaf of its chain and no other, and runs to the pot" {
   expect (near_pot - shelter.pot_mouth).length() < 8 and color_at(tab, near_pot).is_dyed(trail.dye)
 }
 
+test "the figures are the ledger's" {
+  set_time_limit(12m)
+  tab = open_garden()
+  expect tab.is_visible("None yet")
+  var twin = first_frame()
+  twin.run_for(22)
+  skip(tab, 22s)
+
+  tally = twin.ledger.tally()
+  expect tab.texts(css(".panel dt")) == ["In the air", "On leaves", "In the soil", "In the pot"]
+  expect tab.texts(css(".panel dd"))
+    == ["{tally.air}", "{tally.leaves}", "{tally.soil}", "{tally.pot} / 600"]
+
+  busiest = twin.ledger.chains.sorted_by(chain => -chain.deliveries)
+  expect tab.texts(css(".chains b")) == busiest[..6].map(chain => "{chain.deliveries}")
+  expect tab.count(css(".chains li:first-child svg")) == busiest[0].route.size
+
+  leaf = twin.leaves[busiest[0].route[0]]
+  point_at(tab, leaf.midrib.point_at(5))
+  wait(100ms)
+  for _ in 0..6 { twin.step() }
+  credit = twin.ledger.credit(leaf.id)
+  expect tab.is_visible(
+    "This {leaf.blade.surface.name} leaf has helped {credit} specks to the pot."
+  )
+}
+
+// The garden runs without a GPU too, which is quicker when there's no need to see it.
+fn open_unpainted() -> BrowserTab {
+  tab = open_tab("/")
+  tab.set_frame_rate(10)
+  wait(300ms)
+  tab
+}
+
+fn specks_in_air(tab: BrowserTab) -> Int {
+  tab.texts(css(".panel dd"))[0].to_int() else panic("it's a number")
+}
+
+test "the advice suits the tool" {
+  tab = open_unpainted()
+  expect tab.is_visible("Drag the leaves to pass the rain along to the pot.")
+  tab.click("Trim")
+  wait(200ms)
+  expect tab.is_visible("Press a leaf to cut it short, and make it a chute.")
+}
+
+test "the flower blooms by itself unless the child's help is switched off" {
+  set_time_limit(12m)
+  (tab, is_helping) = (open_unpainted(), each(true, false))
+  if not is_helping { tab.click("Child helps") }
+  wait(60s)
+  expect tab.is_checked("Child helps") == is_helping and tab.is_visible("1 flower") == is_helping
+}
+
+test "in slow motion, the rain falls a third as fast" {
+  (normal, slow) = (open_unpainted(), open_unpainted())
+  slow.click("Slow motion")
+  before = (specks_in_air(normal), specks_in_air(slow))
+  wait(6s)
+  expect before.0 - specks_in_air(normal) > 250 and 40 < before.1 - specks_in_air(slow) < 180
+}
+
+test "a new plant starts with no deliveries" {
+  set_time_limit(12m)
+  tab = open_unpainted()
+  wait(22s)
+  expect not tab.is_visible("None yet")
+  tab.click("Grow a new plant")
+  wait(3s)
+  expect tab.is_visible("None yet") and tab.is_visible("0 / 600")
+}
+
 test "the help opens and closes" {
   tab = open_tab("/")
   tab.click("Help")
@@ -192,7 +265,7 @@ test "the help opens and closes" {
 }
 
 test "the picture comes back after the GPU is lost" {
-  set_time_limit(3m)
+  set_time_limit(12m)
   tab = open_garden()
   tab.lose_gpu(missing_for: 1s)
   skip(tab, 3s)

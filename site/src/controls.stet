@@ -49,6 +49,15 @@ pub view Toolbar() {
         <Icon name={icons.scissors}/>"Trim"
       </button>
     </div>
+    <label data-tip="She tends the plant when you leave it alone">
+      <input
+        type="checkbox"
+        role="switch"
+        checked={play.figures.child_helps}
+        on.change={play.send(:toggle_help)}
+      />
+      "Child helps"
+    </label>
     <IconButton label="Start a shower" on.click={play.send(:call_rain)}>
       <Icon name={icons.cloud_rain}/>
     </IconButton>
@@ -84,6 +93,7 @@ view Help() {
         "Water races off the glossy, waxy leaves. It clings to the scalloped, wettable ones, and "
         "drips from underneath."
       </p>
+      <p>"Each colored trail is a chain of leaves that has brought water to the pot."</p>
       <shortcuts.Sheet commands={commands}/>
       <button class="primary" on.click={@shows_help = false}>"Back to the garden"</button>
     </div>

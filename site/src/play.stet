@@ -6,9 +6,11 @@ import ./garden/garden { Garden }
 import ./garden/space { step_seconds }
 import ./hand { Gesture, Hand }
 import ./paint/picture
+import ./report { Report }
 
 pub var has_gpu: Bool? = none
 pub var player = Hand()
+pub var figures = Report {}
 pub var is_slow = false
 
 var screen: HTMLCanvasElement? = none
@@ -55,6 +57,7 @@ task run {
       unspent -= step_seconds
     }
 
+    @figures = Report.of(garden, @player.tool, @player.leaf)
     if @has_gpu == true and @screen is some(canvas) {
       graphics.resize_to_display(canvas)
       picture.draw(garden, @player, canvas)

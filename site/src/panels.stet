@@ -1,0 +1,41 @@
+// The title, the count of the water, and the key to the trails.
+import icons { Icon }
+import ./garden/pot { thirst }
+import ./report { ChainRow, Report }
+
+pub view Summary(report: Report) {
+  <header class="panel glass">
+    <h1>"Leaf to Leaf"</h1>
+    <dl aria-label="Specks of water">
+      <dt>"In the air"</dt><dd>{report.tally.air}</dd>
+      <dt>"On leaves"</dt><dd>{report.tally.leaves}</dd>
+      <dt>"In the soil"</dt><dd>{report.tally.soil}</dd>
+      <dt>"In the pot"</dt><dd>"{report.tally.pot} / {thirst}"</dd>
+    </dl>
+    if report.flowers > 0 {
+      <p class="flowers">
+        <Icon name={icons.flower}/>{report.flowers.with_noun("flower", "flowers")}
+      </p>
+    }
+  </header>
+}
+
+pub view Chains(rows: [ChainRow]) {
+  <section class="panel glass chains">
+    <h2>"Deliveries"</h2>
+    if rows.is_empty() { <p>"None yet"</p> }
+    <ol>
+      for row in rows {
+        <li class="dye-{row.dye.name}">
+          <span
+            role="img"
+            aria-label="{row.dye.name} trail, {row.leaves.with_noun("leaf", "leaves")}"
+          >
+            for k in 0..row.leaves key k { <Icon name={icons.leaf}/> }
+          </span>
+          <b>{row.deliveries}</b>
+        </li>
+      }
+    </ol>
+  </section>
+}
