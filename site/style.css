@@ -47,12 +47,12 @@ header.panel { left: 0.75rem; }
 .chains span { display: flex; }
 
 /* These are the colors of Dye, in garden/trails.stet. */
-.dye-rose { color: #ff5c8a; }
+.dye-rose { color: #ff5cb8; }
 .dye-amber { color: #ffb028; }
 .dye-violet { color: #b583ff; }
 .dye-lemon { color: #fff27a; }
 .dye-azure { color: #48b4ff; }
-.dye-coral { color: #ff7448; }
+.dye-coral { color: #ff5a40; }
 
 @media (max-width: 60rem) {
   .advice { flex-basis: 100%; text-align: center; font-size: 0.95rem; }

@@ -1,10 +1,12 @@
 import shading { Vec2, vec2 }
 import test_tabs { BrowserTab, css, open_blank_tab, open_tab, wait }
+import ./garden/forecast
 import ./garden/garden { Garden }
 import ./garden/leaf { Leaf }
 import ./garden/shelter
 import ./garden/trails { Dye }
 import ./paint/ribbons
+import ./paint/visitors
 
 with test_tabs
 
@@ -48,6 +50,8 @@ test "the picture has the sky, the soil, the roof, the pot and both kinds of lea
   expect 100 > soil.r > soil.g
   expect color_at(tab, shelter.eave + vec2(1.5, 0.3)).is_clay()
   expect color_at(tab, shelter.pot_mouth + vec2(3, 1)).is_clay()
+  stalk = color_at(tab, lone_leaf().blade.base - vec2(2, 0))
+  expect stalk.g > stalk.b + 30 and stalk.g > stalk.r + 30
   for leaf in first_frame().leaves {
     is_behind_child = (leaf.midrib.point_at(6) - vec2(first_frame().child.x, 82)).length() < 6
     along: F32 = if is_behind_child { 14 } else { 6 }
@@ -166,8 +170,8 @@ test "a trail marks each leaf of its chain and no other, and runs to the pot" {
   set_time_limit(12m)
   tab = open_garden()
   var twin = first_frame()
-  twin.run_for(22)
-  skip(tab, 22s)
+  twin.run_for(20)
+  skip(tab, 20s)
 
   // The last trail is painted over the others.
   trail = twin.trails.shown.last() else panic("there have been deliveries")
@@ -179,8 +183,58 @@ test "a trail marks each leaf of its chain and no other, and runs to the pot" {
   }
 
   path = ribbons.path_through(route.map(id => twin.leaves[id].midrib), trail.dye)
-  near_pot = path.last_where(at => at.y < shelter.pot_mouth.y - 2) else panic("it starts high up")
+  uncovered = path.filter(at => twin.drops.all(drop => (drop.at - at).length() > 1.5))
+  near_pot =
+    uncovered.last_where(at => at.y < shelter.pot_mouth.y - 2) else panic("it starts high up")
   expect (near_pot - shelter.pot_mouth).length() < 8 and color_at(tab, near_pot).is_dyed(trail.dye)
+}
+
+fn Color.brightness(self) -> Int { @r + @g + @b }
+
+test "after a shower there's a sun, a rainbow, a butterfly and rising mist" {
+  set_time_limit(12m)
+  tab = open_garden()
+  (sun, red_band) = (vec2(126, 15), vec2(30, 24))
+  expect color_at(tab, sun).brightness() < 650
+  expect color_at(tab, red_band).r < color_at(tab, red_band).g
+  var twin = first_frame()
+  twin.run_for(19)
+  skip(tab, 19s)
+  expect color_at(tab, sun).brightness() > 720
+  expect color_at(tab, red_band).r > color_at(tab, red_band).g
+
+  wing = visitors.butterfly_place(0, F32(twin.seconds)) + vec2(0.45, -0.7)
+  expect color_at(tab, wing).is_clay()
+
+  // The trees behind these are dark.
+  low_mist = twin.weather.mist.filter(wisp => 82 < wisp.at.y < 90)
+  for wisp in low_mist[..5] { expect color_at(tab, wisp.at).b > 90 }
+}
+
+test "by night there's a moon, a lantern and fireflies, and the first flower is in its bed" {
+  set_time_limit(12m)
+  tab = open_garden()
+  (lantern, petal) = (vec2(164, 55.7), vec2(10.5, 83.5))
+  expect not color_at(tab, lantern).is_yellow() and not color_at(tab, petal).is_lime()
+  skip(tab, 150s)
+  expect color_at(tab, vec2(108, 20)).brightness() < 260
+  expect color_at(tab, vec2(131, 15.5)).brightness() > 650
+  expect color_at(tab, lantern).is_yellow()
+  expect color_at(tab, petal).r > color_at(tab, petal).b + 60
+
+  fireflies = List.filled_by(8, k => color_at(tab, visitors.firefly_place(k, 156.05)))
+  expect fireflies.any(seen => seen.is_lime() and seen.g > 220)
+}
+
+test "a dotted guide shows where the chosen leaf's water will go" {
+  set_time_limit(12m)
+  (tab, leaf) = (open_garden(), lone_leaf())
+  path = forecast.flight(forecast.spills(leaf, leaf.aim)[0], first_frame().leaves).path
+  stretch = path[10..15]
+  expect stretch.all(at => color_at(tab, at).brightness() < 400)
+  point_at(tab, leaf.midrib.middle())
+  wait(34ms)
+  expect stretch.any(at => color_at(tab, at).brightness() > 500)
 }
 
 test "the figures are the ledger's" {

@@ -91,7 +91,7 @@ fn Child.move_toward(edit self, goal: Vec2?) {
   @pace = approach(@pace, if abs(distance) > 7 { distance.sign() * running_speed } else { 0 }, 110)
   @x += @pace * step_seconds
 
-  at_rest = vec2(@x + 7, ground - 22)
+  at_rest = vec2(@x + (if @pace < -1 { -7 } else { 7 }), ground - 22)
   wanted = if goal is some(place) and abs(distance) < 16 { place } else { at_rest }
   @pole_tip = (@pole_tip + vec2(@pace * step_seconds, 0)).mix(wanted, 0.09)
 }

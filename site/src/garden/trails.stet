@@ -4,12 +4,12 @@ import ../rules/ledger { Chain }
 import ./space { approach }
 
 pub table Dye | hex: u32 {
-  rose        | 0xff5c8a
+  rose        | 0xff5cb8
   amber       | 0xffb028
   violet      | 0xb583ff
   lemon       | 0xfff27a
   azure       | 0x48b4ff
-  coral       | 0xff7448
+  coral       | 0xff5a40
 }
 
 // `chain` is a position in the ledger's chains. `unrolled` goes from 0 to 1 as a new trail appears,

@@ -84,7 +84,7 @@ fn hat(stance: Stance) -> List<Shape> {
 }
 
 fn pole_and_arm(stance: Stance, tip: Vec2) -> List<Shape> {
-  fist = stance.hips + vec2(3.6, -4.6)
+  fist = stance.at(3.6, -4.6)
   toward = (tip - fist).normalize_or_zero()
   fork = tip - toward * 1.4
   knots = List.filled_by(((tip - fist).length() / 5).to_int_clamped(0, 20), k => {
@@ -95,7 +95,7 @@ fn pole_and_arm(stance: Stance, tip: Vec2) -> List<Shape> {
     stroke(fist - toward * 4, fork, 0.28, bamboo_color).tapering_to(0.2),
     stroke(fork, tip + toward.perpendicular() * 0.9, 0.18, bamboo_color),
     stroke(fork, tip - toward.perpendicular() * 0.9, 0.18, bamboo_color),
-    stroke(stance.at(-0.2, -5.2), fist - vec2(0.9, 0), 0.75, coat_color * 0.72),
+    stroke(stance.at(-0.2, -5.2), stance.at(2.7, -4.6), 0.75, coat_color * 0.72),
     disc(fist, 0.65, skin_color),
   ] + knots
 }

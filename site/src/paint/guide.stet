@@ -17,7 +17,7 @@ pub fn shapes_of(garden: Garden, hand: Hand) -> List<Shape> {
   for k in 0..poured.size by 3 {
     path = forecast.flight(poured[k], garden.leaves).path
     for step in march..path.size by steps_between_dots {
-      dots.push(disc(path[step], 0.22, white).flat().faded(0.75))
+      dots.push(disc(path[step], 0.22, white).luminous().faded(0.75))
     }
   }
 

@@ -2,12 +2,14 @@
 import shading { Rgb, Vec2, black, random, srgb, vec2 }
 import ../garden/shelter { eave, pot_mouth, pot_radius, roof_end, roof_height }
 import ../garden/space { ground }
-import ./shapes { Shape, oval, slab, stroke }
+import ./shapes { Shape, glow, oval, slab, stroke }
 
 const plank_color = srgb(0x4a3a3a)
 const beam_color = srgb(0x8a6244)
 const tile_color = srgb(0xb8503c)
 const water_color = srgb(0x60bcf8)
+const flame_color = srgb(0xffc868)
+const iron_color = srgb(0x707880)
 const clay_color = srgb(0xd9834f)
 
 pub fn shelter_shapes() -> List<Shape> { wall() + frame() + tiles() }
@@ -42,6 +44,18 @@ fn tiles() -> List<Shape> {
       .tapering_to(0.85)
       .blending_to(color * 0.55)
   })
+}
+
+pub fn lantern(night: F32) -> List<Shape> {
+  hook = under_roof(roof_end - 11, 3)
+  (top, flame, bottom) = (hook + vec2(0, 7), hook + vec2(0, 9), hook + vec2(0, 11))
+  [
+    glow(flame + vec2(-2, 5), 26, flame_color).faded(night * 0.2),
+    stroke(hook, top, 0.12, iron_color),
+    slab(top, bottom, 1.6, flame_color * (0.12 + night * 1.3)).tapering_to(1.2).luminous(),
+    slab(top - vec2(0, 1.2), top, 0.5, iron_color).tapering_to(2.1),
+    slab(bottom, bottom + vec2(0, 0.6), 1.5, iron_color),
+  ]
 }
 
 // A glass gauge in the pot's side shows how full it is.

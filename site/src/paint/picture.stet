@@ -16,6 +16,7 @@ import ./ribbons
 import ./shapes { Shape }
 import ./stalks
 import ./vapor
+import ./visitors
 import ./water
 
 const scenery = meadow.wild_flowers() + lean_to.shelter_shapes() + meadow.grass()
@@ -23,11 +24,7 @@ const scenery = meadow.wild_flowers() + lean_to.shelter_shapes() + meadow.grass(
 pub fn draw(garden: Garden, hand: Hand, canvas: HTMLCanvasElement) {
   var frame = Frame.new(canvas)
   view = camera(F32(frame.width) / F32(frame.height))
-  light = Light {
-    time: F32(garden.seconds),
-    pixel: view.size.y / F32(frame.height),
-    sun: garden.weather.sun,
-  }
+  light = Light(garden.seconds, sun: garden.weather.sun, pixel: view.size.y / F32(frame.height))
 
   scene = frame.render_to_texture(frame.width, frame.height, transparent, (edit pass) => {
     pass.camera = view
@@ -48,7 +45,7 @@ pub fn draw(garden: Garden, hand: Hand, canvas: HTMLCanvasElement) {
 
 fn draw_behind_water(edit pass: RenderPass, garden: Garden, hand: Hand, light: Light) {
   pass.fill(pixel => backdrop.color_at(pixel.position_2d(), light))
-  shapes.draw(edit pass, scenery, light)
+  shapes.draw(edit pass, scenery + lean_to.lantern(light.night), light)
   shapes.draw(
     edit pass,
     garden.leaves.flat_map(leaf => stalks.shapes_of(leaf, garden.stature)),
@@ -63,6 +60,8 @@ fn foreground(garden: Garden, hand: Hand, light: Light) -> List<Shape> {
   vapor.damp(garden.soil)
     + vapor.mist(garden.weather)
     + vapor.cloud(garden.weather, light)
+    + visitors.butterflies(garden.pot.planted_out, light)
+    + visitors.fireflies(light)
     + guide.shapes_of(garden, hand)
     + lean_to.pot_shapes(garden.pot.fullness())
     + gardener.shapes_of(garden.child, garden.pot.is_in_bloom(), light.time)

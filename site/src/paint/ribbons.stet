@@ -71,14 +71,16 @@ fn ribbon(path: [Vec2], trail: Trail, time: F32) -> List<Shape> {
   for k in reverse first..path.size {
     to_go += (path[k] - path[k - 1]).length()
     pulse = smoothstep(0.6, 1, sin(to_go * 0.16 + time * 3.5 + F32(Int(trail.dye)) * 0.5))
-    lit = color * (0.85 + trail.flash * 0.15 + pulse * 0.25)
-    pieces.push(stroke(path[k - 1], path[k], 0.17 + trail.flash * 0.04 + pulse * 0.1, lit).flat())
+    lit = color * (0.75 + trail.flash * 0.15 + pulse * 0.25)
+    pieces.push(
+      stroke(path[k - 1], path[k], 0.17 + trail.flash * 0.04 + pulse * 0.1, lit).luminous()
+    )
   }
 
   pieces
 }
 
 fn stud(leaf: Leaf, trail: Trail) -> List<Shape> {
-  (at, color) = (stud_place(leaf.midrib, trail.dye), srgb(trail.dye.hex) * 1.2)
-  [glow(at, 3.5, color).faded(trail.flash * 0.5), disc(at, 0.55 * trail.unrolled, color).flat()]
+  (at, color) = (stud_place(leaf.midrib, trail.dye), srgb(trail.dye.hex))
+  [glow(at, 3.5, color).faded(trail.flash * 0.5), disc(at, 0.55 * trail.unrolled, color).luminous()]
 }

@@ -17,6 +17,7 @@ pub type Shape {
   end_color: Rgb,
   opacity: F32 = 1,
   relief: F32 = 0.3,
+  is_luminous: Bool = false,
 }
 
 // A line with round ends.
@@ -39,7 +40,7 @@ pub fn disc(center: Vec2, radius: F32, color: Rgb) -> Shape {
 
 // A disc that fades away from its center.
 pub fn glow(center: Vec2, radius: F32, color: Rgb) -> Shape {
-  Shape { ..disc(center, radius, color), form: :glow, relief: 0 }
+  Shape { ..disc(center, radius, color).luminous(), form: :glow }
 }
 
 pub fn Shape.tapering_to(self, radius: F32) -> Shape {
@@ -49,6 +50,9 @@ pub fn Shape.tapering_to(self, radius: F32) -> Shape {
 pub fn Shape.blending_to(self, end_color: Rgb) -> Shape { Shape { ..self, end_color } }
 pub fn Shape.faded(self, opacity: F32) -> Shape { Shape { ..self, opacity } }
 pub fn Shape.flat(self) -> Shape { Shape { ..self, relief: 0 } }
+
+// A luminous shape keeps its own color after dark.
+pub fn Shape.luminous(self) -> Shape { Shape { ..self, relief: 0, is_luminous: true } }
 
 // Scales a shape about the origin, and then moves it.
 pub fn Shape.placed(self, at: Vec2, scale: F32) -> Shape {
@@ -93,7 +97,8 @@ fn Shape.color_at(self, at: Vec2, light: Light) -> Rgba {
   // A long shape is shaded only across its width, so that a chain of them shows no seams.
   bulge = if length < 0.01 { outward } else { @axis().perpendicular() * -across }
   shade = 1 + @relief * bulge.dot(vec2(0.6, -0.8)) / radius
-  light.on(@color.mix(@end_color, share) * shade).with_alpha(cover * @opacity)
+  color = @color.mix(@end_color, share) * shade
+  (if @is_luminous { color } else { light.on(color) }).with_alpha(cover * @opacity)
 }
 
 // This is only accurate near the edge, which is where it's needed.

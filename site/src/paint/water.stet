@@ -75,7 +75,7 @@ pub fn over_scene(pixel: Fragment, scene: Texture, field: Texture, light: Light)
   slope = here.rg() / here.a
   beyond = scene.sample(pixel.uv - slope * 0.008).rgb()
   gathered = smoothstep(-0.9, 1, slope.dot(vec2(-0.35, 0.95)))
-  body = beyond.mix(light.on(deep.mix(shallow, gathered)), 0.72)
+  body = beyond.mix(deep.mix(shallow, gathered) * (1 - light.night * 0.35), 0.72)
   rim = smoothstep(0.72, 1.05, slope.length()) * 0.4
   glint = smoothstep(0.3, 0.16, ((slope - vec2(0.3, -0.48)) * vec2(0.8, 1.2)).length())
   dry.mix(body.mix(shallow, rim).mix(white, glint * 0.9), cover)
