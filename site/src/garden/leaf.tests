@@ -1,3 +1,4 @@
+import shading { Vec2, vec2 }
 import ./blade { Pose, Surface }
 
 // One leaf by itself, and all that it has spilled.
@@ -70,7 +71,7 @@ test "water creeps round a wettable leaf's edge, and drips from beneath it" {
 
   bench.add(20, count: 5)
   bench.run(900)
-  expect bench.spilled.size >= drip_size - 1
+  expect bench.spilled.size >= spill.drip_size - 1
   expect bench.spilled.all(drop => drop.velocity.x.abs() <= 1)
 }
 
