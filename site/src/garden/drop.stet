@@ -20,8 +20,8 @@ pub fn Drop.fly(edit self) {
   was_beside_pot = @at.y > pot_mouth.y and not @is_in_pot()
   @at += @velocity * step_seconds
 
-  if was_above_roof and eave.x <= @at.x <= roof_end and @at.y > roof_height(@at.x) {
-    @slide_down_roof()
+  if eave.x <= @at.x <= roof_end and was_above_roof != (@at.y <= roof_height(@at.x)) {
+    if was_above_roof { @slide_down_roof() } else { @drop_from_rafters() }
   }
 
   if was_beside_pot and @is_in_pot() { @glance_off_pot() }
@@ -31,6 +31,11 @@ fn Drop.slide_down_roof(edit self) {
   downhill = -vec2(1, roof_slope).normalize_or_zero()
   @velocity = downhill * @velocity.dot(downhill) * 0.95
   @at.y = roof_height(@at.x)
+}
+
+fn Drop.drop_from_rafters(edit self) {
+  @at.y = roof_height(@at.x) + 0.1
+  @velocity = Vec2.zero()
 }
 
 fn Drop.glance_off_pot(edit self) {

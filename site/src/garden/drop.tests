@@ -16,3 +16,7 @@ test "a drop gets into the pot by its mouth, and not through its side" {
   expect thrown(pot_mouth - vec2(10, 8), vec2(20, 0)).is_in_pot()
   expect not thrown(pot_mouth - vec2(8, -1), vec2(30, 0)).is_in_pot()
 }
+
+test "a drop that's flicked up under the roof doesn't pass through it" {
+  expect thrown(pot_mouth - vec2(0, 30), vec2(0, -50)).is_in_pot()
+}

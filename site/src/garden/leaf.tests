@@ -97,3 +97,11 @@ test "a pool that's too wide for its leaf slops over the side" {
   bench.run(30)
   expect bench.spilled.size == 10
 }
+
+test "a pool on the part that's cut off falls from where it was" {
+  var bench = Bench(:waxy)
+  bench.add(18, count: 12)
+  _ = bench.leaf.trim(0.4)
+  bench.run(1)
+  expect bench.spilled.size == 12 and bench.spilled.all(drop => drop.at.x > 66)
+}
