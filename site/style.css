@@ -59,6 +59,10 @@ header.panel { left: 0.75rem; }
   .toolbar { flex-wrap: wrap; justify-content: center; }
 }
 
+@media (max-width: 30rem) {
+  .toolbar label { flex-basis: 40%; }
+}
+
 /* On a phone that's held sideways, the advice goes in the sky, since the soil has no room. */
 @media (max-height: 36rem) and (max-width: 60rem) {
   .advice { position: fixed; inset: 0.1rem 11rem auto; text-shadow: 0 0 0.3rem black; }

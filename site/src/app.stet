@@ -3,6 +3,7 @@ import browser
 import shading { Vec2, vec2 }
 import widgets/tooltips { Tooltips }
 import ./controls { Toolbar }
+import ./hand { Gesture }
 import ./paint/light { camera }
 import ./panels { Chains, Summary }
 import ./play
@@ -14,6 +15,23 @@ fn place_of(event: PointerEvent) -> Vec2 {
   shown.top_left + vec2(F32(event.x), F32(event.y)) / size * shown.size
 }
 
+// Only the finger that pressed first is followed, or a leaf would jump between two.
+var pressing: Int? = none
+
+fn is_followed(event: PointerEvent) -> Bool { @pressing is none or @pressing == event.id }
+
+fn press(event: PointerEvent) {
+  if event.button != 0 or not is_followed(event) { return }
+  @pressing = event.id
+  play.send(:press(place_of(event)))
+}
+
+fn let_go(event: PointerEvent, gesture: Gesture) {
+  if not is_followed(event) { return }
+  @pressing = none
+  play.send(gesture)
+}
+
 view Page() {
   <main class="dark" on.keydown={controls.press_key(event)}>
     <canvas
@@ -22,11 +40,11 @@ view Page() {
       class="tool-{play.player.tool.name}"
       class.over-leaf={play.player.pointing_along is not none}
       on.mount={play.paint_on(element)}
-      on.pointerdown={if event.button == 0 { play.send(:press(place_of(event))) }}
-      on.pointermove={play.send(:move(place_of(event)))}
-      on.pointerup={play.send(:release)}
-      on.pointerleave={play.send(:withdraw)}
-      on.pointercancel={play.send(:withdraw)}
+      on.pointerdown={press(event)}
+      on.pointermove={if is_followed(event) { play.send(:move(place_of(event))) }}
+      on.pointerup={let_go(event, :release)}
+      on.pointerleave={let_go(event, :withdraw)}
+      on.pointercancel={let_go(event, :withdraw)}
     ></canvas>
     <Summary report={play.figures}/>
     <Chains rows={play.figures.chains}/>

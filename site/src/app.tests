@@ -310,6 +310,29 @@ test "a new plant starts with no deliveries" {
   expect tab.is_visible("None yet") and tab.is_visible("0 / 600")
 }
 
+test "on a phone, a finger finds the leaf that's painted under it" {
+  set_time_limit(12m)
+  tab = open_blank_tab()
+  tab.add_gpu()
+  tab.add_touch_screen()
+  tab.resize(352, 720)
+  tab.visit("/")
+  wait(50ms)
+
+  // There are two pixels to a unit, and 72% of the spare 500 are above the garden.
+  at = ((lone_leaf().midrib.point_at(9) + vec2(0, 2)) * 2 + vec2(0, 360)).to_f64()
+  seen = tab.color_at(css("canvas"), at.x, at.y)
+  expect Color { r: seen.r, g: seen.g, b: seen.b }.is_sea_green()
+  tab.finger_down(css("canvas"), at.x, at.y)
+  wait(34ms)
+  expect tab.is_visible("This waxy leaf has helped 0 specks to the pot.")
+
+  // A second finger doesn't take the leaf from the first.
+  tab.finger_down(css("canvas"), 20, 300, finger: 2)
+  wait(34ms)
+  expect tab.is_visible("This waxy leaf has helped 0 specks to the pot.")
+}
+
 test "the help opens and closes" {
   tab = open_tab("/")
   tab.click("Help")

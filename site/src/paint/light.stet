@@ -30,7 +30,7 @@ pub fn Light.by_hour(self, day: Rgb, twilight: Rgb, night: Rgb) -> Rgb {
 pub fn camera(aspect: F32) -> Camera2d {
   height = max(space.height, space.width / aspect)
   size = vec2(height * aspect, height)
-  Camera2d { top_left: (vec2(space.width, space.height) - size) * vec2(0.5, 0.55), size }
+  Camera2d { top_left: (vec2(space.width, space.height) - size) * vec2(0.5, 0.72), size }
 }
 
 // How a color looks in this light.
