@@ -78,6 +78,20 @@ test "water is painted in the cloud, in the air, on the leaves and in the soil" 
   expect damp.b > damp.r + 20
 }
 
+test "a loaded leaf is painted bowed, and a hanging bead is painted under its edge" {
+  set_time_limit(12m)
+  (tab, twin) = (open_garden(), first_frame())
+  waxy = twin.leaves.filter(leaf => leaf.blade.surface == :waxy)
+  bowed = waxy.max_by(leaf => leaf.spring.bend) else panic("a plant has waxy leaves")
+  near_tip = bowed.midrib.length - 2
+  expect not color_at(tab, bowed.blade.midrib(bend: 0).point_at(near_tip)).is_sea_green()
+  expect color_at(tab, bowed.midrib.edge_at(near_tip - 6) - vec2(0, 0.7)).is_sea_green()
+
+  hanging =
+    twin.leaves.filter_map(leaf => leaf.beads.last_where(bead => bead.sag == 1)?.at(leaf.midrib))
+  expect not hanging.is_empty() and hanging.all(at => color_at(tab, at).is_water())
+}
+
 fn point_at(tab: BrowserTab, at: Vec2) {
   tab.point_at(css("canvas"), F64(at.x) * scale, F64(at.y) * scale)
 }
@@ -145,6 +159,8 @@ test "the child runs to her work, the pot fills, and the flower blooms" {
   var twin = first_frame()
   (gauge, petal) = (shelter.pot_mouth + vec2(0, 5), shelter.pot_mouth + vec2(4, -26))
   expect color_at(tab, vec2(twin.child.x - 1, 90)).is_yellow()
+  pole = color_at(tab, twin.child.pole_tip + vec2(-1.7, 6.4))
+  expect pole.r > 150 and pole.r > pole.b + 40
   expect not color_at(tab, gauge).is_water() and not color_at(tab, petal).is_yellow()
 
   var seconds = 0
@@ -298,6 +314,15 @@ test "in slow motion, the rain falls a third as fast" {
   before = (specks_in_air(normal), specks_in_air(slow))
   wait(6s)
   expect before.0 - specks_in_air(normal) > 250 and 40 < before.1 - specks_in_air(slow) < 180
+}
+
+test "the button brings a shower when the sky is clear" {
+  set_time_limit(12m)
+  (called, left_alone) = (open_unpainted(), open_unpainted())
+  wait(17s)
+  called.click("Start a shower")
+  wait(4s)
+  expect specks_in_air(called) < specks_in_air(left_alone) - 150
 }
 
 test "a new plant starts with no deliveries" {
