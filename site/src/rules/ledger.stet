@@ -20,6 +20,7 @@ pub data Chain { route: List<LeafId>, deliveries: Int }
 // The specks that are on a leaf, and those that have just struck it. Only a Ledger can make one.
 pub type Load { pub readonly carried: Size, pub readonly caught: Size }
 
+// `carried` and `caught` have a count for each leaf.
 pub type Ledger {
   pub readonly specks: List<Speck>,
   pub readonly chains: List<Chain> = [],
@@ -32,7 +33,7 @@ pub type Ledger {
 
 pub fn Ledger.new() -> Ledger {
   claim every speck in result.specks { speck.place == :air and speck.route.is_empty() }
-  claim result.chains.is_empty()
+  claim result.chains.is_empty() and every count in result.caught { count == 0 }
 
   Ledger {
     specks: List.filled(speck_count, Speck {}),
@@ -75,6 +76,7 @@ pub fn Ledger.credit(self, leaf: LeafId) -> Int {
 pub fn Ledger.weigh(edit self, leaf: LeafId) -> Load {
   claim result.carried == @specks.count(speck => speck.place == :leaf(leaf))
   claim result.caught == old @caught[leaf] and @caught[leaf] == 0
+  claim every other in 0..leaf_count { other == leaf or @caught[other] == (old @caught)[other] }
   claim @specks == old @specks and @chains == old @chains
 
   Load { carried: @carried[leaf], caught: replace(edit @caught[leaf], 0) }
