@@ -69,7 +69,4 @@ proof fn loses_energy(bend: Int, speed: Int, swing: Int) {
     (bend + swing) * (bend + swing) + inertia * swing * swing
       < bend * bend + inertia * speed * speed
   }
-
-  prove if 0 <= taken <= exact or exact <= taken <= 0 { (exact - taken) * swing >= 0 }
-  prove (speed - swing) * (speed - swing) >= 0
 }
