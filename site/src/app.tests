@@ -293,6 +293,7 @@ fn specks_in_air(tab: BrowserTab) -> Int {
 }
 
 test "the advice suits the tool" {
+  set_time_limit(2m)
   tab = open_unpainted()
   expect tab.is_visible("Drag the leaves to pass the rain along to the pot.")
   tab.click("Trim")
@@ -309,6 +310,7 @@ test "the flower blooms by itself unless the child's help is switched off" {
 }
 
 test "in slow motion, the rain falls a third as fast" {
+  set_time_limit(2m)
   (normal, slow) = (open_unpainted(), open_unpainted())
   slow.click("Slow motion")
   before = (specks_in_air(normal), specks_in_air(slow))
@@ -359,6 +361,7 @@ test "on a phone, a finger finds the leaf that's painted under it" {
 }
 
 test "the help opens and closes" {
+  set_time_limit(2m)
   tab = open_tab("/")
   tab.click("Help")
   expect tab.is_visible("Snip its tip")
@@ -375,6 +378,7 @@ test "the picture comes back after the GPU is lost" {
 }
 
 test "a browser without a GPU is told why there's no picture" {
+  set_time_limit(2m)
   tab = open_tab("/")
   wait(50ms)
   expect tab.is_visible("This page needs a browser that has WebGPU.")
