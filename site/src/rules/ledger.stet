@@ -30,6 +30,20 @@ pub type Ledger {
   claim every leaf in 0..leaf_count {
     @carried[leaf] == @specks.count(speck => speck.place == :leaf(leaf))
   }
+  // No route is listed twice, which would split its count, and none is listed before it delivers.
+  claim every later in 0..@chains.size {
+    every earlier in 0..later { @chains[earlier].route != @chains[later].route }
+  }
+  claim every chain in @chains { chain.deliveries > 0 }
+  // No leaf is on a route twice, so a route's size is how many leaves it has.
+  claim every speck in @specks { has_no_repeats(speck.route) }
+  claim every chain in @chains { has_no_repeats(chain.route) }
+
+spec fn has_no_repeats(route: [LeafId]) -> Bool {
+  every later in 0..route.size {
+    every earlier in 0..later { route[earlier] != route[later] }
+  }
+}
 
 pub fn Ledger.new() -> Ledger {
   claim every speck in result.specks { speck.place == :air and speck.route.is_empty() }
@@ -126,12 +140,27 @@ pub fn Ledger.soak(edit self, id: SpeckId) {
   @specks[id].place = :soil
 }
 
+// The chain at this position has gained one delivery, or is a new one that has its first. All the
+// rest are as they were, and where they were.
+pub spec fn gained_one(position: Int, before: [Chain], after: [Chain]) -> Bool {
+  0 <= position <= before.size
+    and after.size == max(before.size, position + 1)
+    and (every other in 0..before.size { other == position or after[other] == before[other] })
+    and if position == before.size {
+      after[position].deliveries == 1
+    } else {
+      after[position].route == before[position].route
+        and after[position].deliveries == before[position].deliveries + 1
+    }
+}
+
 // Puts a speck in the pot, and returns the position of the chain that brought it.
 pub fn Ledger.deliver(edit self, id: SpeckId) -> Size {
   require @specks[id].place == :air
   spec touched = old @specks[id].route
   claim @specks[id].place == :pot and @specks[id].route == touched
   claim result < @chains.size and @chains[result].route == touched
+  claim gained_one(result, old @chains, @chains)
   claim every leaf in 0..leaf_count {
     @credit(leaf) == (old self).credit(leaf) + (if touched.has(leaf) { 1 } else { 0 })
   }

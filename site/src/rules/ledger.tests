@@ -22,6 +22,18 @@ test "a leaf that catches the same speck twice is credited once" {
   expect [ledger.credit(2), ledger.credit(4), ledger.credit(7), ledger.credit(0)] == [3, 2, 1, 0]
 }
 
+test "each route has its own count, even if another has the same leaves" {
+  var ledger = Ledger()
+  routes: List<List<LeafId>> = [[4, 2], [2, 4], [], [4, 2], [4], [2, 4], [4, 2]]
+  for id, route in routes {
+    relay(edit ledger, id, route)
+    _ = ledger.deliver(id)
+  }
+
+  expect ledger.chains.map(chain => chain.route) == [[4, 2], [2, 4], [], [4]]
+  expect ledger.chains.map(chain => chain.deliveries) == [3, 2, 1, 1]
+}
+
 test "a leaf that spilled a speck on the soil gets no credit when it next falls" {
   var ledger = Ledger()
   relay(edit ledger, 0, [4])
