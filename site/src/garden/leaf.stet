@@ -24,15 +24,16 @@ pub type Leaf {
   pub readonly blade: Blade,
   pub readonly aim: Pose,
   pub readonly midrib: Midrib,
-  pub readonly spring: Spring = Spring(),
+  pub readonly spring: Spring,
   pub readonly beads: List<Bead> = [],
   pub readonly usual_landing: F32 = 9,
   full_grown: Blade,
   healing: F32 = 0,
 }
+  claim @spring.leaf == @id
 
 pub fn Leaf.new(id: LeafId, blade: Blade) -> Leaf {
-  Leaf { id, blade, full_grown: blade, aim: blade.pose, midrib: blade.midrib() }
+  Leaf { id, blade, full_grown: blade, aim: blade.pose, midrib: blade.midrib(), spring: Spring(id) }
 }
 
 // ## Growing and withering

@@ -18,7 +18,12 @@ pub data Speck { place: Place = :air, route: List<LeafId> = [] }
 pub data Chain { route: List<LeafId>, deliveries: Int }
 
 // The specks that are on a leaf, and those that have just struck it. Only a Ledger can make one.
-pub type Load { pub readonly carried: Size, pub readonly caught: Size }
+// It can't be copied, so one weighing can't push a spring twice.
+pub unique type Load {
+  pub readonly leaf: LeafId,
+  pub readonly carried: Size,
+  pub readonly caught: Size,
+}
 
 // `carried` and `caught` have a count for each leaf.
 pub type Ledger {
@@ -88,12 +93,13 @@ pub fn Ledger.credit(self, leaf: LeafId) -> Int {
 
 // What's on a leaf, and what it has caught since it was last weighed.
 pub fn Ledger.weigh(edit self, leaf: LeafId) -> Load {
+  claim result.leaf == leaf
   claim result.carried == @specks.count(speck => speck.place == :leaf(leaf))
   claim result.caught == old @caught[leaf] and @caught[leaf] == 0
   claim every other in 0..leaf_count { other == leaf or @caught[other] == (old @caught)[other] }
   claim @specks == old @specks and @chains == old @chains
 
-  Load { carried: @carried[leaf], caught: replace(edit @caught[leaf], 0) }
+  Load { leaf, carried: @carried[leaf], caught: replace(edit @caught[leaf], 0) }
 }
 
 // ## Moving a speck

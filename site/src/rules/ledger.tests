@@ -47,7 +47,7 @@ test "a leaf that spilled a speck on the soil gets no credit when it next falls"
 test "a catch is felt once, and a weight for as long as it stays" {
   var ledger = Ledger()
   ledger.land(0, 3)
-  expect ledger.weigh(3) == Load { carried: 1, caught: 1 }
-  expect ledger.weigh(3) == Load { carried: 1, caught: 0 }
-  expect ledger.weigh(4) == Load { carried: 0, caught: 0 }
+  expect ledger.weigh(3) is Load { leaf: 3, carried: 1, caught: 1 }
+  expect ledger.weigh(3) is Load { leaf: 3, carried: 1, caught: 0 }
+  expect ledger.weigh(4) is Load { leaf: 4, carried: 0, caught: 0 }
 }

@@ -1,6 +1,6 @@
 // How far a leaf is bent. A Spring can only be moved by a Load, which only the ledger can make, so
 // nothing but water can bend a leaf. Angles are whole microradians, and a positive one is downward.
-import ./ledger { Load }
+import ./ledger { LeafId, Load }
 
 pub const most_bend = 800_000
 
@@ -19,12 +19,12 @@ pub const most_leverage = 40_000
 pub type Leverage = Int where 0 <= it <= most_leverage
 
 // `speed` is how much the bend changed in the last step.
-pub type Spring { pub readonly bend: Bend, pub readonly speed: Speed }
+pub type Spring { pub readonly leaf: LeafId, pub readonly bend: Bend, pub readonly speed: Speed }
 
-pub fn Spring.new() -> Spring {
-  claim result.is_at_rest()
+pub fn Spring.new(leaf: LeafId) -> Spring {
+  claim result.leaf == leaf and result.is_at_rest()
 
-  Spring { bend: 0, speed: 0 }
+  Spring { leaf, bend: 0, speed: 0 }
 }
 
 pub fn Spring.is_at_rest(self) -> Bool { @bend == 0 and @speed == 0 }
@@ -33,8 +33,9 @@ spec fn energy(spring: Spring) -> Int {
   spring.bend * spring.bend + inertia * spring.speed * spring.speed
 }
 
-pub fn Spring.step(edit self, load: Load, leverage: Leverage) {
-  spec is_dry = load.carried == 0 and load.caught == 0
+pub fn Spring.step(edit self, take load: Load, leverage: Leverage) {
+  proved require load.leaf == @leaf
+  spec is_dry = (old load).carried == 0 and (old load).caught == 0
   spec was_at_rest = (old self).is_at_rest()
 
   claim if is_dry and was_at_rest { @is_at_rest() }

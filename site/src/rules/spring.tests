@@ -12,7 +12,7 @@ fn swing(edit spring: Spring, edit water: Ledger, leverage: Leverage) -> List<In
 }
 
 test "a leaf sinks under its load, springs past straight when it's emptied, and comes to rest" {
-  var spring = Spring(), water = Ledger()
+  var spring = Spring(0), water = Ledger()
   for id in 0..40 { water.land(id, 0) }
   _ = swing(edit spring, edit water, 10_000)
   expect (spring.bend - 400_000).abs() < 50
@@ -23,13 +23,13 @@ test "a leaf sinks under its load, springs past straight when it's emptied, and 
 }
 
 test "water on another leaf doesn't bend it" {
-  var spring = Spring(), water = Ledger()
+  var spring = Spring(0), water = Ledger()
   for id in 0..40 { water.land(id, 1) }
   expect swing(edit spring, edit water, most_leverage).all(bend => bend == 0)
 }
 
 test "all the water in the world bends it only to its limit" {
-  var spring = Spring(), water = Ledger()
+  var spring = Spring(0), water = Ledger()
   for id in 0..ledger.speck_count { water.land(id, 0) }
   expect swing(edit spring, edit water, most_leverage).all(bend => bend == most_bend)
 }
