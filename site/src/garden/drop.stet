@@ -4,8 +4,11 @@ import ../rules/ledger { LeafId, SpeckId }
 import ./shelter { eave, pot_mouth, pot_radius, roof_end, roof_height, roof_slope }
 import ./space { gravity, ground, step_seconds }
 
-// A drop falls at most one unit in a step, so it can't skip through a leaf, the roof or the pot.
+// A drop falls no faster than this, though it may be thrown sideways at any speed.
 const top_speed: F32 = 60
+
+// A drop that's farther below the rim than this has fallen behind the pot.
+const pot_depth: F32 = 4
 
 // `source` is the leaf that it came from, and `age` is how many seconds ago.
 pub data Drop { speck: SpeckId, at: Vec2, velocity: Vec2, source: LeafId? = none, age: F32 = 0 }
@@ -13,18 +16,27 @@ pub data Drop { speck: SpeckId, at: Vec2, velocity: Vec2, source: LeafId? = none
 // A drop needs a moment to get clear of its leaf, or it would be caught again at once.
 pub fn Drop.has_just_left(self, leaf: LeafId) -> Bool { @source == leaf and @age < 0.45 }
 
+// The roof and the pot meet a drop anywhere on its path, so it can't skip through them.
 pub fn Drop.fly(edit self) {
+  from = @at
   @age += step_seconds
   @velocity.y = min(@velocity.y + gravity * step_seconds, top_speed)
-  was_above_roof = @at.y <= roof_height(@at.x)
-  was_beside_pot = @at.y > pot_mouth.y and not @is_in_pot()
   @at += @velocity * step_seconds
+  @meet_roof(from)
+  @meet_pot(from)
+}
 
-  if eave.x <= @at.x <= roof_end and was_above_roof != (@at.y <= roof_height(@at.x)) {
-    if was_above_roof { @slide_down_roof() } else { @drop_from_rafters() }
-  }
+// Where a straight path crosses a line. `beyond` says how far a point is past that line.
+fn crossing(from: Vec2, to: Vec2, beyond: fn(Vec2) -> F32) -> Vec2? {
+  (before, after) = (beyond(from), beyond(to))
+  if (before > 0) == (after > 0) { return none }
+  from.mix(to, before / (before - after))
+}
 
-  if was_beside_pot and @is_in_pot() { @glance_off_pot() }
+fn Drop.meet_roof(edit self, from: Vec2) {
+  hit = crossing(from, @at, point => point.y - roof_height(point.x)) else return
+  if not eave.x <= hit.x <= roof_end { return }
+  if from.y <= roof_height(from.x) { @slide_down_roof() } else { @drop_from_rafters() }
 }
 
 fn Drop.slide_down_roof(edit self) {
@@ -38,14 +50,35 @@ fn Drop.drop_from_rafters(edit self) {
   @velocity = Vec2.zero()
 }
 
-fn Drop.glance_off_pot(edit self) {
-  @at.x = pot_mouth.x + sign(@at.x - pot_mouth.x) * (pot_radius + 0.1)
-  @velocity.x *= -0.2
+fn Drop.meet_pot(edit self, from: Vec2) {
+  side = sign(from.x - pot_mouth.x)
+  if is_inside_pot(from) {
+    // It was spilled by a leaf that reaches into the pot.
+    @at = from
+  } else if passes_mouth(from, @at) {
+    @at.x = @at.x.clamp(pot_mouth.x - pot_radius + 0.1, pot_mouth.x + pot_radius - 0.1)
+  } else if strikes_side(from, @at, side) {
+    @at.x = pot_mouth.x + side * (pot_radius + 0.1)
+    @velocity.x *= -0.2
+  } else if from.y >= pot_mouth.y + pot_depth and @is_in_pot() {
+    (@at.y, @velocity.y) = (pot_mouth.y + pot_depth, 0)
+  }
 }
 
-// A drop that's far below the rim has fallen behind the pot.
-pub fn Drop.is_in_pot(self) -> Bool {
-  0 < @at.y - pot_mouth.y < 4 and abs(@at.x - pot_mouth.x) < pot_radius
+fn passes_mouth(from: Vec2, to: Vec2) -> Bool {
+  hit = crossing(from, to, point => point.y - pot_mouth.y) else return false
+  to.y > from.y and abs(hit.x - pot_mouth.x) < pot_radius
 }
 
+// `side` is -1 for the pot's left, and 1 for its right.
+fn strikes_side(from: Vec2, to: Vec2, side: F32) -> Bool {
+  hit = crossing(from, to, point => pot_radius - (point.x - pot_mouth.x) * side) else return false
+  (to.x - from.x) * side < 0 and 0 <= hit.y - pot_mouth.y < pot_depth
+}
+
+fn is_inside_pot(point: Vec2) -> Bool {
+  0 < point.y - pot_mouth.y < pot_depth and abs(point.x - pot_mouth.x) < pot_radius
+}
+
+pub fn Drop.is_in_pot(self) -> Bool { is_inside_pot(@at) }
 pub fn Drop.is_in_soil(self) -> Bool { @at.y >= ground }
