@@ -230,7 +230,7 @@ test "after a shower there's a sun, a rainbow, a butterfly and rising mist" {
 test "by night there's a moon, a lantern and fireflies, and the first flower is in its bed" {
   set_time_limit(12m)
   tab = open_garden()
-  (lantern, petal) = (vec2(164, 55.7), vec2(10.5, 83.5))
+  (lantern, petal) = (vec2(164, 55.7), vec2(12, 85))
   expect not color_at(tab, lantern).is_yellow() and not color_at(tab, petal).is_lime()
   skip(tab, 150s)
   expect color_at(tab, vec2(108, 20)).brightness() < 260

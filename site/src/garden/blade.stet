@@ -74,6 +74,22 @@ pub fn Midrib.edge_at(self, along: F32) -> Vec2 {
 pub fn Midrib.middle(self) -> Vec2 { @points[segment_count / 2] }
 pub fn Midrib.tip(self) -> Vec2 { @points[segment_count] }
 
+// Its shape partway through a change to another.
+pub fn Midrib.mix(self, other: Midrib, share: F32) -> Midrib {
+  points = List.filled_by(segment_count + 1, k => @points[k].mix(other.points[k], share))
+  Midrib { ..other, points }
+}
+
+// The farthest that any part of it moves in a change to another.
+pub fn Midrib.stride_to(self, other: Midrib) -> F32 {
+  var squared: F32 = 0
+  for k, point in @points {
+    squared = max(squared, (other.points[k] - point).length_squared())
+  }
+
+  squared.sqrt()
+}
+
 pub data Nearest { along: F32, distance: F32 }
 
 // The nearest place to a point, if there's one within reach.

@@ -10,8 +10,16 @@ const top_speed: F32 = 60
 // A drop that's farther below the rim than this has fallen behind the pot.
 const pot_depth: F32 = 4
 
-// `source` is the leaf that it came from, and `age` is how many seconds ago.
-pub data Drop { speck: SpeckId, at: Vec2, velocity: Vec2, source: LeafId? = none, age: F32 = 0 }
+// `source` is the leaf that it came from, and `age` is how many seconds ago. `stride` is how it
+// moved in the last step.
+pub data Drop {
+  speck: SpeckId,
+  at: Vec2,
+  velocity: Vec2,
+  source: LeafId? = none,
+  age: F32 = 0,
+  stride: Vec2 = Vec2.zero(),
+}
 
 // A drop needs a moment to get clear of its leaf, or it would be caught again at once.
 pub fn Drop.has_just_left(self, leaf: LeafId) -> Bool { @source == leaf and @age < 0.45 }
@@ -24,6 +32,7 @@ pub fn Drop.fly(edit self) {
   @at += @velocity * step_seconds
   @meet_roof(from)
   @meet_pot(from)
+  @stride = @at - from
 }
 
 // Where a straight path crosses a line. `beyond` says how far a point is past that line.

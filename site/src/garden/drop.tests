@@ -41,7 +41,7 @@ pub fn aimed_through(point: Vec2, shares: [F32] = [0.05, 0.3, 0.5, 0.7, 0.95]) -
   drops
 }
 
-fn flown(start: Drop) -> Drop {
+pub fn flown(start: Drop) -> Drop {
   var drop = start
   drop.fly()
   drop

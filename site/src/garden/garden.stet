@@ -38,12 +38,12 @@ pub type Garden {
 
 pub fn Garden.new(seed: Int) -> Garden {
   var rng = random.new(seed)
-  Garden { leaves: grow_leaves(edit rng), rng }
+  Garden { leaves: grow_leaves(edit rng, 1), rng }
 }
 
-fn grow_leaves(edit rng: Rng) -> List<Leaf> {
+fn grow_leaves(edit rng: Rng, size: F32) -> List<Leaf> {
   blades = plant.sprout(edit rng)
-  List.filled_by(leaf_count, id => Leaf(id, blades[id]))
+  List.filled_by(leaf_count, id => Leaf(id, blades[id], size: size))
 }
 
 // ## What the player can do
@@ -89,7 +89,7 @@ fn Garden.grow(edit self) {
 fn Garden.replace_plant(edit self) {
   for edit leaf in @leaves { @drops.append(leaf.shake_dry(edit @ledger, edit @rng)) }
   @ledger.forget_plant()
-  (@leaves, @trails, @is_withering) = (grow_leaves(edit @rng), Trails(), false)
+  (@leaves, @trails, @is_withering) = (grow_leaves(edit @rng, 0), Trails(), false)
 }
 
 fn Garden.carry_out(edit self, chore: Chore) {

@@ -18,7 +18,8 @@ const thickness: F32 = 1.1
 const healing_seconds: F32 = 60
 
 // `aim` is the pose that the blade is moving toward, and `usual_landing` is how far along it water
-// has been arriving lately.
+// has been arriving lately. `last_midrib` is its shape a step ago, and `stride` is the farthest
+// that any part has moved since.
 pub type Leaf {
   pub readonly id: LeafId,
   pub readonly blade: Blade,
@@ -27,21 +28,29 @@ pub type Leaf {
   pub readonly spring: Spring,
   pub readonly beads: List<Bead> = [],
   pub readonly usual_landing: F32 = 9,
+  last_midrib: Midrib,
+  stride: F32 = 0,
   full_grown: Blade,
   healing: F32 = 0,
 }
   claim @spring.leaf == @id
 
-pub fn Leaf.new(id: LeafId, blade: Blade) -> Leaf {
-  Leaf { id, blade, full_grown: blade, aim: blade.pose, midrib: blade.midrib(), spring: Spring(id) }
+pub fn Leaf.new(id: LeafId, full_grown: Blade, size: F32 = 1) -> Leaf {
+  blade = scaled(full_grown, size)
+  midrib = blade.midrib()
+  Leaf { id, blade, full_grown, aim: blade.pose, midrib, last_midrib: midrib, spring: Spring(id) }
 }
 
 // ## Growing and withering
 
-// Scales the leaf and its stalk about the plant's crown, where 1 is full size.
+// Scales a blade and its stalk about the plant's crown, where 1 is full size.
+fn scaled(blade: Blade, size: F32) -> Blade {
+  base = blade.base.mix(crown, 1 - size)
+  Blade { ..blade, base, full_length: blade.full_length * max(size, 0.05) }
+}
+
 pub fn Leaf.grow_to(edit self, size: F32) {
-  @blade.base = @full_grown.base.mix(crown, 1 - size)
-  @blade.full_length = @full_grown.full_length * max(size, 0.05)
+  @blade = Blade { ..scaled(@full_grown, size), pose: @blade.pose }
 }
 
 pub fn Leaf.shake_dry(edit self, edit ledger: Ledger, edit rng: Rng) -> List<Drop> {
@@ -66,8 +75,13 @@ pub fn Leaf.trim(edit self, share: F32) -> Clipping? {
 
   clipping = Clipping { blade: @blade, cut_at: kept * @blade.full_length }
   (@blade.pose.kept, @aim.kept, @healing) = (kept, kept, healing_seconds)
+
+  // The tip is gone at once, and doesn't sweep up drops on its way to the cut.
+  @midrib = @bent_midrib()
   clipping
 }
+
+fn Leaf.bent_midrib(self) -> Midrib { @blade.midrib(bend: F32(@spring.bend) / 1e6) }
 
 fn Leaf.follow_aim(edit self) {
   @healing = approach(@healing, 0, 1)
@@ -86,7 +100,22 @@ fn Leaf.follow_aim(edit self) {
 // Where along the leaf a drop lands, if it does. A rising drop passes behind it.
 pub fn Leaf.intercept(self, drop: Drop) -> F32? {
   if drop.velocity.y < 0 or drop.has_just_left(@id) { return none }
-  @midrib.nearest(drop.at, thickness)?.along
+  closing = @stride + drop.stride.length()
+  nearest = try @midrib.nearest(drop.at, max(thickness, closing))
+  if nearest.distance <= thickness { nearest.along } else { @intercept_midway(drop, closing) }
+}
+
+// A fast drop and a swinging leaf can pass through each other within a step. So this goes over the
+// step again, in parts that each bring them less than the leaf's thickness closer.
+fn Leaf.intercept_midway(self, drop: Drop, closing: F32) -> F32? {
+  parts = (closing / thickness).to_int_clamped(low: 0) + 1
+  for part in 1..parts {
+    share = F32(part) / F32(parts)
+    at = drop.at - drop.stride * (1 - share)
+    if @last_midrib.mix(@midrib, share).nearest(at, thickness) is some(hit) { return hit.along }
+  }
+
+  none
 }
 
 pub fn Leaf.receive(edit self, drop: Drop, along: F32, edit ledger: Ledger, edit rng: Rng) {
@@ -107,12 +136,13 @@ pub fn Leaf.receive(edit self, drop: Drop, along: F32, edit ledger: Ledger, edit
 pub fn Leaf.step(edit self, edit ledger: Ledger, edit rng: Rng) -> List<Drop> {
   @follow_aim()
   @spring.step(ledger.weigh(@id), @leverage())
-  before = replace(edit @midrib, @blade.midrib(bend: F32(@spring.bend) / 1e6))
+  @last_midrib = replace(edit @midrib, @bent_midrib())
+  @stride = @last_midrib.stride_to(@midrib)
 
   var spilled = List<Drop>(), beads = replace(edit @beads, [])
   for edit bead in beads {
     bead.slide(@midrib, @blade.surface)
-    velocity = (@midrib.point_at(bead.along) - before.point_at(bead.along)) / step_seconds
+    velocity = (@midrib.point_at(bead.along) - @last_midrib.point_at(bead.along)) / step_seconds
     if spill.next(edit bead, @midrib, @blade.surface, velocity) is some(loss) {
       spilled.append(@shed(edit bead, loss, edit ledger, edit rng))
     }

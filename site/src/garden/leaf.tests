@@ -1,5 +1,6 @@
 import shading { Vec2, vec2 }
 import ./blade { Pose, Surface }
+import ./drop { aimed_through, flown }
 
 // One leaf by itself, and all that it has spilled.
 type Bench {
@@ -10,8 +11,8 @@ type Bench {
   spilled: List<Drop> = [],
 }
 
-fn Bench.new(surface: Surface, pose: Pose = Pose {}) -> Bench {
-  Bench { leaf: Leaf(0, Blade { base: vec2(50, 50), full_length: 25, surface, pose }) }
+fn Bench.new(surface: Surface, pose: Pose = Pose {}, full_length: F32 = 25) -> Bench {
+  Bench { leaf: Leaf(0, Blade { base: vec2(50, 50), full_length, surface, pose }) }
 }
 
 fn Bench.add(edit self, along: F32, count: Int = 1) {
@@ -104,4 +105,51 @@ test "a pool on the part that's cut off falls from where it was" {
   _ = bench.leaf.trim(0.4)
   bench.run(1)
   expect bench.spilled.size == 12 and bench.spilled.all(drop => drop.at.x > 66)
+}
+
+type Movement = still | tilting | turning_round | springing
+
+test "no falling drop skips through a leaf, however fast it flies or the leaf swings" {
+  // This is the longest that a leaf grows.
+  var bench = Bench(:waxy, pose: Pose { tilt: -0.2 }, full_length: 38)
+  match each(Movement.all) {
+    :still => {}
+    :tilting => bench.leaf.turn(1, most_tilt)
+    :turning_round => bench.leaf.turn(-1, -most_tilt)
+    :springing => bench.add(30, count: 60)
+  }
+
+  for _ in 0..40 {
+    before = copy bench.leaf.midrib
+    bench.run(1)
+    for along in [F32(1), 20, 37.5] {
+      for share in [F32(0.05), 0.5, 0.95] {
+        meeting = before.point_at(along).mix(bench.leaf.midrib.point_at(along), share)
+        falling =
+          aimed_through(meeting, shares: [share]).map(flown).filter(drop => drop.velocity.y > 0)
+        expect falling.size == 60 and falling.all(drop => bench.leaf.intercept(drop) is not none)
+      }
+    }
+  }
+}
+
+test "a swinging leaf doesn't catch a drop that's ahead of it, or past its tip" {
+  var bench = Bench(:waxy, full_length: 38)
+  bench.leaf.turn(1, most_tilt)
+  for _ in 0..10 {
+    bench.run(1)
+    midrib = bench.leaf.midrib
+    for at in [midrib.point_at(36) - midrib.up_at(36) * 1.3, midrib.point_at(39.5)] {
+      expect bench.leaf.intercept(Drop { speck: 0, at, velocity: Vec2.zero() }) is none
+    }
+  }
+}
+
+test "the part of a leaf that's been cut off catches nothing" {
+  var bench = Bench(:waxy)
+  drop = Drop { speck: 0, at: bench.leaf.midrib.point_at(15), velocity: Vec2.zero() }
+  expect bench.leaf.intercept(drop) is not none
+  _ = bench.leaf.trim(0.4)
+  bench.run(1)
+  expect bench.leaf.intercept(drop) is none
 }
