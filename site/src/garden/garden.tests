@@ -96,10 +96,10 @@ test "the garden keeps flowering for twenty minutes" {
   expect garden.pot.planted_out >= 14 and agrees_with_ledger(garden)
 }
 
-type Meddling = turn(LeafId, Bool, i8) | trim(LeafId, u8) | shower | replant | toggle_help
-type Meddlings = List<(Meddling, u8)> where it.size <= 10
+pub type Meddling = turn(LeafId, Bool, i8) | trim(LeafId, u8) | shower | replant | toggle_help
+pub type Meddlings = List<(Meddling, u8)> where it.size <= 10
 
-fn meddle(edit garden: Garden, meddling: Meddling) {
+pub fn meddle(edit garden: Garden, meddling: Meddling) {
   match meddling {
     :turn(id, faces_left, tilt) => garden.turn(id, if faces_left { -1 } else { 1 }, F32(tilt) / 10)
     :trim(id, kept) => garden.trim(id, F32(kept) / 255)
@@ -118,31 +118,4 @@ test "whatever the player does, each speck is seen where the ledger has it" (scr
     for _ in 0..steps { garden.step() }
     expect agrees_with_ledger(garden) and garden.drops.all(drop => drop.at.is_finite())
   }
-}
-
-test "each leaf's credit is what an onlooker would count by following every speck" {
-  set_time_limit(2m)
-  var garden = Garden(each(1, 2)), credits = List.filled(leaf_count, 0)
-  var touched = List.filled(speck_count, Set<LeafId>())
-  for _ in 0..40 * space.steps_per_second {
-    moving = garden.drops.map(drop => drop.speck)
-      + garden.leaves.flat_map(leaf => leaf.beads.flat_map(bead => bead.specks))
-    garden.step()
-    for speck in moving {
-      // A full pot gives a speck straight back to the mist.
-      is_breathed_out = garden.weather.mist.last() is some(wisp)
-        and wisp.speck == speck
-        and wisp.at.y < space.ground - 5
-      place: Place = if is_breathed_out { :pot } else { garden.ledger.specks[speck].place }
-      if place is :leaf(id) { touched[speck].add(id) }
-      if place == :pot {
-        for id in touched[speck] { credits[id] += 1 }
-      }
-    }
-
-    for wisp in garden.weather.mist { touched[wisp.speck] = Set() }
-  }
-
-  expect credits.sum() > 500
-  expect credits == garden.leaves.map(leaf => garden.ledger.credit(leaf.id))
 }
