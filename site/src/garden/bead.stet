@@ -1,6 +1,6 @@
 // Specks that cling together on a leaf.
 import shading { Vec2, abs, sqrt }
-import ../rules/ledger { SpeckId }
+import ../rules/ledger { SpeckId, speck_count }
 import ./blade { Midrib, Surface }
 import ./space { approach, gravity, step_seconds }
 
@@ -19,6 +19,10 @@ pub data Bead {
   carried_at: Vec2 = Vec2.zero(),
 }
 
+pub spec fn times_in_beads(beads: [Bead], speck: SpeckId) -> Int {
+  beads.sum(bead => bead.specks.count_of(speck))
+}
+
 pub fn Bead.radius(self) -> F32 { 0.42 * sqrt(F32(@specks.size)) }
 
 pub fn Bead.at(self, midrib: Midrib) -> Vec2 {
@@ -26,6 +30,8 @@ pub fn Bead.at(self, midrib: Midrib) -> Vec2 {
 }
 
 pub fn Bead.slide(edit self, midrib: Midrib, surface: Surface) {
+  claim @specks == old @specks
+
   if @motion is :pouring(_) { return }
   if @motion is :hanging { @sag = approach(@sag, 1, 1.2) }
 
@@ -50,9 +56,18 @@ fn Bead.drag(self, surface: Surface) -> F32 { 1.2 + surface.drag / (1 + @radius(
 
 // Joins every pair of beads that touch.
 pub fn merged(take beads: List<Bead>) -> List<Bead> {
+  claim every speck in 0..speck_count {
+    times_in_beads(result, speck) == times_in_beads(beads, speck)
+  }
+
   beads.sort_by(bead => (bead.motion is :hanging, bead.along))
   var apart = List<Bead>()
-  for bead in take beads {
+  spec in_order = beads
+  for done, bead in take beads {
+    invariant every speck in 0..speck_count {
+      times_in_beads(apart, speck) == times_in_beads(in_order[..done], speck)
+    }
+
     if apart.last() is some(neighbor) and neighbor.touches(bead) {
       apart[apart.size - 1].absorb(bead)
     } else {

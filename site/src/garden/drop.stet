@@ -21,11 +21,17 @@ pub data Drop {
   stride: Vec2 = Vec2.zero(),
 }
 
+pub spec fn times_in_drops(drops: [Drop], speck: SpeckId) -> Int {
+  drops.count(drop => drop.speck == speck)
+}
+
 // A drop needs a moment to get clear of its leaf, or it would be caught again at once.
 pub fn Drop.has_just_left(self, leaf: LeafId) -> Bool { @source == leaf and @age < 0.45 }
 
 // The roof and the pot meet a drop anywhere on its path, so it can't skip through them.
 pub fn Drop.fly(edit self) {
+  claim @speck == old @speck
+
   from = @at
   @age += step_seconds
   @velocity.y = min(@velocity.y + gravity * step_seconds, top_speed)

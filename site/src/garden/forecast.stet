@@ -16,6 +16,9 @@ pub fn spills(leaf: Leaf, pose: Pose) -> List<Drop> {
   blade = Blade { ..leaf.blade, pose }
   var model = Leaf(leaf.id, blade), ledger = Ledger(), rng = random.new(1), spilled = List<Drop>()
   for step in 0..rehearsal_steps {
+    invariant model.agrees_with(ledger)
+    invariant every speck in step..rehearsal_steps { ledger.specks[speck].place == :air }
+
     // The water comes in bursts, as it would from the leaf above.
     if step % 90 < 30 {
       raindrop = Drop { speck: step, at: blade.base, velocity: Vec2.zero() }

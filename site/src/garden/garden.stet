@@ -1,17 +1,17 @@
 // The whole garden, moved a step at a time. Nothing here knows about the screen.
 import random { Rng }
 import shading { Vec2, smoothstep, vec2 }
-import ../rules/ledger { LeafId, Ledger, SpeckId, leaf_count }
+import ../rules/ledger { LeafId, Ledger, SpeckId, leaf_count, speck_count }
 import ./child { Child }
 import ./clipping { Clipping }
-import ./drop { Drop }
+import ./drop { Drop, times_in_drops }
 import ./landing
 import ./leaf { Leaf }
 import ./planner { Chore, needs_trim }
 import ./plant
 import ./pot { Pot }
 import ./shelter
-import ./soil { Soil }
+import ./soil { Soil, times_in_seeps }
 import ./space { approach, between, step_seconds }
 import ./trails { Trails }
 import ./weather { Weather }
@@ -35,6 +35,38 @@ pub type Garden {
   is_withering: Bool = false,
   rng: Rng,
 }
+  claim @has_every_leaf()
+  // Each speck is in the garden exactly once, in the place that the ledger has for it.
+  claim @air_agrees([]) and @leaves_agree() and @soil_agrees([]) and @pot_agrees([])
+
+spec fn Garden.has_every_leaf(self) -> Bool {
+  @leaves.size == leaf_count and every id, leaf in @leaves { leaf.id == id }
+}
+
+// Partway through a step, some specks are `in_hand`, on their way from one place to the next.
+spec fn Garden.air_agrees(self, in_hand: [Drop]) -> Bool {
+  every speck in 0..speck_count {
+    @weather.times_held(speck) + times_in_drops(@drops, speck) + times_in_drops(in_hand, speck)
+      == @ledger.times_at(speck, :air)
+  }
+}
+
+spec fn Garden.leaves_agree(self) -> Bool {
+  every leaf in @leaves { leaf.agrees_with(@ledger) }
+}
+
+spec fn Garden.soil_agrees(self, in_hand: [soil.Seep]) -> Bool {
+  every speck in 0..speck_count {
+    times_in_seeps(@soil.seeps, speck) + times_in_seeps(in_hand, speck)
+      == @ledger.times_at(speck, :soil)
+  }
+}
+
+spec fn Garden.pot_agrees(self, in_hand: [SpeckId]) -> Bool {
+  every speck in 0..speck_count {
+    @pot.specks.count_of(speck) + in_hand.count_of(speck) == @ledger.times_at(speck, :pot)
+  }
+}
 
 pub fn Garden.new(seed: Int) -> Garden {
   var rng = random.new(seed)
@@ -42,6 +74,9 @@ pub fn Garden.new(seed: Int) -> Garden {
 }
 
 fn grow_leaves(edit rng: Rng, size: F32) -> List<Leaf> {
+  claim result.size == leaf_count
+  claim every id, leaf in result { leaf.id == id and leaf.beads.is_empty() }
+
   blades = plant.sprout(edit rng)
   List.filled_by(leaf_count, id => Leaf(id, blades[id], size: size))
 }
@@ -87,7 +122,13 @@ fn Garden.grow(edit self) {
 }
 
 fn Garden.replace_plant(edit self) {
-  for edit leaf in @leaves { @drops.append(leaf.shake_dry(edit @ledger, edit @rng)) }
+  for done, edit leaf in @leaves {
+    invariant @has_every_leaf() and every id in 0..done { @leaves[id].beads.is_empty() }
+    invariant @air_agrees([]) and @leaves_agree() and @soil_agrees([]) and @pot_agrees([])
+
+    @drops.append(leaf.shake_dry(edit @ledger, edit @rng))
+  }
+
   @ledger.forget_plant()
   (@leaves, @trails, @is_withering) = (grow_leaves(edit @rng, 0), Trails(), false)
 }
@@ -103,42 +144,73 @@ fn Garden.cut(edit self, id: LeafId, kept: F32) {
 
 fn Garden.move_water(edit self) {
   if @weather.step(edit @rng) is some(raindrop) { @drops.push(raindrop) }
-  for edit leaf in @leaves { @drops.append(leaf.step(edit @ledger, edit @rng)) }
+  @step_leaves()
   @move_drops()
-  for seep in @soil.step(@weather.sun, edit @rng) { @evaporate(seep.speck, seep.at()) }
-  for speck in @pot.step(is_drying: @is_withering) {
-    @evaporate(speck, shelter.pot_mouth + vec2(between(edit @rng, -5, 5), 1))
-  }
+  @dry_soil()
+  @dry_pot()
 }
 
 pub fn Garden.run_for(edit self, seconds: Int) {
   for _ in 0..seconds * space.steps_per_second { @step() }
 }
 
+fn Garden.step_leaves(edit self) {
+  for edit leaf in @leaves {
+    invariant @has_every_leaf()
+    invariant @air_agrees([]) and @leaves_agree() and @soil_agrees([]) and @pot_agrees([])
+
+    @drops.append(leaf.step(edit @ledger, edit @rng))
+  }
+}
+
 fn Garden.move_drops(edit self) {
   for edit drop in @drops { drop.fly() }
-  for drop in replace(edit @drops, []) {
+  flying = replace(edit @drops, [])
+  for done, drop in flying {
+    invariant @has_every_leaf()
+    invariant @air_agrees(flying[done..])
+      and @leaves_agree()
+      and @soil_agrees([])
+      and @pot_agrees([])
+
     match landing.find(drop, @leaves) {
       some(:leaf(id, along)) => @leaves[id].receive(drop, along, edit @ledger, edit @rng)
-      some(:pot) => @deliver(drop)
-      some(:soil) => @soak(drop)
+      some(:pot) => {
+        chain = @ledger.deliver(drop.speck)
+        @trails.note_delivery(chain, @ledger.chains)
+        @pot.fill(drop.speck)
+      }
+      some(:soil) => {
+        @ledger.soak(drop.speck)
+        @soil.soak(drop.speck, drop.at.x)
+      }
       none => @drops.push(drop)
     }
   }
 }
 
-fn Garden.deliver(edit self, drop: Drop) {
-  chain = @ledger.deliver(drop.speck)
-  @trails.note_delivery(chain, @ledger.chains)
-  @pot.fill(drop.speck)
+fn Garden.dry_soil(edit self) {
+  dried = @soil.step(@weather.sun, edit @rng)
+  for done, seep in dried {
+    invariant @air_agrees([])
+      and @leaves_agree()
+      and @soil_agrees(dried[done..])
+      and @pot_agrees([])
+
+    @ledger.evaporate(seep.speck)
+    @weather.lift(seep.speck, seep.at())
+  }
 }
 
-fn Garden.soak(edit self, drop: Drop) {
-  @ledger.soak(drop.speck)
-  @soil.soak(drop.speck, drop.at.x)
-}
+fn Garden.dry_pot(edit self) {
+  dried = @pot.step(is_drying: @is_withering)
+  for done, speck in dried {
+    invariant @air_agrees([])
+      and @leaves_agree()
+      and @soil_agrees([])
+      and @pot_agrees(dried[done..])
 
-fn Garden.evaporate(edit self, speck: SpeckId, at: Vec2) {
-  @ledger.evaporate(speck)
-  @weather.lift(speck, at)
+    @ledger.evaporate(speck)
+    @weather.lift(speck, shelter.pot_mouth + vec2(between(edit @rng, -5, 5), 1))
+  }
 }

@@ -1,12 +1,12 @@
 // A living leaf: its shape, its spring and the water on it.
 import random { Rng }
 import shading { mix }
-import ../rules/ledger { LeafId, Ledger }
+import ../rules/ledger { LeafId, Ledger, speck_count }
 import ../rules/spring { Leverage, Spring, most_leverage }
-import ./bead { Bead, merged }
+import ./bead { Bead, merged, times_in_beads }
 import ./blade { Blade, Midrib, Pose, most_tilt, shortest_trim }
 import ./clipping { Clipping }
-import ./drop { Drop }
+import ./drop { Drop, times_in_drops }
 import ./plant { crown }
 import ./space { approach, step_seconds }
 import ./spill { Spill }
@@ -41,6 +41,26 @@ pub fn Leaf.new(id: LeafId, full_grown: Blade, size: F32 = 1) -> Leaf {
   Leaf { id, blade, full_grown, aim: blade.pose, midrib, last_midrib: midrib, spring: Spring(id) }
 }
 
+// Its beads hold each speck that the ledger has on it once, and hold no others.
+pub spec fn Leaf.agrees_with(self, ledger: Ledger) -> Bool {
+  every speck in 0..speck_count {
+    times_in_beads(@beads, speck) == ledger.times_at(speck, :leaf(@id))
+  }
+}
+
+// The drops' specks have each gone from this leaf to the air, and no other speck has moved.
+pub spec fn are_spilled(drops: [Drop], leaf: LeafId, before: Ledger, after: Ledger) -> Bool {
+  after.chains == before.chains and every speck in 0..speck_count {
+    was = before.specks[speck].place
+    now = after.specks[speck].place
+    if times_in_drops(drops, speck) == 0 {
+      now == was
+    } else {
+      times_in_drops(drops, speck) == 1 and was == :leaf(leaf) and now == :air
+    }
+  }
+}
+
 // ## Growing and withering
 
 // Scales a blade and its stalk about the plant's crown, where 1 is full size.
@@ -54,8 +74,17 @@ pub fn Leaf.grow_to(edit self, size: F32) {
 }
 
 pub fn Leaf.shake_dry(edit self, edit ledger: Ledger, edit rng: Rng) -> List<Drop> {
+  proved require @agrees_with(ledger)
+  claim @id == old @id and @beads.is_empty() and @agrees_with(ledger)
+  claim are_spilled(result, @id, old ledger, ledger)
+
   var spilled = List<Drop>(), beads = replace(edit @beads, [])
-  for edit bead in beads {
+  for done, edit bead in beads {
+    invariant are_spilled(spilled, @id, old ledger, ledger)
+    invariant every speck in 0..speck_count {
+      times_in_beads(beads[done..], speck) == ledger.times_at(speck, :leaf(@id))
+    }
+
     spilled.append(@shed(edit bead, spill.fall(bead), edit ledger, edit rng))
   }
 
@@ -119,6 +148,13 @@ fn Leaf.intercept_midway(self, drop: Drop, closing: F32) -> F32? {
 }
 
 pub fn Leaf.receive(edit self, drop: Drop, along: F32, edit ledger: Ledger, edit rng: Rng) {
+  proved require @agrees_with(ledger) and ledger.specks[drop.speck].place == :air
+  claim @id == old @id and @agrees_with(ledger) and ledger.chains == old ledger.chains
+  claim every speck in 0..speck_count {
+    ledger.specks[speck].place
+      == if speck == drop.speck { :leaf(@id) } else { (old ledger).specks[speck].place }
+  }
+
   ledger.land(drop.speck, @id)
   @usual_landing = mix(@usual_landing, along, 0.02)
   strays = @blade.surface == :wettable and rng.chance(0.12)
@@ -134,6 +170,9 @@ pub fn Leaf.receive(edit self, drop: Drop, along: F32, edit ledger: Ledger, edit
 
 // Returns the drops that leave the leaf.
 pub fn Leaf.step(edit self, edit ledger: Ledger, edit rng: Rng) -> List<Drop> {
+  proved require @agrees_with(ledger)
+  claim @id == old @id and @agrees_with(ledger) and are_spilled(result, @id, old ledger, ledger)
+
   @follow_aim()
   @spring.step(ledger.weigh(@id), @leverage())
   @last_midrib = replace(edit @midrib, @bent_midrib())
@@ -141,6 +180,11 @@ pub fn Leaf.step(edit self, edit ledger: Ledger, edit rng: Rng) -> List<Drop> {
 
   var spilled = List<Drop>(), beads = replace(edit @beads, [])
   for edit bead in beads {
+    invariant are_spilled(spilled, @id, old ledger, ledger)
+    invariant every speck in 0..speck_count {
+      times_in_beads(beads, speck) == ledger.times_at(speck, :leaf(@id))
+    }
+
     bead.slide(@midrib, @blade.surface)
     velocity = (@midrib.point_at(bead.along) - @last_midrib.point_at(bead.along)) / step_seconds
     if spill.next(edit bead, @midrib, @blade.surface, velocity) is some(loss) {
@@ -163,8 +207,26 @@ fn Leaf.leverage(self) -> Leverage {
 }
 
 fn Leaf.shed(self, edit bead: Bead, loss: Spill, edit ledger: Ledger, edit rng: Rng) -> List<Drop> {
+  proved require every speck in 0..speck_count {
+    bead.specks.count_of(speck) <= ledger.times_at(speck, :leaf(@id))
+  }
+
+  claim are_spilled(result, @id, old ledger, ledger)
+  claim every speck in 0..speck_count {
+    bead.specks.count_of(speck) + times_in_drops(result, speck) == (old bead).specks.count_of(speck)
+  }
+
+  claim if loss.count >= old bead.specks.size { bead.specks.is_empty() }
+
   var drops = List<Drop>()
   while drops.size < loss.count and bead.specks.pop() is some(speck) {
+    invariant are_spilled(drops, @id, old ledger, ledger)
+    invariant every id in 0..speck_count {
+      bead.specks.count_of(id) + times_in_drops(drops, id) == (old bead).specks.count_of(id)
+    }
+
+    invariant drops.size + bead.specks.size == old bead.specks.size
+
     ledger.leave(speck, @id)
     drops.push(loss.drop(speck, @id, bead.at(@midrib), edit rng))
   }

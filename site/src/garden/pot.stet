@@ -1,5 +1,5 @@
 // The pot, whose flower grows as it's watered.
-import ../rules/ledger { SpeckId }
+import ../rules/ledger { SpeckId, speck_count }
 import ./space { approach, step_seconds }
 
 // How many specks it takes to bring the flower into bloom.
@@ -31,6 +31,10 @@ pub fn Pot.plant_out(edit self) {
 
 // Returns the specks that evaporate. A flower that has had enough breathes out the rest.
 pub fn Pot.step(edit self, is_drying: Bool) -> List<SpeckId> {
+  claim every speck in 0..speck_count {
+    @specks.count_of(speck) + result.count_of(speck) == (old @specks).count_of(speck)
+  }
+
   @growth = if is_drying { approach(@growth, 0, 0.6) } else { approach(@growth, @fullness(), 0.06) }
   @settled = approach(@settled, 1, 0.35)
   if @is_in_bloom() { @seconds_in_bloom += step_seconds }

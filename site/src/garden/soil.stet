@@ -1,7 +1,7 @@
 // The water that missed the pot. It seeps down until the sun draws it out again.
 import random { Rng }
 import shading { Vec2, vec2 }
-import ../rules/ledger { SpeckId }
+import ../rules/ledger { SpeckId, speck_count }
 import ./space { ground, step_seconds }
 
 pub data Seep { speck: SpeckId, x: F32, age: F32 = 0 }
@@ -9,6 +9,10 @@ pub data Seep { speck: SpeckId, x: F32, age: F32 = 0 }
 pub fn Seep.at(self) -> Vec2 {
   resting = vec2(shading.random(@speck) * 5 - 2.5, 1.5 + shading.random(-@speck - 1) * 5)
   vec2(@x, ground) + resting * (@age / (@age + 1))
+}
+
+pub spec fn times_in_seeps(seeps: [Seep], speck: SpeckId) -> Int {
+  seeps.count(seep => seep.speck == speck)
 }
 
 pub type Soil { pub readonly seeps: List<Seep> = [] }
@@ -19,6 +23,11 @@ pub fn Soil.soak(edit self, speck: SpeckId, x: F32) { @seeps.push(Seep { speck, 
 
 // Returns the specks that evaporate in this step.
 pub fn Soil.step(edit self, sun: F32, edit rng: Rng) -> List<Seep> {
+  claim every speck in 0..speck_count {
+    times_in_seeps(@seeps, speck) + times_in_seeps(result, speck)
+      == times_in_seeps(old @seeps, speck)
+  }
+
   for edit seep in @seeps { seep.age += step_seconds }
 
   due = F32(@seeps.size) * (0.02 + sun * 0.25) * step_seconds + F32(rng.float())

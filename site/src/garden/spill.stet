@@ -32,6 +32,8 @@ pub fn fall(bead: Bead) -> Spill {
 
 // What a bead loses in this step, if anything.
 pub fn next(edit bead: Bead, midrib: Midrib, surface: Surface, leaf_velocity: Vec2) -> Spill? {
+  claim bead.specks == old bead.specks
+
   is_cut_off = bead.along > midrib.length + 2
   if is_cut_off { return fall(bead) }
   if bead.ride(leaf_velocity, surface) is some(throw) and bead.motion is not :pouring(_) {

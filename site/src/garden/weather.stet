@@ -27,7 +27,19 @@ pub type Weather {
   seconds: F64 = 0,
 }
 
-pub fn Weather.new() -> Weather { Weather { cloud: List.filled_by(speck_count, id => id) } }
+spec fn times_in_mist(mist: [Wisp], speck: SpeckId) -> Int {
+  mist.count(wisp => wisp.speck == speck)
+}
+
+pub spec fn Weather.times_held(self, speck: SpeckId) -> Int {
+  @cloud.count_of(speck) + times_in_mist(@mist, speck)
+}
+
+pub fn Weather.new() -> Weather {
+  claim every speck in 0..speck_count { result.times_held(speck) == 1 }
+
+  Weather { cloud: List.filled_by(speck_count, id => id) }
+}
 
 // The cloud wanders over the plant, so that different leaves get their turn.
 pub fn Weather.cloud_center(self) -> Vec2 {
@@ -40,6 +52,10 @@ pub fn Weather.lift(edit self, speck: SpeckId, at: Vec2) { @mist.push(Wisp { spe
 
 // Returns the drop that falls in this step, if one does.
 pub fn Weather.step(edit self, edit rng: Rng) -> Drop? {
+  claim every speck in 0..speck_count {
+    @times_held(speck) + Int(result?.speck == speck) == (old self).times_held(speck)
+  }
+
   @seconds += step_seconds
   @seconds_left -= step_seconds
   if @seconds_left <= 0 {
@@ -53,16 +69,23 @@ pub fn Weather.step(edit self, edit rng: Rng) -> Drop? {
 }
 
 fn Weather.gather_mist(edit self) {
+  claim every speck in 0..speck_count { @times_held(speck) == (old self).times_held(speck) }
+
   center = @cloud_center()
   for edit wisp in @mist {
+    invariant every speck in 0..speck_count {
+      times_in_mist(@mist, speck) == times_in_mist(old @mist, speck)
+    }
+
     wisp.age += step_seconds
     berth = center.x + (shading.random(wisp.speck) * 2 - 1) * cloud_radius
     drift = (berth - wisp.at.x) * wisp.age * 0.2 + sin(wisp.age * 2 + F32(wisp.speck)) * 3
     wisp.at += vec2(drift, -4 - wisp.age * 4) * step_seconds
-    if wisp.at.y <= center.y { @cloud.push(wisp.speck) }
   }
 
-  @mist.retain(wisp => wisp.at.y > center.y)
+  for wisp in replace(edit @mist, []) {
+    if wisp.at.y <= center.y { @cloud.push(wisp.speck) } else { @mist.push(wisp) }
+  }
 }
 
 fn Weather.shed_drop(edit self, edit rng: Rng) -> Drop? {

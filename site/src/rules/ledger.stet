@@ -86,6 +86,11 @@ pub fn Ledger.tally(self) -> Tally {
   tally
 }
 
+// How many times a speck should be seen in a place: once if it's there, and otherwise never.
+pub spec fn Ledger.times_at(self, id: SpeckId, place: Place) -> Int {
+  if @specks[id].place == place { 1 } else { 0 }
+}
+
 // How many deliveries a leaf has had a part in.
 pub fn Ledger.credit(self, leaf: LeafId) -> Int {
   @chains.sum(chain => if chain.route.has(leaf) { chain.deliveries } else { 0 })
@@ -112,6 +117,7 @@ spec fn differ_only_at(id: SpeckId, before: [Speck], after: [Speck]) -> Bool {
 // This is the only way for a leaf to join a route.
 pub fn Ledger.land(edit self, id: SpeckId, leaf: LeafId) {
   require @specks[id].place == :air
+  proved require @specks[id].place == :air
   spec route = old @specks[id].route
   claim @specks[id].place == :leaf(leaf)
   claim @specks[id].route == if route.has(leaf) { route } else { route + [leaf] }
@@ -129,6 +135,7 @@ pub fn Ledger.land(edit self, id: SpeckId, leaf: LeafId) {
 
 pub fn Ledger.leave(edit self, id: SpeckId, leaf: LeafId) {
   require @specks[id].place == :leaf(leaf)
+  proved require @specks[id].place == :leaf(leaf)
   claim @specks[id].place == :air and @specks[id].route == old @specks[id].route
   claim differ_only_at(id, old @specks, @specks) and @chains == old @chains
   claim @caught == old @caught
@@ -139,6 +146,7 @@ pub fn Ledger.leave(edit self, id: SpeckId, leaf: LeafId) {
 
 pub fn Ledger.soak(edit self, id: SpeckId) {
   require @specks[id].place == :air
+  proved require @specks[id].place == :air
   claim @specks[id].place == :soil and @specks[id].route == old @specks[id].route
   claim differ_only_at(id, old @specks, @specks) and @chains == old @chains
   claim @caught == old @caught
@@ -163,6 +171,7 @@ pub spec fn gained_one(position: Int, before: [Chain], after: [Chain]) -> Bool {
 // Puts a speck in the pot, and returns the position of the chain that brought it.
 pub fn Ledger.deliver(edit self, id: SpeckId) -> Size {
   require @specks[id].place == :air
+  proved require @specks[id].place == :air
   spec touched = old @specks[id].route
   claim @specks[id].place == :pot and @specks[id].route == touched
   claim result < @chains.size and @chains[result].route == touched
@@ -188,6 +197,7 @@ pub fn Ledger.deliver(edit self, id: SpeckId) -> Size {
 // next shower's deliveries.
 pub fn Ledger.evaporate(edit self, id: SpeckId) {
   require @specks[id].place is :soil | :pot
+  proved require @specks[id].place is :soil | :pot
   claim @specks[id].place == :air and @specks[id].route.is_empty()
   claim differ_only_at(id, old @specks, @specks) and @chains == old @chains
   claim @caught == old @caught
