@@ -38,6 +38,7 @@ pub type Garden {
   claim @has_every_leaf()
   // Each speck is in the garden exactly once, in the place that the ledger has for it.
   claim @air_agrees([]) and @leaves_agree() and @soil_agrees([]) and @pot_agrees([])
+  claim @trails.show_busiest(@ledger.chains)
 
 spec fn Garden.has_every_leaf(self) -> Bool {
   @leaves.size == leaf_count and every id, leaf in @leaves { leaf.id == id }
@@ -167,7 +168,7 @@ fn Garden.move_drops(edit self) {
   for edit drop in @drops { drop.fly() }
   flying = replace(edit @drops, [])
   for done, drop in flying {
-    invariant @has_every_leaf()
+    invariant @has_every_leaf() and @trails.show_busiest(@ledger.chains)
     invariant @air_agrees(flying[done..])
       and @leaves_agree()
       and @soil_agrees([])
