@@ -6,7 +6,7 @@ import ./child { Child }
 import ./clipping { Clipping }
 import ./drop { Drop, times_in_drops }
 import ./landing
-import ./leaf { Leaf }
+import ./leaf { Leaf, is_unloaded }
 import ./planner { Chore, needs_trim }
 import ./plant
 import ./pot { Pot }
@@ -39,6 +39,12 @@ pub type Garden {
   // Each speck is in the garden exactly once, in the place that the ledger has for it.
   claim @air_agrees([]) and @leaves_agree() and @soil_agrees([]) and @pot_agrees([])
   claim @trails.show_busiest(@ledger.chains)
+  // A catch that a leaf has yet to feel is of a speck that's on it.
+  claim every id in 0..leaf_count { @ledger.caught_by(id) <= @ledger.carried_by(id) }
+  // Nothing that the player does bends a leaf, moves a speck or earns any credit.
+  claim every pub method except [step, run_for] {
+    @has_same_loads_as(old self) and identical(@ledger, old @ledger)
+  }
 
 spec fn Garden.has_every_leaf(self) -> Bool {
   @leaves.size == leaf_count and every id, leaf in @leaves { leaf.id == id }
@@ -69,6 +75,30 @@ spec fn Garden.pot_agrees(self, in_hand: [SpeckId]) -> Bool {
   }
 }
 
+// Each leaf is bent as it was, and has the same water.
+spec fn Garden.has_same_loads_as(self, before: Garden) -> Bool {
+  every id in 0..leaf_count {
+    identical(@leaves[id].spring, before.leaves[id].spring)
+      and identical(@leaves[id].beads, before.leaves[id].beads)
+  }
+}
+
+// Each leaf's spring has moved by one step, under that leaf's own water.
+spec fn Garden.is_bent_one_step_from(self, before: Garden) -> Bool {
+  every id in 0..leaf_count {
+    @leaves[id].spring.is_one_step_after(
+      before.leaves[id].spring,
+      before.leaves[id].push(before.ledger),
+    )
+  }
+}
+
+spec fn Garden.keeps_dry_leaves_still(self, before: Garden) -> Bool {
+  every id, leaf in before.leaves {
+    if leaf.beads.is_empty() and leaf.spring.is_at_rest() { @leaves[id].spring.is_at_rest() }
+  }
+}
+
 pub fn Garden.new(seed: Int) -> Garden {
   var rng = random.new(seed)
   Garden { leaves: grow_leaves(edit rng, 1), rng }
@@ -76,7 +106,9 @@ pub fn Garden.new(seed: Int) -> Garden {
 
 fn grow_leaves(edit rng: Rng, size: F32) -> List<Leaf> {
   claim result.size == leaf_count
-  claim every id, leaf in result { leaf.id == id and leaf.beads.is_empty() }
+  claim every id, leaf in result {
+    leaf.id == id and leaf.beads.is_empty() and leaf.spring.is_at_rest()
+  }
 
   blades = plant.sprout(edit rng)
   List.filled_by(leaf_count, id => Leaf(id, blades[id], size: size))
@@ -106,6 +138,16 @@ pub fn Garden.replant(edit self) {
 // ## What happens by itself
 
 pub fn Garden.step(edit self) {
+  // In the step that replaces a plant, the new one's leaves are all straight.
+  claim if @stature == 0 {
+    every leaf in @leaves { leaf.spring.is_at_rest() }
+  } else {
+    @is_bent_one_step_from(old self)
+  }
+
+  // However wet the rest of the plant is, a still leaf with no bead on it doesn't stir.
+  claim @keeps_dry_leaves_still(old self)
+
   @seconds += step_seconds
   if @child.step(@leaves) is some(chore) { @carry_out(chore) }
   @grow()
@@ -116,13 +158,25 @@ pub fn Garden.step(edit self) {
 }
 
 fn Garden.grow(edit self) {
+  claim if @stature == 0 {
+    @is_fresh()
+  } else {
+    @has_same_loads_as(old self) and identical(@ledger, old @ledger)
+  }
+
   if @pot.seconds_in_bloom > admiring_seconds and @child.is_in_charge() { @replant() }
   @stature = approach(@stature, if @is_withering { 0 } else { 1 }, 0.42)
   if @stature == 0 { @replace_plant() }
   for edit leaf in @leaves { leaf.grow_to(smoothstep(0, 1, @stature)) }
 }
 
+spec fn Garden.is_fresh(self) -> Bool {
+  every leaf in @leaves { leaf.spring.is_at_rest() and leaf.beads.is_empty() }
+}
+
 fn Garden.replace_plant(edit self) {
+  claim @is_fresh() and identical(@stature, old @stature)
+
   for done, edit leaf in @leaves {
     invariant @has_every_leaf() and every id in 0..done { @leaves[id].beads.is_empty() }
     invariant @air_agrees([]) and @leaves_agree() and @soil_agrees([]) and @pot_agrees([])
@@ -135,6 +189,8 @@ fn Garden.replace_plant(edit self) {
 }
 
 fn Garden.carry_out(edit self, chore: Chore) {
+  claim @has_same_loads_as(old self) and identical(@ledger, old @ledger)
+
   if needs_trim(@leaves[chore.leaf], chore.pose) { @cut(chore.leaf, chore.pose.kept) }
   @leaves[chore.leaf].turn(chore.pose.facing, chore.pose.tilt)
 }
@@ -144,6 +200,15 @@ fn Garden.cut(edit self, id: LeafId, kept: F32) {
 }
 
 fn Garden.move_water(edit self) {
+  claim @is_bent_one_step_from(old self) and identical(@stature, old @stature)
+  claim @keeps_dry_leaves_still(old self)
+
+  prove every leaf in @leaves {
+    if leaf.beads.is_empty() { leaf.push(@ledger) == 0 }
+  } by {
+    is_unloaded(leaf, @ledger)
+  }
+
   if @weather.step(edit @rng) is some(raindrop) { @drops.push(raindrop) }
   @step_leaves()
   @move_drops()
@@ -156,7 +221,21 @@ pub fn Garden.run_for(edit self, seconds: Int) {
 }
 
 fn Garden.step_leaves(edit self) {
-  for edit leaf in @leaves {
+  claim @is_bent_one_step_from(old self)
+
+  for done, edit leaf in @leaves {
+    invariant every id in 0..done {
+      @leaves[id].spring.is_one_step_after(
+        (old @leaves)[id].spring,
+        (old @leaves)[id].push(old @ledger),
+      ) and @ledger.caught_by(id) == 0
+    }
+
+    invariant every id in done..leaf_count {
+      @ledger.carried_by(id) == (old @ledger).carried_by(id)
+        and @ledger.caught_by(id) == (old @ledger).caught_by(id)
+    }
+
     invariant @has_every_leaf()
     invariant @air_agrees([]) and @leaves_agree() and @soil_agrees([]) and @pot_agrees([])
 
@@ -165,6 +244,8 @@ fn Garden.step_leaves(edit self) {
 }
 
 fn Garden.move_drops(edit self) {
+  claim every id in 0..leaf_count { identical(@leaves[id].spring, (old @leaves)[id].spring) }
+
   for edit drop in @drops { drop.fly() }
   flying = replace(edit @drops, [])
   for done, drop in flying {

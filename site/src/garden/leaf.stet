@@ -1,8 +1,8 @@
 // A living leaf: its shape, its spring and the water on it.
 import random { Rng }
 import shading { mix }
-import ../rules/ledger { LeafId, Ledger, speck_count }
-import ../rules/spring { Leverage, Spring, most_leverage }
+import ../rules/ledger { LeafId, Ledger, leaf_count, speck_count }
+import ../rules/spring { Leverage, Spring, most_leverage, push_of }
 import ./bead { Bead, merged, times_in_beads }
 import ./blade { Blade, Midrib, Pose, most_tilt, shortest_trim }
 import ./clipping { Clipping }
@@ -48,6 +48,18 @@ pub spec fn Leaf.agrees_with(self, ledger: Ledger) -> Bool {
   }
 }
 
+// How hard its own water is pushing it.
+pub spec fn Leaf.push(self, ledger: Ledger) -> Int {
+  push_of(ledger.carried_by(@id), ledger.caught_by(@id), leverage(@beads))
+}
+
+pub proof fn is_unloaded(leaf: Leaf, ledger: Ledger) {
+  require leaf.agrees_with(ledger), leaf.beads.is_empty()
+  claim ledger.carried_by(leaf.id) == 0
+
+  prove every speck in 0..speck_count { ledger.times_at(speck, :leaf(leaf.id)) == 0 }
+}
+
 // The drops' specks have each gone from this leaf to the air, and no other speck has moved.
 pub spec fn are_spilled(drops: [Drop], leaf: LeafId, before: Ledger, after: Ledger) -> Bool {
   after.chains == before.chains and every speck in 0..speck_count {
@@ -58,6 +70,14 @@ pub spec fn are_spilled(drops: [Drop], leaf: LeafId, before: Ledger, after: Ledg
     } else {
       times_in_drops(drops, speck) == 1 and was == :leaf(leaf) and now == :air
     }
+  }
+}
+
+spec fn keeps_other_loads(leaf: LeafId, before: Ledger, after: Ledger) -> Bool {
+  every other in 0..leaf_count {
+    other == leaf
+      or (after.carried_by(other) == before.carried_by(other)
+        and after.caught_by(other) == before.caught_by(other))
   }
 }
 
@@ -172,14 +192,17 @@ pub fn Leaf.receive(edit self, drop: Drop, along: F32, edit ledger: Ledger, edit
 pub fn Leaf.step(edit self, edit ledger: Ledger, edit rng: Rng) -> List<Drop> {
   proved require @agrees_with(ledger)
   claim @id == old @id and @agrees_with(ledger) and are_spilled(result, @id, old ledger, ledger)
+  claim @spring.is_one_step_after(old @spring, (old self).push(old ledger))
+  claim ledger.caught_by(@id) == 0 and keeps_other_loads(@id, old ledger, ledger)
 
   @follow_aim()
-  @spring.step(ledger.weigh(@id), @leverage())
+  @spring.step(ledger.weigh(@id), leverage(@beads))
   @last_midrib = replace(edit @midrib, @bent_midrib())
   @stride = @last_midrib.stride_to(@midrib)
 
   var spilled = List<Drop>(), beads = replace(edit @beads, [])
   for edit bead in beads {
+    invariant ledger.caught_by(@id) == 0 and keeps_other_loads(@id, old ledger, ledger)
     invariant are_spilled(spilled, @id, old ledger, ledger)
     invariant every speck in 0..speck_count {
       times_in_beads(beads, speck) == ledger.times_at(speck, :leaf(@id))
@@ -199,10 +222,9 @@ pub fn Leaf.step(edit self, edit ledger: Ledger, edit rng: Rng) -> List<Drop> {
 
 // Leverage grows so steeply toward the tip that a full leaf gives way all at once: bending moves
 // the pool outward, which bends the leaf further.
-fn Leaf.leverage(self) -> Leverage {
-  moment =
-    @beads.sum(bead => F32(bead.specks.size) * (bead.along * 260 + bead.along.powi(3) * 0.62))
-  weight = max(@beads.sum(bead => bead.specks.size), 1)
+fn leverage(beads: [Bead]) -> Leverage {
+  moment = beads.sum(bead => F32(bead.specks.size) * (bead.along * 260 + bead.along.powi(3) * 0.62))
+  weight = max(beads.sum(bead => bead.specks.size), 1)
   (moment / F32(weight)).to_int_clamped(0, most_leverage)
 }
 
@@ -216,6 +238,8 @@ fn Leaf.shed(self, edit bead: Bead, loss: Spill, edit ledger: Ledger, edit rng: 
     bead.specks.count_of(speck) + times_in_drops(result, speck) == (old bead).specks.count_of(speck)
   }
 
+  claim ledger.caught_by(@id) == (old ledger).caught_by(@id)
+    and keeps_other_loads(@id, old ledger, ledger)
   claim if loss.count >= old bead.specks.size { bead.specks.is_empty() }
 
   var drops = List<Drop>()
@@ -225,6 +249,8 @@ fn Leaf.shed(self, edit bead: Bead, loss: Spill, edit ledger: Ledger, edit rng: 
       bead.specks.count_of(id) + times_in_drops(drops, id) == (old bead).specks.count_of(id)
     }
 
+    invariant ledger.caught_by(@id) == (old ledger).caught_by(@id)
+      and keeps_other_loads(@id, old ledger, ledger)
     invariant drops.size + bead.specks.size == old bead.specks.size
 
     ledger.leave(speck, @id)

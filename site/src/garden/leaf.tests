@@ -43,6 +43,12 @@ test "specks gather into one pool in the hollow, and weigh the leaf down" {
   expect bench.leaf.midrib.tip().y > dry_tip.y + 0.3
 }
 
+test "a bead has more leverage the farther out it is, and a pool has the mean of its specks'" {
+  (near, far) = (Bead { specks: [0], along: 10 }, Bead { specks: [1, 2, 3], along: 20 })
+  expect leverage([near]) == 3220 and leverage([far]) == 10_160
+  expect leverage([near, far]) == 8425 and leverage([]) == 0
+}
+
 test "a full leaf dumps its pool, and then springs back and flicks the rest away" {
   var bench = Bench(:waxy)
   bench.fill_until_it_spills()

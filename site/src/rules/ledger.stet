@@ -91,6 +91,9 @@ pub spec fn Ledger.times_at(self, id: SpeckId, place: Place) -> Int {
   if @specks[id].place == place { 1 } else { 0 }
 }
 
+pub spec fn Ledger.carried_by(self, leaf: LeafId) -> Int { @carried[leaf] }
+pub spec fn Ledger.caught_by(self, leaf: LeafId) -> Int { @caught[leaf] }
+
 // How many deliveries a leaf has had a part in.
 pub fn Ledger.credit(self, leaf: LeafId) -> Int {
   @chains.sum(chain => if chain.route.has(leaf) { chain.deliveries } else { 0 })
