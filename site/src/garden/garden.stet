@@ -5,6 +5,7 @@ import ../rules/ledger { LeafId, Ledger, SpeckId, leaf_count, speck_count }
 import ./child { Child }
 import ./clipping { Clipping }
 import ./drop { Drop, times_in_drops }
+import ./forecast
 import ./landing
 import ./leaf { Leaf, is_unloaded }
 import ./planner { Chore, needs_trim }
@@ -148,6 +149,10 @@ pub fn Garden.step(edit self) {
   // However wet the rest of the plant is, a still leaf with no bead on it doesn't stir.
   claim @keeps_dry_leaves_still(old self)
 
+  // The child's plans are rehearsed on a ledger of their own.
+  claim never uses Ledger.land except [Garden.move_drops, forecast.spills]
+  claim never uses Ledger.deliver except [Garden.move_drops]
+
   @seconds += step_seconds
   if @child.step(@leaves) is some(chore) { @carry_out(chore) }
   @grow()
@@ -176,6 +181,7 @@ spec fn Garden.is_fresh(self) -> Bool {
 
 fn Garden.replace_plant(edit self) {
   claim @is_fresh() and identical(@stature, old @stature)
+  claim @ledger.chains.is_empty() and every speck in @ledger.specks { speck.route.is_empty() }
 
   for done, edit leaf in @leaves {
     invariant @has_every_leaf() and every id in 0..done { @leaves[id].beads.is_empty() }
@@ -244,12 +250,21 @@ fn Garden.step_leaves(edit self) {
 }
 
 fn Garden.move_drops(edit self) {
+  // A speck only lands on the leaf that stopped its drop, and is only delivered if that's in the
+  // pot.
+  claim before Leaf.receive(leaf, drop, _, _, _) { leaf.intercept(drop) is not none }
+  claim never uses Ledger.land except [Leaf.receive]
+  claim before Ledger.deliver(_, speck) {
+    any landing.find(drop, _) returned _ { drop.speck == speck and drop.is_in_pot() }
+  }
+
   claim every id in 0..leaf_count { identical(@leaves[id].spring, (old @leaves)[id].spring) }
 
   for edit drop in @drops { drop.fly() }
   flying = replace(edit @drops, [])
   for done, drop in flying {
     invariant @has_every_leaf() and @trails.show_busiest(@ledger.chains)
+    invariant every id in 0..leaf_count { @ledger.caught_by(id) <= @ledger.carried_by(id) }
     invariant @air_agrees(flying[done..])
       and @leaves_agree()
       and @soil_agrees([])

@@ -43,6 +43,13 @@ pub type Ledger {
   // No leaf is on a route twice, so a route's size is how many leaves it has.
   claim every speck in @specks { has_no_repeats(speck.route) }
   claim every chain in @chains { has_no_repeats(chain.route) }
+  // These two hold for any method that's added later too.
+  claim every method except [land] {
+    every id, speck in @specks {
+      speck.route.is_empty() or speck.route == (old @specks)[id].route
+    }
+  }
+  claim every method except [deliver, forget_plant] { @chains == old @chains }
 
 spec fn has_no_repeats(route: [LeafId]) -> Bool {
   every later in 0..route.size {
