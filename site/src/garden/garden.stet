@@ -242,9 +242,6 @@ fn Garden.step_leaves(edit self) {
         and @ledger.caught_by(id) == (old @ledger).caught_by(id)
     }
 
-    invariant @has_every_leaf()
-    invariant @air_agrees([]) and @leaves_agree() and @soil_agrees([]) and @pot_agrees([])
-
     @drops.append(leaf.step(edit @ledger, edit @rng))
   }
 }

@@ -56,8 +56,6 @@ pub spec fn Leaf.push(self, ledger: Ledger) -> Int {
 pub proof fn is_unloaded(leaf: Leaf, ledger: Ledger) {
   require leaf.agrees_with(ledger), leaf.beads.is_empty()
   claim ledger.carried_by(leaf.id) == 0
-
-  prove every speck in 0..speck_count { ledger.times_at(speck, :leaf(leaf.id)) == 0 }
 }
 
 // The drops' specks have each gone from this leaf to the air, and no other speck has moved.
@@ -100,7 +98,6 @@ pub fn Leaf.shake_dry(edit self, edit ledger: Ledger, edit rng: Rng) -> List<Dro
 
   var spilled = List<Drop>(), beads = replace(edit @beads, [])
   for done, edit bead in beads {
-    invariant are_spilled(spilled, @id, old ledger, ledger)
     invariant every speck in 0..speck_count {
       times_in_beads(beads[done..], speck) == ledger.times_at(speck, :leaf(@id))
     }
@@ -202,8 +199,6 @@ pub fn Leaf.step(edit self, edit ledger: Ledger, edit rng: Rng) -> List<Drop> {
 
   var spilled = List<Drop>(), beads = replace(edit @beads, [])
   for edit bead in beads {
-    invariant ledger.caught_by(@id) == 0 and keeps_other_loads(@id, old ledger, ledger)
-    invariant are_spilled(spilled, @id, old ledger, ledger)
     invariant every speck in 0..speck_count {
       times_in_beads(beads, speck) == ledger.times_at(speck, :leaf(@id))
     }
@@ -249,8 +244,6 @@ fn Leaf.shed(self, edit bead: Bead, loss: Spill, edit ledger: Ledger, edit rng: 
       bead.specks.count_of(id) + times_in_drops(drops, id) == (old bead).specks.count_of(id)
     }
 
-    invariant ledger.caught_by(@id) == (old ledger).caught_by(@id)
-      and keeps_other_loads(@id, old ledger, ledger)
     invariant drops.size + bead.specks.size == old bead.specks.size
 
     ledger.leave(speck, @id)

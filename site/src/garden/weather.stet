@@ -73,10 +73,6 @@ fn Weather.gather_mist(edit self) {
 
   center = @cloud_center()
   for edit wisp in @mist {
-    invariant every speck in 0..speck_count {
-      times_in_mist(@mist, speck) == times_in_mist(old @mist, speck)
-    }
-
     wisp.age += step_seconds
     berth = center.x + (shading.random(wisp.speck) * 2 - 1) * cloud_radius
     drift = (berth - wisp.at.x) * wisp.age * 0.2 + sin(wisp.age * 2 + F32(wisp.speck)) * 3

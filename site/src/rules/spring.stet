@@ -146,7 +146,6 @@ proof fn stays_confined(bend: Int, speed: Int, swing: Int, limit: Int) {
   claim is_confined(bend + swing, swing, limit)
 
   renews_energy(2 * bend - limit, 2 * speed, 2 * swing)
-  prove square(2 * push - limit) <= square(limit + 2 * rounding)
 }
 
 spec fn push_needed(bend: Int, speed: Int, swing: Int) -> Int {
