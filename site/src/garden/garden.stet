@@ -1,6 +1,6 @@
 // The whole garden, moved a step at a time. Nothing here knows about the screen.
 import random { Rng }
-import shading { Vec2, smoothstep, vec2 }
+import shading { smoothstep, vec2 }
 import ../rules/ledger { LeafId, Ledger, SpeckId, leaf_count, speck_count }
 import ./child { Child }
 import ./clipping { Clipping }
@@ -12,7 +12,7 @@ import ./planner { Chore, needs_trim }
 import ./plant
 import ./pot { Pot }
 import ./shelter
-import ./soil { Soil, times_in_seeps }
+import ./soil { Seep, Soil, times_in_seeps }
 import ./space { approach, between, step_seconds }
 import ./trails { Trails }
 import ./weather { Weather }
@@ -47,6 +47,8 @@ pub type Garden {
     @has_same_loads_as(old self) and identical(@ledger, old @ledger)
   }
 
+// ## The words that its claims use
+
 spec fn Garden.has_every_leaf(self) -> Bool {
   @leaves.size == leaf_count and every id, leaf in @leaves { leaf.id == id }
 }
@@ -63,7 +65,7 @@ spec fn Garden.leaves_agree(self) -> Bool {
   every leaf in @leaves { leaf.agrees_with(@ledger) }
 }
 
-spec fn Garden.soil_agrees(self, in_hand: [soil.Seep]) -> Bool {
+spec fn Garden.soil_agrees(self, in_hand: [Seep]) -> Bool {
   every speck in 0..speck_count {
     times_in_seeps(@soil.seeps, speck) + times_in_seeps(in_hand, speck)
       == @ledger.times_at(speck, :soil)
@@ -99,6 +101,12 @@ spec fn Garden.keeps_dry_leaves_still(self, before: Garden) -> Bool {
     if leaf.beads.is_empty() and leaf.spring.is_at_rest() { @leaves[id].spring.is_at_rest() }
   }
 }
+
+spec fn Garden.is_fresh(self) -> Bool {
+  every leaf in @leaves { leaf.spring.is_at_rest() and leaf.beads.is_empty() }
+}
+
+// ## Planting
 
 pub fn Garden.new(seed: Int) -> Garden {
   var rng = random.new(seed)
@@ -173,10 +181,6 @@ fn Garden.grow(edit self) {
   @stature = approach(@stature, if @is_withering { 0 } else { 1 }, 0.42)
   if @stature == 0 { @replace_plant() }
   for edit leaf in @leaves { leaf.grow_to(smoothstep(0, 1, @stature)) }
-}
-
-spec fn Garden.is_fresh(self) -> Bool {
-  every leaf in @leaves { leaf.spring.is_at_rest() and leaf.beads.is_empty() }
 }
 
 fn Garden.replace_plant(edit self) {

@@ -24,8 +24,8 @@ type Speed = Int where -2 * most_bend <= it <= 2 * most_bend
 pub const most_leverage = 40_000
 pub type Leverage = Int where 0 <= it <= most_leverage
 
-// `speed` is how much the bend changed in the last step.
-// `hardest_push` is the most that water has pushed it in any step since it was last at rest.
+// `speed` is how much the bend changed in the last step. `hardest_push` is the most that water has
+// pushed it in any step since it was last at rest.
 pub type Spring {
   pub readonly leaf: LeafId,
   pub readonly bend: Bend,
@@ -74,7 +74,6 @@ pub fn Spring.step(edit self, take load: Load, leverage: Leverage) {
   proved require load.leaf == @leaf
   spec is_dry = (old load).carried == 0 and (old load).caught == 0
   spec was_at_rest = (old self).is_at_rest()
-
   spec pushed = push_of((old load).carried, (old load).caught, leverage)
 
   claim @leaf == old @leaf and @is_one_step_after(old self, pushed)
@@ -119,7 +118,10 @@ pub fn Spring.step(edit self, take load: Load, leverage: Leverage) {
   @hardest_push = proof_only(if @bend == 0 and @speed == 0 { 0 } else { max(@hardest_push, push) })
 }
 
-// An unloaded spring loses energy by any swing that goes no farther than the exact step would.
+// ## Lemmas
+
+// A spring loses energy by any swing that goes no farther than the exact step would. `bend` is
+// measured from where its load would hold it.
 proof fn loses_energy(bend: Int, speed: Int, swing: Int) {
   spec exact = inertia * speed - bend
   spec taken = (inertia + friction + 1) * swing
