@@ -98,6 +98,9 @@ pub fn Midrib.nearest(self, point: Vec2, reach: F32) -> Nearest? {
 
   var best = Nearest { along: 0, distance: F32.infinity() }
   for k in 0..segment_count {
+    // A leaf is long and flat, so most points are well above or below any one segment.
+    if (point.y - @points[k].y).abs() > (@points[k + 1].y - @points[k].y).abs() + reach { continue }
+
     (offset, span) = (point - @points[k], @points[k + 1] - @points[k])
     through = saturate(offset.dot(span) / max(span.length_squared(), 0.0001))
     distance = (offset - span * through).length()
