@@ -1,3 +1,4 @@
+import ../rules/ledger { leaf_count }
 import ./shapes { center_of }
 
 // The water sets off from the leaf, so some dot is within a few steps' flight of it.
@@ -16,4 +17,24 @@ test "the dots start on a leaf that's growing back, and not where its tip will b
   garden.run_for(61)
   expect 0.4 < garden.leaves[0].blade.pose.kept < 0.5
   expect dots_start_on(garden, hand)
+}
+
+test "every leaf's dots start on it, however it's been turned and whenever it was cut" {
+  set_time_limit(2m)
+  var garden = Garden(1), hand = Hand()
+  garden.toggle_help()
+  for id in 0..leaf_count {
+    garden.turn(id, if id % 2 == 0 { 1 } else { -1 }, F32(id % 5) * 0.3 - 0.2)
+    garden.trim(id, 0.4 + F32(id % 3) * 0.2)
+  }
+
+  for _ in 0..16 {
+    garden.run_for(5)
+    for _ in 0..leaf_count {
+      hand.apply(:select(1), edit garden)
+      expect dots_start_on(garden, hand)
+    }
+  }
+
+  expect garden.leaves.all(leaf => leaf.blade.pose.kept == 1)
 }
