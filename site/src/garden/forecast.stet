@@ -13,7 +13,7 @@ const sample_size = 16
 
 // An even sample of the drops that a leaf would spill in this pose.
 pub fn spills(leaf: Leaf, pose: Pose) -> List<Drop> {
-  blade = Blade { ..leaf.blade, pose }
+  blade = Blade { ..leaf.blade, pose: leaf.nearest_possible(pose) }
   var model = Leaf(leaf.id, blade), ledger = Ledger(), rng = random.new(1), spilled = List<Drop>()
   for step in 0..rehearsal_steps {
     invariant model.agrees_with(ledger)

@@ -110,6 +110,11 @@ pub fn Leaf.shake_dry(edit self, edit ledger: Ledger, edit rng: Rng) -> List<Dro
 
 // ## Turning and trimming
 
+// A leaf can be turned or cut at once, but it only gets longer by growing.
+pub fn Leaf.nearest_possible(self, pose: Pose) -> Pose {
+  Pose { ..pose, kept: min(pose.kept, @blade.pose.kept) }
+}
+
 pub fn Leaf.turn(edit self, facing: F32, tilt: F32) {
   (@aim.facing, @aim.tilt) = (facing, tilt.clamp(-most_tilt, most_tilt))
 }

@@ -51,7 +51,7 @@ pub fn Planner.think(edit self, leaves: [Leaf]) -> Thought {
   leaf = leaves[@leaf]
   if @ideas.size <= poses.size {
     pose = if @ideas.is_empty() { leaf.aim } else { poses[@ideas.size - 1] }
-    possible = Pose { ..pose, kept: min(pose.kept, leaf.blade.pose.kept) }
+    possible = leaf.nearest_possible(pose)
     @ideas.push(Idea { pose: possible, chance: @chance_with(possible, leaves) })
     return :undecided
   }
