@@ -1,0 +1,8 @@
+import shading { vec2 }
+
+test "a cut leaf's water is forecast to leave from the cut" {
+  leaf = Leaf(0, Blade { base: vec2(50, 50), full_length: 25, surface: :waxy })
+  drops = spills(leaf, Pose { tilt: 0.2, kept: 0.5 })
+  expect drops.size == sample_size
+  for drop in drops { expect (drop.at - leaf.blade.base).length() < 13.5 }
+}
