@@ -3,7 +3,7 @@
 import random
 import shading { Vec2 }
 import ../rules/ledger { Ledger }
-import ./blade { Blade, Pose }
+import ./blade { Pose }
 import ./drop { Drop }
 import ./landing { Landing }
 import ./leaf { Leaf }
@@ -13,15 +13,14 @@ const sample_size = 16
 
 // An even sample of the drops that a leaf would spill in this pose.
 pub fn spills(leaf: Leaf, pose: Pose) -> List<Drop> {
-  blade = Blade { ..leaf.blade, pose: leaf.nearest_possible(pose) }
-  var model = Leaf(leaf.id, blade), ledger = Ledger(), rng = random.new(1), spilled = List<Drop>()
+  var model = leaf.model(pose), ledger = Ledger(), rng = random.new(1), spilled = List<Drop>()
   for step in 0..rehearsal_steps {
     invariant model.agrees_with(ledger)
     invariant every speck in step..rehearsal_steps { ledger.specks[speck].place == :air }
 
     // The water comes in bursts, as it would from the leaf above.
     if step % 90 < 30 {
-      raindrop = Drop { speck: step, at: blade.base, velocity: Vec2.zero() }
+      raindrop = Drop { speck: step, at: leaf.blade.base, velocity: Vec2.zero() }
       model.receive(raindrop, leaf.usual_landing, edit ledger, edit rng)
     }
 

@@ -1,4 +1,5 @@
 import shading { vec2 }
+import ./blade { Blade }
 
 test "a cut leaf's water is forecast to leave from the cut" {
   leaf = Leaf(0, Blade { base: vec2(50, 50), full_length: 25, surface: :waxy })

@@ -41,6 +41,12 @@ pub fn Leaf.new(id: LeafId, full_grown: Blade, size: F32 = 1) -> Leaf {
   Leaf { id, blade, full_grown, aim: blade.pose, midrib, last_midrib: midrib, spring: Spring(id) }
 }
 
+// A dry copy of it in another pose, which stays that length for as long as a cut leaf does.
+pub fn Leaf.model(self, pose: Pose) -> Leaf {
+  blade = Blade { ..@blade, pose: @nearest_possible(pose) }
+  Leaf { ..Leaf(@id, blade), healing: healing_seconds }
+}
+
 // Its beads hold each speck that the ledger has on it once, and hold no others.
 pub spec fn Leaf.agrees_with(self, ledger: Ledger) -> Bool {
   every speck in 0..speck_count {
