@@ -8,15 +8,20 @@ import ./drop { Drop }
 import ./landing { Landing }
 import ./leaf { Leaf }
 
-const rehearsal_steps = 450
+// A rehearsal goes on past its usual length if the leaf is slow to spill.
+const usual_steps = 450
+const most_steps = 900
+
 const sample_size = 16
 
 // An even sample of the drops that a leaf would spill in this pose.
 pub fn spills(leaf: Leaf, pose: Pose) -> List<Drop> {
   var model = leaf.model(pose), ledger = Ledger(), rng = random.new(1), spilled = List<Drop>()
-  for step in 0..rehearsal_steps {
+  for step in 0..most_steps {
     invariant model.agrees_with(ledger)
-    invariant every speck in step..rehearsal_steps { ledger.specks[speck].place == :air }
+    invariant every speck in step..most_steps { ledger.specks[speck].place == :air }
+
+    if step >= usual_steps and spilled.size >= sample_size { break }
 
     // The water comes in bursts, as it would from the leaf above.
     if step % 90 < 30 {

@@ -8,7 +8,7 @@ test "a cut leaf's water is forecast to leave from the cut" {
   for drop in drops { expect (drop.at - leaf.blade.base).length() < 13.5 }
 }
 
-test "a long leaf that's slow to dump its pool, still has a forecast" {
+test "a long leaf that's slow to dump its pool still has a forecast" {
   leaf = Leaf(0, Blade { base: vec2(50, 50), full_length: 38, surface: :wettable })
   expect spills(leaf, Pose { tilt: -0.1 }).size == sample_size
 }
