@@ -107,10 +107,12 @@ test "a pool that's too wide for its leaf slops over the side" {
 
 test "a pool on the part that's cut off falls from where it was" {
   var bench = Bench(:waxy)
-  bench.add(18, count: 12)
+  bench.add(23, count: 12)
+  pool = bench.leaf.midrib.point_at(23)
   _ = bench.leaf.trim(0.4)
   bench.run(1)
-  expect bench.spilled.size == 12 and bench.spilled.all(drop => drop.at.x > 66)
+  expect bench.spilled.size == 12
+  for drop in bench.spilled { expect (drop.at - pool).length() < 1.2 }
 }
 
 type Movement = still | tilting | turning_round | springing
