@@ -115,6 +115,31 @@ test "a pool on the part that's cut off falls from where it was" {
   for drop in bench.spilled { expect (drop.at - pool).length() < 1.2 }
 }
 
+test "whenever and wherever a leaf is cut, its water sets off from where it was" {
+  (surface, tilt) = (each(Surface.all), each(F32(-0.3), 0, 0.5))
+  var growing = Bench(surface, pose: Pose { tilt }, full_length: 38), fallen = 0
+  for round in 0..60 {
+    growing.add(F32(8 + round * 7 % 30), count: 3)
+    growing.run(7)
+    for kept in [F32(0.4), 0.6, 0.8] {
+      var bench = Bench { ..growing, spilled: [] }
+      _ = bench.leaf.trim(kept)
+      bench.run(1)
+      for bead in growing.leaf.beads {
+        // A bead moves a little in the step, and one that's only just past the cut clings to it.
+        clinging: F32 = if 0 < bead.along - 38 * kept < 2.5 { 2 } else { 0 }
+        swing = F32(bench.leaf.spring.speed.abs()) / 1e6 * bead.along
+        for drop in bench.spilled.filter(drop => bead.specks.has(drop.speck)) {
+          expect (drop.at - bead.at(growing.leaf.midrib)).length() < 1.3 + swing + clinging
+          fallen += 1
+        }
+      }
+    }
+  }
+
+  expect fallen > 500
+}
+
 type Movement = still | tilting | turning_round | springing
 
 test "no falling drop skips through a leaf, however fast it flies or the leaf swings" {
