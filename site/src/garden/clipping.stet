@@ -5,8 +5,8 @@ import ./space { step_seconds }
 
 const lifetime: F32 = 2.2
 
-// `blade` is the leaf as it was, and the clipping is the part of it beyond `cut_at`.
-pub data Clipping { blade: Blade, cut_at: F32, age: F32 = 0 }
+// `blade` and `bend` are the leaf as it was, and the clipping is the part of it beyond `cut_at`.
+pub data Clipping { blade: Blade, bend: F32, cut_at: F32, age: F32 = 0 }
 
 pub fn Clipping.step(edit self) {
   @age += step_seconds

@@ -130,7 +130,7 @@ pub fn Leaf.trim(edit self, share: F32) -> Clipping? {
   kept = max(share, shortest_trim)
   if kept >= @blade.pose.kept { return none }
 
-  clipping = Clipping { blade: @blade, cut_at: kept * @blade.full_length }
+  clipping = Clipping { blade: @blade, bend: @bend(), cut_at: kept * @blade.full_length }
   (@blade.pose.kept, @aim.kept, @healing) = (kept, kept, healing_seconds)
 
   // The tip is gone at once, and doesn't sweep up drops on its way to the cut.
@@ -138,7 +138,14 @@ pub fn Leaf.trim(edit self, share: F32) -> Clipping? {
   clipping
 }
 
-fn Leaf.bent_midrib(self) -> Midrib { @blade.midrib(bend: F32(@spring.bend) / 1e6) }
+fn Leaf.bend(self) -> F32 { F32(@spring.bend) / 1e6 }
+fn Leaf.bent_midrib(self) -> Midrib { @blade.midrib(bend: @bend()) }
+
+// A bead that's beyond a fresh cut is still on the curve of the whole leaf.
+pub fn Leaf.midrib_under(self, bead: Bead) -> Midrib {
+  if bead.along <= @midrib.length { return @midrib }
+  Blade { ..@blade, pose: Pose { ..@blade.pose, kept: 1 } }.midrib(bend: @bend())
+}
 
 fn Leaf.follow_aim(edit self) {
   @healing = approach(@healing, 0, 1)
@@ -248,6 +255,7 @@ fn Leaf.shed(self, edit bead: Bead, loss: Spill, edit ledger: Ledger, edit rng: 
     and keeps_other_loads(@id, old ledger, ledger)
   claim if loss.count >= old bead.specks.size { bead.specks.is_empty() }
 
+  at = bead.at(@midrib_under(bead))
   var drops = List<Drop>()
   while drops.size < loss.count and bead.specks.pop() is some(speck) {
     invariant are_spilled(drops, @id, old ledger, ledger)
@@ -258,7 +266,7 @@ fn Leaf.shed(self, edit bead: Bead, loss: Spill, edit ledger: Ledger, edit rng: 
     invariant drops.size + bead.specks.size == old bead.specks.size
 
     ledger.leave(speck, @id)
-    drops.push(loss.drop(speck, @id, bead.at(@midrib), edit rng))
+    drops.push(loss.drop(speck, @id, at, edit rng))
   }
 
   drops

@@ -95,7 +95,7 @@ fn origins_of(drops: [Drop], leaves: [Leaf]) -> Map<SpeckId, Origin> {
   var origins = Map.of(drops, drop => (drop.speck, Origin.drop(drop)))
   for leaf in leaves {
     for bead in leaf.beads {
-      at = bead.at(leaf.midrib)
+      at = bead.at(leaf.midrib_under(bead))
       for speck in bead.specks { origins[speck] = :bead(leaf.id, at) }
     }
   }

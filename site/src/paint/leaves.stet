@@ -65,7 +65,7 @@ fn leaf_panels(leaf: Leaf, hand: Hand) -> List<Panel> {
 
 fn clipping_panels(clipping: Clipping) -> List<Panel> {
   look = Look { ..look_of(clipping.blade), start: clipping.cut_at, opacity: clipping.opacity() }
-  panels_along(clipping.blade.midrib(), look)
+  panels_along(clipping.blade.midrib(bend: clipping.bend), look)
 }
 
 fn look_of(blade: Blade) -> Look {

@@ -47,9 +47,10 @@ fn bead_blob(bead: Bead, leaf: Leaf) -> Quad {
   spread = mix(lying, 0.92, bead.sag)
 
   // A pool at the lip backs up along the leaf, and doesn't jut out beyond it.
-  along = min(bead.along, leaf.midrib.length - radius * spread * 0.75)
-  up = leaf.midrib.up_at(along)
-  place = leaf.midrib.point_at(along).mix(leaf.midrib.edge_at(along), bead.sag)
+  midrib = leaf.midrib_under(bead)
+  along = min(bead.along, midrib.length - radius * spread * 0.75)
+  up = midrib.up_at(along)
+  place = midrib.point_at(along).mix(midrib.edge_at(along), bead.sag)
   Quad {
     center: place + up * (radius / spread * mix(0.6, -0.3, bead.sag)),
     across: up.perpendicular() * (radius * spread),
