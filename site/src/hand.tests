@@ -44,3 +44,14 @@ test "a touch on the cloud brings the next shower" {
   hand.apply(:press(garden.weather.cloud_center()), edit garden)
   expect garden.weather.is_raining
 }
+
+test "a drag that outlasts its plant doesn't turn a leaf of the next one" {
+  var garden = Garden(1), hand = Hand()
+  at = garden.leaves[3].midrib.middle()
+  garden.replant()
+  hand.apply(:press(at), edit garden)
+  garden.run_for(6)
+  aim = garden.leaves[3].aim
+  hand.apply(:move(at), edit garden)
+  expect garden.leaves[3].aim == aim
+}
