@@ -337,6 +337,17 @@ test "a new plant starts with no deliveries" {
   expect tab.is_visible("None yet") and tab.is_visible("0 / 600")
 }
 
+test "the page stops describing a leaf once its plant has gone" {
+  set_time_limit(2m)
+  tab = open_unpainted()
+  tab.press("right")
+  tab.press("n")
+  wait(1s)
+  expect tab.is_visible("This waxy leaf has helped 0 specks to the pot.")
+  wait(2s)
+  expect tab.is_visible("Drag the leaves to pass the rain along to the pot.")
+}
+
 test "on a phone, a finger finds the leaf that's painted under it" {
   set_time_limit(12m)
   tab = open_blank_tab()

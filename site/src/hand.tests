@@ -55,3 +55,28 @@ test "a drag that outlasts its plant doesn't turn a leaf of the next one" {
   hand.apply(:move(at), edit garden)
   expect garden.leaves[3].aim == aim
 }
+
+type Picking = hover(LeafId) | grab(LeafId) | next_leaf | let_go | pause(u8)
+type Pickings = List<Picking> where it.size <= 6
+
+test "however a leaf was picked, the next plant is left alone till one of its own is" (
+  script: Pickings,
+) {
+  var garden = Garden(1), hand = Hand()
+  garden.toggle_help()
+  garden.replant()
+  for picking in script {
+    match picking {
+      :hover(id) => hand.apply(:move(garden.leaves[id].midrib.middle()), edit garden)
+      :grab(id) => hand.apply(:press(garden.leaves[id].midrib.middle()), edit garden)
+      :next_leaf => hand.apply(:select(1), edit garden)
+      :let_go => hand.apply(:release, edit garden)
+      :pause(steps) => for _ in 0..steps % 20 { garden.step() }
+    }
+  }
+
+  garden.run_for(5)
+  aims = garden.leaves.map(leaf => leaf.aim)
+  hand.apply(each(Gesture.move(vec2(0, 0)), :tilt(0.1), :flip, :snip), edit garden)
+  expect garden.leaves.map(leaf => leaf.aim) == aims
+}

@@ -29,6 +29,8 @@ pub fn Child.new() -> Child { Child {} }
 
 pub fn Child.is_in_charge(self) -> Bool { @helps and @patience == 0 }
 
+pub spec fn Child.has_no_plans(self) -> Bool { @activity is :watching(_) and @planner.is_blank() }
+
 pub fn Child.toggle_help(edit self) {
   (@helps, @patience) = (not @helps, 0)
   @start_over(0)

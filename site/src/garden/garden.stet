@@ -154,6 +154,9 @@ pub fn Garden.step(edit self) {
     @is_bent_one_step_from(old self)
   }
 
+  // Nothing that the child had in mind for the old plant is done to the new one.
+  claim if @stature == 0 { @child.has_no_plans() }
+
   // However wet the rest of the plant is, a still leaf with no bead on it doesn't stir.
   claim @keeps_dry_leaves_still(old self)
 

@@ -44,6 +44,11 @@ pub type Planner {
 
 pub fn Planner.new() -> Planner { Planner {} }
 
+// It knows nothing of any leaf.
+pub spec fn Planner.is_blank(self) -> Bool {
+  @ideas.is_empty() and every chance in @chances { chance == 0 }
+}
+
 pub type Thought = undecided | found(Chore) | satisfied
 
 // Imagines just one pose, so that no frame has much to do.
