@@ -26,17 +26,27 @@ pub type Gesture =
 
 // `leaf` is the one that the player has hold of, is pointing at, or has picked with the keys.
 // `slack` is there during a drag. It's the leaf's tilt less the pointer's bearing when the drag
-// began, and keeps the leaf from jumping.
+// began, and keeps the leaf from jumping. `plant_number` says which plant the leaf is on.
 pub type Hand {
   pub readonly tool: Tool = :turn,
   pub readonly leaf: LeafId? = none,
   pub readonly pointing_along: F32? = none,
   slack: F32? = none,
+  plant_number: Int = 1,
 }
 
 pub fn Hand.new() -> Hand { Hand {} }
 
+fn Hand.let_go(edit self) { (@leaf, @pointing_along, @slack) = (none, none, none) }
+
+// It lets go of its leaf if the plant has been replaced.
+pub fn Hand.keep_up_with(edit self, garden: Garden) {
+  if @plant_number != garden.plant_number { @let_go() }
+  @plant_number = garden.plant_number
+}
+
 pub fn Hand.apply(edit self, gesture: Gesture, edit garden: Garden) {
+  @keep_up_with(garden)
   match gesture {
     :choose(tool) => @tool = tool
     :press(at) => @press(at, edit garden)
@@ -46,7 +56,7 @@ pub fn Hand.apply(edit self, gesture: Gesture, edit garden: Garden) {
       @point(at, garden)
     }
     :release => @slack = none
-    :withdraw => self = Hand { tool: @tool }
+    :withdraw => @let_go()
     :select(by) => @select(by)
     :tilt(by) => @adjust(edit garden, pose => Pose { ..pose, tilt: pose.tilt + by })
     :flip => @adjust(edit garden, pose => Pose { ..pose, facing: -pose.facing })
@@ -93,7 +103,8 @@ fn Hand.drag(self, at: Vec2, slack: F32, edit garden: Garden) {
 
 fn Hand.select(edit self, by: Int) {
   next = if @leaf is some(id) { (id + by).floor_mod(leaf_count) } else { 0 }
-  self = Hand { tool: @tool, leaf: next }
+  @let_go()
+  @leaf = next
 }
 
 fn Hand.adjust(self, edit garden: Garden, change: fn(Pose) -> Pose) {

@@ -57,6 +57,7 @@ task run {
       unspent -= step_seconds
     }
 
+    @player.keep_up_with(garden)
     @figures = Report.of(garden, @player.tool, @player.leaf)
     if @has_gpu == true and @screen is some(canvas) {
       graphics.resize_to_display(canvas)

@@ -41,6 +41,13 @@ pub fn Child.start_over(edit self, seconds: F32) {
   (@activity, @planner) = (:watching(seconds), Planner())
 }
 
+// She lets the next plant grow before she makes plans for it.
+pub fn Child.forget_plant(edit self) {
+  claim @has_no_plans()
+
+  @start_over(if @activity is :watching(left) { max(left, 3) } else { 3 })
+}
+
 // The player is working on this leaf.
 pub fn Child.follow_player(edit self, leaf: LeafId) {
   (@activity, @planner, @patience) = (:holding(leaf, 2), Planner(), courtesy)

@@ -20,7 +20,8 @@ import ./weather { Weather }
 // How long the child admires a flower before she starts on the next.
 const admiring_seconds: F32 = 14
 
-// `stature` falls from 1 to 0 as a plant withers, and rises again as the next one grows.
+// `stature` falls from 1 to 0 as a plant withers, and rises again as the next one grows. The next
+// one's leaves take over the old ones' ids, so `plant_number` tells them apart.
 pub type Garden {
   pub readonly ledger: Ledger = Ledger(),
   pub readonly leaves: List<Leaf>,
@@ -33,6 +34,7 @@ pub type Garden {
   pub readonly child: Child = Child(),
   pub readonly seconds: F64 = 0,
   pub readonly stature: F32 = 1,
+  pub readonly plant_number: Int = 1,
   is_withering: Bool = false,
   rng: Rng,
 }
@@ -175,7 +177,7 @@ pub fn Garden.step(edit self) {
 
 fn Garden.grow(edit self) {
   claim if @stature == 0 {
-    @is_fresh()
+    @is_fresh() and @child.has_no_plans()
   } else {
     @has_same_loads_as(old self) and identical(@ledger, old @ledger)
   }
@@ -187,7 +189,7 @@ fn Garden.grow(edit self) {
 }
 
 fn Garden.replace_plant(edit self) {
-  claim @is_fresh() and identical(@stature, old @stature)
+  claim @is_fresh() and @child.has_no_plans() and identical(@stature, old @stature)
   claim @ledger.chains.is_empty() and every speck in @ledger.specks { speck.route.is_empty() }
 
   for done, edit leaf in @leaves {
@@ -198,6 +200,8 @@ fn Garden.replace_plant(edit self) {
   }
 
   @ledger.forget_plant()
+  @child.forget_plant()
+  @plant_number += 1
   (@leaves, @trails, @is_withering) = (grow_leaves(edit @rng, 0), Trails(), false)
 }
 
@@ -214,7 +218,7 @@ fn Garden.cut(edit self, id: LeafId, kept: F32) {
 
 fn Garden.move_water(edit self) {
   claim @is_bent_one_step_from(old self) and identical(@stature, old @stature)
-  claim @keeps_dry_leaves_still(old self)
+  claim @keeps_dry_leaves_still(old self) and identical(@child, old @child)
 
   prove every leaf in @leaves {
     if leaf.beads.is_empty() { leaf.push(@ledger) == 0 }
