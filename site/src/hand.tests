@@ -23,6 +23,13 @@ test "pointing at a leaf, or holding it still, changes nothing" {
   }
 }
 
+test "a leaf that's held by its stalk doesn't turn round till it's dragged" {
+  leaf = Garden(1).leaves[0]
+  at = leaf.blade.base - vec2(4, 0)
+  expect played([:press(at), :move(at)]).leaves[0].aim.facing == 1
+  expect played([:press(at), :move(at - vec2(5, 0))]).leaves[0].aim.facing == -1
+}
+
 test "the shears cut where they're pressed, and the leaf later grows back" {
   var garden = played([:choose(:trim), :press(Garden(1).leaves[0].midrib.point_at(14))])
   expect garden.leaves[0].midrib.length.is_near(14, 0.01)
