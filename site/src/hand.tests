@@ -30,6 +30,31 @@ test "a leaf that's held by its stalk doesn't turn round till it's dragged" {
   expect played([:press(at), :move(at - vec2(5, 0))]).leaves[0].aim.facing == -1
 }
 
+test "wherever a leaf is grasped, a tremble hardly moves it" {
+  set_time_limit(2m)
+  var garden = Garden(1), grasped = 0
+  (facing, tilt) = (each(F32(-1), 1), each(-most_tilt, 0, most_tilt))
+  for id in 0..leaf_count { garden.turn(id, facing, tilt) }
+  garden.run_for(2)
+  for x in 0..176 {
+    for y in 0..110 by 3 {
+      var hand = Hand()
+      at = vec2(F32(x), F32(y))
+      hand.apply(:press(at), edit garden)
+      id = hand.leaf else continue
+      for tremble in [Vec2.zero(), vec2(0.4, 0.4), vec2(-0.4, -0.4)] {
+        hand.apply(:move(at + tremble), edit garden)
+        aim = garden.leaves[id].aim
+        expect aim.facing == facing and aim.tilt.is_near(tilt, 0.2)
+      }
+
+      grasped += 1
+    }
+  }
+
+  expect grasped > 1000
+}
+
 test "the shears cut where they're pressed, and the leaf later grows back" {
   var garden = played([:choose(:trim), :press(Garden(1).leaves[0].midrib.point_at(14))])
   expect garden.leaves[0].midrib.length.is_near(14, 0.01)
