@@ -1,5 +1,5 @@
 // Turns what the player does into changes to the garden.
-import shading { Vec2, abs }
+import shading { Vec2, abs, vec2 }
 import ./garden/blade { Pose }
 import ./garden/garden { Garden }
 import ./garden/weather { cloud_radius }
@@ -24,20 +24,24 @@ pub type Gesture =
   | replant
   | toggle_help
 
-// `leaf` is the one that the player has hold of, is pointing at, or has picked with the keys.
-// `slack` is there during a drag. It's the leaf's tilt less the pointer's bearing when the drag
-// began, and keeps the leaf from jumping. `plant_number` says which plant the leaf is on.
+// These keep a leaf from jumping as a drag begins. It turns about `pivot`, which is measured from
+// its base, and is never ahead of where it was grasped. `slack` is its tilt less the pointer's
+// bearing at that moment.
+data Grip { pivot: Vec2, slack: F32 }
+
+// `leaf` is the one that the player has hold of, is pointing at, or has picked with the keys, and
+// `plant_number` says which plant it's on. `grip` is there during a drag.
 pub type Hand {
   pub readonly tool: Tool = :turn,
   pub readonly leaf: LeafId? = none,
   pub readonly pointing_along: F32? = none,
-  slack: F32? = none,
+  grip: Grip? = none,
   plant_number: Int = 1,
 }
 
 pub fn Hand.new() -> Hand { Hand {} }
 
-fn Hand.let_go(edit self) { (@leaf, @pointing_along, @slack) = (none, none, none) }
+fn Hand.let_go(edit self) { (@leaf, @pointing_along, @grip) = (none, none, none) }
 
 // It lets go of its leaf if the plant has been replaced.
 pub fn Hand.keep_up_with(edit self, garden: Garden) {
@@ -50,12 +54,8 @@ pub fn Hand.apply(edit self, gesture: Gesture, edit garden: Garden) {
   match gesture {
     :choose(tool) => @tool = tool
     :press(at) => @press(at, edit garden)
-    :move(at) => if @slack is some(slack) {
-      @drag(at, slack, edit garden)
-    } else {
-      @point(at, garden)
-    }
-    :release => @slack = none
+    :move(at) => if @grip is some(grip) { @drag(at, grip, edit garden) } else { @point(at, garden) }
+    :release => @grip = none
     :withdraw => @let_go()
     :select(by) => @select(by)
     :tilt(by) => @adjust(edit garden, pose => Pose { ..pose, tilt: pose.tilt + by })
@@ -84,7 +84,7 @@ fn Hand.press(edit self, at: Vec2, edit garden: Garden) {
 
   blade = garden.leaves[id].blade
   match @tool {
-    :turn => @slack = blade.pose.tilt - bearing(at - blade.base)
+    :turn => @grip = Grip(at - blade.base, blade.pose)
     :trim => garden.trim(id, along / blade.full_length)
   }
 }
@@ -92,12 +92,17 @@ fn Hand.press(edit self, at: Vec2, edit garden: Garden) {
 // The angle below level, whichever side it's on.
 fn bearing(offset: Vec2) -> F32 { offset.y.atan2(max(abs(offset.x), 4)) }
 
-fn Hand.drag(self, at: Vec2, slack: F32, edit garden: Garden) {
+fn Grip.new(from_base: Vec2, pose: Pose) -> Grip {
+  pivot = vec2(if from_base.x * pose.facing < 0 { from_base.x } else { 0 }, 0)
+  Grip { pivot, slack: pose.tilt - bearing(from_base - pivot) }
+}
+
+fn Hand.drag(self, at: Vec2, grip: Grip, edit garden: Garden) {
   id = @leaf else return
-  offset = at - garden.leaves[id].blade.base
+  offset = at - garden.leaves[id].blade.base - grip.pivot
   @adjust(edit garden, pose => {
     facing = if abs(offset.x) > 3 { offset.x.sign() } else { pose.facing }
-    Pose { ..pose, facing, tilt: bearing(offset) + slack }
+    Pose { ..pose, facing, tilt: bearing(offset) + grip.slack }
   })
 }
 
