@@ -1,5 +1,5 @@
 import shading { Vec2, vec2 }
-import test_tabs { BrowserTab, css, open_blank_tab, open_tab, wait }
+import test_tabs { BrowserTab, css, open_blank_tab, open_tab, role, wait }
 import ./garden/forecast
 import ./garden/garden { Garden }
 import ./garden/leaf { Leaf }
@@ -299,6 +299,26 @@ test "the advice suits the tool" {
   tab.click("Trim")
   wait(200ms)
   expect tab.is_visible("Press a leaf to cut it short, and make it a chute.")
+}
+
+test "the keys can let go of a leaf, which brings back the advice" {
+  set_time_limit(2m)
+  tab = open_unpainted()
+  tab.press("right")
+  wait(200ms)
+  expect tab.is_visible("This waxy leaf has helped 0 specks to the pot.")
+  tab.press("escape")
+  wait(200ms)
+  expect tab.is_visible("Drag the leaves to pass the rain along to the pot.")
+}
+
+test "the child's switch explains itself when it's reached by Tab" {
+  set_time_limit(2m)
+  tab = open_unpainted()
+  for _ in 0..3 { tab.press("tab") }
+  wait(500ms)
+  expect tab.is_focused("Child helps")
+  expect tab.texts(role(:tooltip)) == ["She tends the plant when you leave it alone"]
 }
 
 test "the flower blooms by itself unless the child's help is switched off" {
