@@ -321,6 +321,20 @@ test "the child's switch explains itself when it's reached by Tab" {
   expect tab.texts(role(:tooltip)) == ["She tends the plant when you leave it alone"]
 }
 
+test "every control has a tooltip that Tab shows" {
+  set_time_limit(2m)
+  tab = open_unpainted()
+  var tips = Set<Text>()
+  control_count = tab.count(css("button, input"))
+  for _ in 0..control_count {
+    tab.press("tab")
+    wait(500ms)
+    for tip in tab.texts(role(:tooltip)) { tips.add(tip) }
+  }
+
+  expect tips.size == control_count > 0
+}
+
 test "the flower blooms by itself unless the child's help is switched off" {
   set_time_limit(12m)
   (tab, is_helping) = (open_unpainted(), each(true, false))
