@@ -14,11 +14,14 @@ const commands: List<Command<Action>> = [
   Command { id: :gesture(:tilt(0.08)), label: "Tilt it down", keys: "down" },
   Command { id: :gesture(:flip), label: "Turn it round", keys: "f" },
   Command { id: :gesture(:snip), label: "Snip its tip", keys: "x" },
+  Command { id: :gesture(:withdraw), label: "Let go of it", keys: "escape" },
   Command { id: :gesture(:call_rain), label: "Start a shower", keys: "r" },
   Command { id: :gesture(:replant), label: "Grow a new plant", keys: "n" },
   Command { id: :slow_motion, label: "Slow motion", keys: "s" },
   Command { id: :help, label: "Help", keys: "?" },
 ]
+
+const child_tip = "She tends the plant when you leave it alone"
 
 var listener = Listener()
 var shows_help = false
@@ -49,10 +52,12 @@ pub view Toolbar() {
         <Icon name={icons.scissors}/>"Trim"
       </button>
     </div>
-    <label data-tip="She tends the plant when you leave it alone">
+    // The pointer rests on the label, but the focus goes to the switch.
+    <label data-tip={child_tip}>
       <input
         type="checkbox"
         role="switch"
+        data-tip={child_tip}
         checked={play.figures.child_helps}
         on.change={play.send(:toggle_help)}
       />
