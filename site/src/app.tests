@@ -414,6 +414,21 @@ test "the help opens and closes" {
   expect not tab.is_visible("Snip its tip")
 }
 
+test "on a phone that's held sideways, the help opens at its top" {
+  set_time_limit(2m)
+  tab = open_tab("/")
+  tab.resize(720, 352)
+  tab.click("Help")
+  expect tab.bounding_box(css("dialog h2")).y > 0
+}
+
+test "on a narrow phone, the deliveries don't cover the count of the water" {
+  set_time_limit(2m)
+  tab = open_tab("/")
+  tab.resize(320, 640)
+  expect not tab.bounding_box(css("header")).overlaps(tab.bounding_box(css(".chains")))
+}
+
 test "the picture comes back after the GPU is lost" {
   set_time_limit(12m)
   tab = open_garden()
