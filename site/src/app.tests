@@ -1,5 +1,7 @@
 import shading { Vec2, vec2 }
-import test_tabs { BrowserTab, css, open_blank_tab, open_tab, role, wait }
+import test_tabs {
+  BoundingBox, BrowserTab, becomes_true, css, open_blank_tab, open_tab, role, wait,
+}
 import ./garden/forecast
 import ./garden/garden { Garden }
 import ./garden/leaf { Leaf }
@@ -427,6 +429,34 @@ test "on a narrow phone, the deliveries don't cover the count of the water" {
   tab = open_tab("/")
   tab.resize(320, 640)
   expect not tab.bounding_box(css("header")).overlaps(tab.bounding_box(css(".chains")))
+}
+
+fn is_within(box: BoundingBox, width: Int, height: Int) -> Bool {
+  0 <= box.x <= F64(width) - box.width and 0 <= box.y <= F64(height) - box.height
+}
+
+test "in any window, nothing covers anything else or is cut off, even with long chains" {
+  set_time_limit(12m)
+  tab = open_unpainted()
+  expect becomes_true(3m, () => tab.count(css(".chains li svg:nth-child(5)")) > 0)
+  for (width, height) in [(320, 568), (360, 740), (568, 320), (720, 352), (880, 550), (1366, 650)] {
+    tab.resize(width, height)
+    boxes = [
+      tab.bounding_box(css("header")),
+      tab.bounding_box(css(".chains")),
+      tab.bounding_box(css(".advice")),
+      tab.bounding_box(css(".toolbar")),
+    ]
+
+    for k, box in boxes {
+      expect is_within(box, width, height) and not boxes[..k].any(other => other.overlaps(box))
+    }
+
+    expect not tab.overflows_horizontally(css(".chains"))
+    tab.click("Help")
+    expect is_within(tab.bounding_box(css("dialog h2")), width, height)
+    tab.press("escape")
+  }
 }
 
 test "the picture comes back after the GPU is lost" {
