@@ -10,6 +10,7 @@ canvas.tool-turn.over-leaf:active { cursor: grabbing; }
 canvas.tool-trim.over-leaf { cursor: crosshair; }
 
 .glass { border-radius: 1rem; background: rgb(10 28 36 / 0.72); }
+dialog h2:focus { outline: none; }
 .no-gpu { position: fixed; inset: 50% 1rem auto; text-align: center; }
 
 main > footer {
@@ -31,7 +32,17 @@ main > footer > :is(.toolbar, dialog) { pointer-events: auto; }
 
 .advice { flex: 0 1 25rem; margin: 0; color: #f3e3c8; font: italic 1.05rem var(--font-heading); }
 
-.panel { position: fixed; top: 0.75rem; padding: 0.6rem 0.9rem; font-size: 0.85rem; pointer-events: none; }
+.panels {
+  position: fixed;
+  inset: 0.75rem 0.75rem auto;
+  display: flex;
+  gap: 0.4rem;
+  align-items: start;
+  justify-content: space-between;
+  pointer-events: none;
+}
+
+.panel { padding: 0.6rem 0.9rem; font-size: 0.85rem; }
 .panel :is(dl, ol, p) { margin: 0.25rem 0 0; padding: 0; font-variant-numeric: tabular-nums; }
 .panel h1 { margin: 0; color: #bdf0cf; font-size: 1.5rem; font-style: italic; }
 .panel h2 { margin: 0; color: #bdf0cf; font: italic bold 1.1rem var(--font-heading); }
@@ -39,12 +50,12 @@ main > footer > :is(.toolbar, dialog) { pointer-events: auto; }
 .panel dt { color: #b9cfd4; font-size: inherit; }
 .panel dd { margin: 0; text-align: right; }
 
-header.panel { left: 0.75rem; }
+header.panel { flex: none; }
 .flowers { display: flex; gap: 0.4rem; align-items: center; color: #ffd75e; }
 
-.chains { right: 0.75rem; min-width: 9rem; }
+.chains { min-width: min(9rem, 35vw); max-width: 10rem; }
 .chains li { display: flex; gap: 0.75rem; align-items: center; justify-content: space-between; }
-.chains span { display: flex; }
+.chains span { display: flex; flex-wrap: wrap; }
 
 /* These are the colors of Dye, in garden/trails.stet. */
 .dye-rose { color: #ff5cb8; }

@@ -46,8 +46,10 @@ view Page() {
       on.pointerleave={let_go(event, :withdraw)}
       on.pointercancel={let_go(event, :withdraw)}
     ></canvas>
-    <Summary report={play.figures}/>
-    <Chains rows={play.figures.chains}/>
+    <div class="panels">
+      <Summary report={play.figures}/>
+      <Chains rows={play.figures.chains}/>
+    </div>
     <footer>
       <p class="advice">{play.figures.advice}</p>
       <Toolbar/>

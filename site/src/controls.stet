@@ -88,7 +88,8 @@ view IconButton(label: Str, children: view(), ...button) {
 view Help() {
   <Dialog aria-label="How to play" on.close={@shows_help = false}>
     <div class="stack">
-      <h2>"How to play"</h2>
+      // The focus would otherwise go to the button, and scroll a short window to the end.
+      <h2 tabindex="-1" autofocus>"How to play"</h2>
       <p>"The roof keeps the pot dry, so the rain has to be passed to it from leaf to leaf."</p>
       <p>
         "Drag a leaf to tilt it, or across its stalk to turn it round. A level leaf fills until it "
