@@ -165,6 +165,11 @@ pub fn Garden.step(edit self) {
   // The child's plans are rehearsed on a ledger of their own.
   claim never uses Ledger.land except [Garden.move_drops, forecast.spills]
   claim never uses Ledger.deliver except [Garden.move_drops]
+  claim never uses Ledger.soak except [Garden.move_drops]
+
+  // No catch is forgotten before its leaf has felt it, and no credit before its plant has gone.
+  claim never uses Ledger.weigh except [Leaf.step]
+  claim never uses Ledger.forget_plant except [Garden.replace_plant]
 
   @seconds += step_seconds
   if @child.step(@leaves) is some(chore) { @carry_out(chore) }
@@ -258,12 +263,16 @@ fn Garden.step_leaves(edit self) {
 }
 
 fn Garden.move_drops(edit self) {
-  // A speck only lands on the leaf that stopped its drop, and is only delivered if that's in the
-  // pot.
+  // A speck only lands on the leaf that stopped its drop, and is only delivered or soaked up if
+  // that's in the pot or the soil.
   claim before Leaf.receive(leaf, drop, _, _, _) { leaf.intercept(drop) is not none }
   claim never uses Ledger.land except [Leaf.receive]
   claim before Ledger.deliver(_, speck) {
     any landing.find(drop, _) returned _ { drop.speck == speck and drop.is_in_pot() }
+  }
+
+  claim before Ledger.soak(_, speck) {
+    any landing.find(drop, _) returned _ { drop.speck == speck and drop.is_in_soil() }
   }
 
   claim every id in 0..leaf_count { identical(@leaves[id].spring, (old @leaves)[id].spring) }
