@@ -439,7 +439,8 @@ test "in any window, nothing covers anything else or is cut off, even with long 
   set_time_limit(12m)
   tab = open_unpainted()
   expect becomes_true(3m, () => tab.count(css(".chains li svg:nth-child(5)")) > 0)
-  for (width, height) in [(320, 568), (360, 740), (568, 320), (720, 352), (880, 550), (1366, 650)] {
+  phones: List<(Int, Int)> = [(320, 568), (375, 553), (360, 740), (568, 320), (720, 352)]
+  for (width, height) in phones + [(880, 550), (1366, 650)] {
     tab.resize(width, height)
     boxes = [
       tab.bounding_box(css("header")),
@@ -453,6 +454,7 @@ test "in any window, nothing covers anything else or is cut off, even with long 
     }
 
     expect not tab.overflows_horizontally(css(".chains"))
+    expect tab.bounding_box(css(".advice")).width > 150
     tab.click("Help")
     expect is_within(tab.bounding_box(css("dialog h2")), width, height)
     tab.press("escape")
