@@ -75,7 +75,7 @@ header.panel { flex: none; }
 }
 
 /* On a phone that's held sideways, the advice goes in the sky, since the soil has no room. */
-@media (max-height: 36rem) and (max-width: 60rem) {
+@media (max-height: 36rem) and (min-width: 32rem) and (max-width: 60rem) {
   .advice { position: fixed; inset: 0.1rem 11rem auto; text-shadow: 0 0 0.3rem black; }
   .panel { font-size: 0.7rem; }
   .panel h1 { font-size: 1.1rem; }
