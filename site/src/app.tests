@@ -188,8 +188,10 @@ test "a trail marks each leaf of its chain and no other, and runs to the pot" {
   set_time_limit(12m)
   tab = open_garden()
   var twin = first_frame()
-  twin.run_for(20)
-  skip(tab, 20s)
+
+  // At this moment the last leaf has sprung up, and doesn't lie across the pot's mouth.
+  twin.run_for(21)
+  skip(tab, 21s)
 
   // The last trail is painted over the others.
   trail = twin.trails.shown.last() else panic("there have been deliveries")
