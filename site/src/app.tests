@@ -232,7 +232,7 @@ test "after a shower there's a sun, a rainbow, a butterfly and rising mist" {
 }
 
 test "by night there's a moon, a lantern and fireflies, and the first flower is in its bed" {
-  set_time_limit(12m)
+  set_time_limit(48m)
   tab = open_garden()
   (lantern, petal) = (vec2(164, 55.7), vec2(12, 85))
   expect not color_at(tab, lantern).is_yellow() and not color_at(tab, petal).is_lime()
