@@ -1,5 +1,6 @@
 import shading { vec2 }
 import ./garden/blade { most_tilt, shortest_trim }
+import ./play { opening_garden }
 
 fn played(gestures: [Gesture]) -> Garden {
   var garden = Garden(1), hand = Hand()
@@ -111,4 +112,52 @@ test "however a leaf was picked, the next plant is left alone till one of its ow
   aims = garden.leaves.map(leaf => leaf.aim)
   hand.apply(each(Gesture.move(vec2(0, 0)), :tilt(0.1), :flip, :snip), edit garden)
   expect garden.leaves.map(leaf => leaf.aim) == aims
+}
+
+// ## Holding a leaf
+
+// In the opening garden, this is the one above the pot.
+const long_leaf = 10
+
+fn aims(garden: Garden) -> List<Pose> { garden.leaves.map(leaf => leaf.aim) }
+
+fn grasp(id: LeafId, garden: Garden) -> Gesture { :press(garden.leaves[id].midrib.middle()) }
+
+test "the child changes nothing while a leaf is held still, nor for 19 seconds afterward" {
+  var garden = opening_garden(), hand = Hand()
+  arranged = aims(garden)
+  hand.apply(grasp(long_leaf, garden), edit garden)
+  for second in 0..60 + 19 {
+    if second == 60 { hand.apply(:release, edit garden) }
+    garden.run_for(1)
+    expect aims(garden) == arranged
+  }
+
+  garden.run_for(35 - 19)
+  expect aims(garden) != arranged
+}
+
+test "a plant in bloom stays while it's held, and the child tends the next without a release" {
+  var garden = opening_garden(), hand = Hand()
+  while not garden.pot.is_in_bloom() { garden.step() }
+  hand.apply(grasp(long_leaf, garden), edit garden)
+  garden.run_for(30)
+  expect garden.plant_number == 1 and garden.stature == 1
+
+  hand.apply(:replant, edit garden)
+  garden.run_for(5)
+  expect garden.plant_number == 2 and garden.pot.planted_out == 1
+  sprouted = aims(garden)
+  garden.run_for(35)
+  expect aims(garden) != sprouted
+}
+
+test "pointing at a leaf, picking it with the keys or pressing the sky doesn't stop the child" {
+  var garden = opening_garden(), hand = Hand(), left_alone = opening_garden()
+  on_leaf = garden.leaves[long_leaf].midrib.middle()
+  gestures = each<List<Gesture>>([:move(on_leaf)], [:select(1)], [:press(vec2(5, 5)), :release])
+  for gesture in gestures { hand.apply(gesture, edit garden) }
+  garden.run_for(10)
+  left_alone.run_for(10)
+  expect aims(garden) == aims(left_alone) and aims(garden) != aims(opening_garden())
 }
