@@ -161,3 +161,52 @@ test "pointing at a leaf, picking it with the keys or pressing the sky doesn't s
   left_alone.run_for(10)
   expect aims(garden) == aims(left_alone) and aims(garden) != aims(opening_garden())
 }
+
+// Whatever the player can do without letting go, apart from pulling up the plant.
+type Aside = drag(i8, i8) | tilt | flip | snip | shears | rain | toggle_help
+type Asides = List<(Aside, u8)> where it.size <= 5
+
+fn expect_left_alone(edit garden: Garden, steps: Int) {
+  for _ in 0..steps {
+    (before, stature) = (aims(garden), garden.stature)
+    garden.step()
+    expect garden.stature >= stature
+    for id, aim in aims(garden) {
+      expect aim.facing == before[id].facing and aim.tilt == before[id].tilt
+      expect aim.kept >= before[id].kept
+    }
+  }
+}
+
+test "whenever a leaf is grasped, the child waits till 20 seconds after it's let go" (
+  id: LeafId,
+  moment: u8,
+  asides: Asides,
+  ending: u8,
+) {
+  set_time_limit(3m)
+  var garden = opening_garden(), hand = Hand()
+  for _ in 0..Int(moment) * 12 { garden.step() }
+  hand.apply(grasp(id, garden), edit garden)
+  for (aside, steps) in asides {
+    gesture: Gesture = match aside {
+      :drag(x, y) => :move(garden.leaves[id].blade.base + vec2(F32(x), F32(y)))
+      :tilt => :tilt(0.08)
+      :flip => :flip
+      :snip => :snip
+      :shears => :choose(:trim)
+      :rain => :call_rain
+      :toggle_help => :toggle_help
+    }
+
+    hand.apply(gesture, edit garden)
+    expect_left_alone(edit garden, steps)
+  }
+
+  if not garden.child.helps { hand.apply(:toggle_help, edit garden) }
+  expect_left_alone(edit garden, 25 * 60)
+  hand.apply([Gesture.release, :withdraw, :select(1)][ending % 3], edit garden)
+  expect_left_alone(edit garden, 20 * 60 - 1)
+  for _ in 0..3 { garden.step() }
+  expect garden.child.is_in_charge()
+}
