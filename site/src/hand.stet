@@ -49,7 +49,14 @@ pub fn Hand.keep_up_with(edit self, garden: Garden) {
   @plant_number = garden.plant_number
 }
 
+// A leaf that's only pointed at, or picked with the keys, isn't held.
+fn Hand.held_leaf(self) -> LeafId? {
+  if @grip is none { none } else { @leaf }
+}
+
 pub fn Hand.apply(edit self, gesture: Gesture, edit garden: Garden) {
+  claim garden.child.gives_way == (@held_leaf() is not none)
+
   @keep_up_with(garden)
   match gesture {
     :choose(tool) => @tool = tool
@@ -65,6 +72,8 @@ pub fn Hand.apply(edit self, gesture: Gesture, edit garden: Garden) {
     :replant => garden.replant()
     :toggle_help => garden.toggle_help()
   }
+
+  if @held_leaf() is some(id) { garden.hold(id) } else { garden.let_go() }
 }
 
 fn Hand.point(edit self, at: Vec2, garden: Garden) {

@@ -8,26 +8,29 @@ import ./space { approach, ground, step_seconds }
 
 const running_speed: F32 = 30
 
-// She waits this many seconds after the player's last move before she makes one of her own.
+// She waits this many seconds after the player has moved or let go, before a move of her own.
 const courtesy: F32 = 20
 
 // Each number is how many seconds are left.
 type Activity = watching(F32) | thinking | reaching(Chore) | holding(LeafId, F32)
 
-// `pace` is her speed to the right, and `patience` is what's left of her courtesy.
+// `pace` is her speed to the right, and `patience` is what's left of her courtesy. She `gives_way`
+// for as long as the player is holding a leaf.
 pub type Child {
   pub readonly x: F32 = 108,
   pub readonly pace: F32 = 0,
   pub readonly pole_tip: Vec2 = vec2(115, ground - 22),
   pub readonly helps: Bool = true,
+  pub readonly gives_way: Bool = false,
   activity: Activity = :watching(8),
   planner: Planner = Planner(),
   patience: F32 = 0,
 }
+  claim if @gives_way { @activity is :watching(_) | :holding(_, _) }
 
 pub fn Child.new() -> Child { Child {} }
 
-pub fn Child.is_in_charge(self) -> Bool { @helps and @patience == 0 }
+pub fn Child.is_in_charge(self) -> Bool { @helps and not @gives_way and @patience == 0 }
 
 pub spec fn Child.has_no_plans(self) -> Bool { @activity is :watching(_) and @planner.is_blank() }
 
@@ -45,6 +48,7 @@ pub fn Child.start_over(edit self, seconds: F32) {
 pub fn Child.forget_plant(edit self) {
   claim @has_no_plans()
 
+  @stop_giving_way()
   @start_over(if @activity is :watching(left) { max(left, 3) } else { 3 })
 }
 
@@ -53,8 +57,20 @@ pub fn Child.follow_player(edit self, leaf: LeafId) {
   (@activity, @planner, @patience) = (:holding(leaf, 2), Planner(), courtesy)
 }
 
+// The player has hold of this leaf.
+pub fn Child.give_way(edit self, leaf: LeafId) {
+  @follow_player(leaf)
+  @gives_way = true
+}
+
+pub fn Child.stop_giving_way(edit self) {
+  if @gives_way { (@gives_way, @patience) = (false, courtesy) }
+}
+
 // Returns a chore at the moment that her pole reaches its leaf.
 pub fn Child.step(edit self, leaves: [Leaf]) -> Chore? {
+  claim @gives_way == old @gives_way and if @gives_way { result is none }
+
   @patience = approach(@patience, 0, 1)
   goal = @goal(leaves)
   @move_toward(goal)
@@ -74,6 +90,8 @@ pub fn Child.step(edit self, leaves: [Leaf]) -> Chore? {
 }
 
 fn Child.think(edit self, leaves: [Leaf]) {
+  proved require not @gives_way
+
   @activity = match @planner.think(leaves) {
     :undecided => :thinking
     :found(chore) => :reaching(chore)

@@ -137,6 +137,8 @@ pub fn Garden.trim(edit self, id: LeafId, kept: F32) {
   @cut(id, kept)
 }
 
+pub fn Garden.hold(edit self, id: LeafId) { @child.give_way(id) }
+pub fn Garden.let_go(edit self) { @child.stop_giving_way() }
 pub fn Garden.toggle_help(edit self) { @child.toggle_help() }
 pub fn Garden.start_shower(edit self) { @weather.start_shower() }
 
@@ -158,6 +160,13 @@ pub fn Garden.step(edit self) {
 
   // Nothing that the child had in mind for the old plant is done to the new one.
   claim if @stature == 0 { @child.has_no_plans() }
+
+  // While the player holds a leaf, the plant is left to her. The hold only ends with the plant.
+  claim if old @child.gives_way {
+    Leaf.turn never called and Leaf.trim never called and Garden.replant never called
+  }
+
+  claim @child.gives_way == (old @child.gives_way and @stature != 0)
 
   // However wet the rest of the plant is, a still leaf with no bead on it doesn't stir.
   claim @keeps_dry_leaves_still(old self)
@@ -187,6 +196,8 @@ fn Garden.grow(edit self) {
     @has_same_loads_as(old self) and identical(@ledger, old @ledger)
   }
 
+  claim @child.gives_way == (old @child.gives_way and @stature != 0)
+
   if @pot.seconds_in_bloom > admiring_seconds and @child.is_in_charge() { @replant() }
   @stature = approach(@stature, if @is_withering { 0 } else { 1 }, 0.42)
   if @stature == 0 { @replace_plant() }
@@ -195,6 +206,7 @@ fn Garden.grow(edit self) {
 
 fn Garden.replace_plant(edit self) {
   claim @is_fresh() and @child.has_no_plans() and identical(@stature, old @stature)
+  claim not @child.gives_way
   claim @ledger.chains.is_empty() and every speck in @ledger.specks { speck.route.is_empty() }
 
   for done, edit leaf in @leaves {
