@@ -177,6 +177,31 @@ test "the child runs to her work, the pot fills, and the flower blooms" {
   expect color_at(tab, gauge).is_water() and color_at(tab, petal).is_yellow()
 }
 
+fn pot_reading(tab: BrowserTab) -> Text { tab.texts(css(".panel dd"))[3] }
+
+fn specks_in_pot(tab: BrowserTab) -> Int {
+  pot_reading(tab).cut(' ').0.cut(',').0.to_int() else panic("it starts with a number")
+}
+
+test "a plant that's pulled up as its pot fills leaves one open flower in the bed" {
+  set_time_limit(12m)
+  tab = open_garden()
+  tab.set_gpu_drawing(false)
+  tab.set_frame_rate(10)
+  expect becomes_true(60s, () => specks_in_pot(tab) >= 600)
+  expect not tab.is_visible("1 flower")
+  tab.press("n")
+  tab.press("n")
+  wait(1s)
+  tab.press("n")
+  skip(tab, 10s)
+  expect tab.texts(css(".flowers")) == ["1 flower"]
+
+  // These are on the left petals of the bed's first flower, and where the second's would be.
+  (first, second) = (color_at(tab, vec2(11, 83.5)), color_at(tab, vec2(123, 83.5)))
+  expect first.is_yellow() and second.r < 130
+}
+
 // Compares hues, since a trail's brightness pulses.
 fn Color.is_dyed(self, dye: Dye) -> Bool {
   seen = shading.vec3(F32(@r), F32(@g), F32(@b))

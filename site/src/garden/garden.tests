@@ -89,6 +89,27 @@ test "giving up on a plant earns no flower" {
   expect garden.pot.planted_out == 0 and garden.pot.growth == 0
 }
 
+test "a pot that has only just filled earns one flower, and a step sooner it earns none" {
+  var garden = Garden(1), sooner = Garden(1)
+  garden.step()
+  while garden.pot.specks.size < 600 {
+    garden.step()
+    sooner.step()
+  }
+
+  expect not garden.pot.is_in_bloom()
+  for (pulled, flowers) in [(garden, 1), (sooner, 0)] {
+    var later = copy pulled
+    later.replant()
+    later.replant()
+    later.run_for(1)
+    later.replant()
+    later.run_for(10)
+    expect later.plant_number == 2 and later.pot.planted_out == flowers
+    expect not later.pot.is_in_bloom()
+  }
+}
+
 test "the garden keeps flowering for twenty minutes" {
   set_time_limit(3m)
   var garden = Garden(1)
