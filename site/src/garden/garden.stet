@@ -10,7 +10,7 @@ import ./landing
 import ./leaf { Leaf, is_unloaded }
 import ./planner { Chore, needs_trim }
 import ./plant
-import ./pot { Pot }
+import ./pot { Pot, thirst }
 import ./shelter
 import ./soil { Seep, Soil, times_in_seeps }
 import ./space { approach, between, step_seconds }
@@ -48,6 +48,9 @@ pub type Garden {
   claim every pub method except [step, run_for] {
     @has_same_loads_as(old self) and identical(@ledger, old @ledger)
   }
+  // A plant earns one flower as it's pulled up, if its pot is full, and there's no other way to.
+  claim every pub method except [run_for] { @has_fair_flowers_since(old self) }
+  claim 0 <= @stature <= 1 and @pot.planted_out <= @plants_pulled_up()
 
 // ## The words that its claims use
 
@@ -104,6 +107,14 @@ spec fn Garden.keeps_dry_leaves_still(self, before: Garden) -> Bool {
   }
 }
 
+spec fn Garden.plants_pulled_up(self) -> Int { @plant_number - 1 + Int(@is_withering) }
+
+spec fn Garden.has_fair_flowers_since(self, before: Garden) -> Bool {
+  pulled_up = @plants_pulled_up() - before.plants_pulled_up()
+  earned = if before.pot.specks.size >= thirst { pulled_up } else { 0 }
+  0 <= pulled_up <= 1 and @pot.planted_out == before.pot.planted_out + earned
+}
+
 spec fn Garden.is_fresh(self) -> Bool {
   every leaf in @leaves { leaf.spring.is_at_rest() and leaf.beads.is_empty() }
 }
@@ -143,6 +154,8 @@ pub fn Garden.toggle_help(edit self) { @child.toggle_help() }
 pub fn Garden.start_shower(edit self) { @weather.start_shower() }
 
 pub fn Garden.replant(edit self) {
+  claim @is_withering
+
   @is_withering = true
   @pot.plant_out()
   @child.start_over(10)
