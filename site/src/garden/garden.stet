@@ -156,8 +156,9 @@ pub fn Garden.start_shower(edit self) { @weather.start_shower() }
 pub fn Garden.replant(edit self) {
   claim @is_withering
 
+  // A withering plant has had its chance, though its pot takes a while to drain.
+  if not @is_withering { @pot.plant_out() }
   @is_withering = true
-  @pot.plant_out()
   @child.start_over(10)
 }
 
@@ -210,6 +211,7 @@ fn Garden.grow(edit self) {
   }
 
   claim @child.gives_way == (old @child.gives_way and @stature != 0)
+  claim @has_fair_flowers_since(old self)
 
   if @pot.seconds_in_bloom > admiring_seconds and @child.is_in_charge() { @replant() }
   @stature = approach(@stature, if @is_withering { 0 } else { 1 }, 0.42)
@@ -249,6 +251,7 @@ fn Garden.cut(edit self, id: LeafId, kept: F32) {
 fn Garden.move_water(edit self) {
   claim @is_bent_one_step_from(old self) and identical(@stature, old @stature)
   claim @keeps_dry_leaves_still(old self) and identical(@child, old @child)
+  claim @pot.planted_out == old @pot.planted_out and @plants_pulled_up() == old @plants_pulled_up()
 
   prove every leaf in @leaves {
     if leaf.beads.is_empty() { leaf.push(@ledger) == 0 }

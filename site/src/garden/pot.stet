@@ -22,9 +22,10 @@ pub fn Pot.fill(edit self, speck: SpeckId) { @specks.push(speck) }
 pub fn Pot.fullness(self) -> F32 { min(F32(@specks.size) / F32(thirst), 1) }
 pub fn Pot.is_in_bloom(self) -> Bool { @growth >= 1 }
 
-// If the flower is in bloom, it moves to the garden, and a seedling takes its place.
+// A full pot's flower moves to the garden, even if it has yet to open, and a seedling takes its
+// place.
 pub fn Pot.plant_out(edit self) {
-  if @is_in_bloom() {
+  if @specks.size >= thirst {
     self = Pot { specks: @specks, planted_out: @planted_out + 1, settled: 0 }
   }
 }
