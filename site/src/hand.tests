@@ -1,5 +1,7 @@
 import shading { vec2 }
-import ./garden/blade { most_tilt, shortest_trim }
+import ./garden/blade { Midrib, most_tilt, shortest_trim }
+import ./garden/shelter { crosses_a_solid, pot_mouth, pot_radius, roof_height }
+import ./garden/space { ground }
 import ./play { opening_garden }
 
 fn played(gestures: [Gesture]) -> Garden {
@@ -209,4 +211,76 @@ test "whenever a leaf is grasped, the child waits till 20 seconds after it's let
   expect_left_alone(edit garden, 20 * 60 - 1)
   for _ in 0..3 { garden.step() }
   expect garden.child.is_in_charge()
+}
+
+// ## Solid things
+
+const up = Gesture.tilt(-0.08)
+const down = Gesture.tilt(0.08)
+
+// The opening garden without the child's help, and a leaf that's been picked with the keys.
+type Keyboard { garden: Garden, hand: Hand = Hand(), id: LeafId }
+
+fn Keyboard.new(id: LeafId) -> Keyboard {
+  var keys = Keyboard { garden: opening_garden(), id }
+  keys.press(:toggle_help)
+  keys.press(:select(1), times: id + 1)
+  keys
+}
+
+// The leaf is given time to come to rest.
+fn Keyboard.press(edit self, gesture: Gesture, times: Int = 1) {
+  for _ in 0..times { @hand.apply(gesture, edit @garden) }
+  @garden.run_for(2)
+}
+
+fn Keyboard.tilt(self) -> F32 { @garden.leaves[@id].blade.pose.tilt }
+fn Keyboard.dry_midrib(self) -> Midrib { @garden.leaves[@id].blade.midrib() }
+
+fn rests_at_rim(midrib: Midrib) -> Bool {
+  not crosses_a_solid(midrib.points)
+    and midrib.nearest(pot_mouth - vec2(pot_radius, 0), 0.3) is not none
+}
+
+test "the long leaf stops beneath the roof and at the pot's rim, even when it's been snipped" {
+  var keys = Keyboard(long_leaf)
+  keys.press(up, times: 12)
+  (tip, highest) = (keys.dry_midrib().tip(), keys.tilt())
+  expect 0 < tip.y - roof_height(tip.x) < 0.3 and not crosses_a_solid(keys.dry_midrib().points)
+  keys.press(down)
+  expect keys.tilt().is_near(highest + 0.08, 0.0001)
+
+  keys.press(down, times: 26)
+  expect rests_at_rim(keys.dry_midrib())
+  lowest = keys.tilt()
+  keys.press(:snip, times: 3)
+  keys.press(down)
+  expect keys.tilt() == lowest and keys.dry_midrib().length < 20
+}
+
+test "the long leaf stops at the ground when it's turned round, and at the rim when it's back" {
+  var keys = Keyboard(long_leaf)
+  keys.press(:flip)
+  keys.press(down, times: 26)
+  expect 0 <= ground - keys.dry_midrib().tip().y < 0.3
+  keys.press(:flip)
+  expect rests_at_rim(keys.dry_midrib())
+}
+
+test "one quick drag doesn't take a leaf past the pot" {
+  var keys = Keyboard(long_leaf)
+  keys.press(grasp(long_leaf, keys.garden))
+  keys.press(:move(vec2(130, 109)))
+  expect rests_at_rim(keys.dry_midrib())
+}
+
+test "the top leaf reaches nothing, so it tilts all the way on both sides" {
+  var keys = Keyboard(0)
+  for _ in 0..2 {
+    keys.press(up, times: 28)
+    expect keys.tilt() == -1.1
+    keys.press(down, times: 28)
+    expect keys.tilt() == 1.1
+    keys.press(:flip)
+  }
 }
