@@ -1,5 +1,6 @@
 import ../rules/ledger { Place, speck_count }
-import ./blade { Pose }
+import ./blade { Blade, Pose }
+import ./shelter { crosses_a_solid, is_near_a_solid }
 
 // Every speck that the garden would draw, and where.
 fn sightings(garden: Garden) -> List<(SpeckId, Place)> {
@@ -113,7 +114,11 @@ test "a pot that has only just filled earns one flower, and a step sooner it ear
 test "the garden keeps flowering for twenty minutes" {
   set_time_limit(3m)
   var garden = Garden(1)
-  garden.run_for(20 * 60)
+  for _ in 0..20 * 60 {
+    garden.run_for(1)
+    expect resting_leaves_are_clear(garden)
+  }
+
   expect garden.pot.planted_out >= 14 and agrees_with_ledger(garden)
 }
 
@@ -139,4 +144,74 @@ test "whatever the player does, each speck is seen where the ledger has it" (scr
     for _ in 0..steps { garden.step() }
     expect agrees_with_ledger(garden) and garden.drops.all(drop => drop.at.is_finite())
   }
+}
+
+// ## Solid things
+
+// Cut to any length, or whole.
+fn is_clear(blade: Blade, pose: Pose) -> Bool {
+  [F32(1), 0.95, 0.8, 0.4].all(kept => {
+    not crosses_a_solid(Blade { ..blade, pose: Pose { ..pose, kept } }.midrib().points)
+  })
+}
+
+fn resting_leaves_are_clear(garden: Garden) -> Bool {
+  garden.stature < 1 or garden.leaves.all(leaf => {
+    (pose, aim) = (leaf.blade.pose, leaf.aim)
+    pose.facing != aim.facing or pose.tilt != aim.tilt or is_clear(leaf.blade, pose)
+  })
+}
+
+fn tilt_after_turning(edit garden: Garden, id: LeafId, facing: F32, tilt: F32) -> F32 {
+  garden.turn(id, facing, tilt)
+  garden.leaves[id].aim.tilt
+}
+
+fn expect_free_until_solid(seed: Int) {
+  var garden = Garden(seed)
+  expect resting_leaves_are_clear(garden)
+  for leaf in copy garden.leaves {
+    for facing in [F32(-1), 1] {
+      highest = tilt_after_turning(edit garden, leaf.id, facing, -3)
+      lowest = tilt_after_turning(edit garden, leaf.id, facing, 3)
+      expect -1.1 <= highest < -0.1 or 0.1 < lowest <= 1.1
+      for tilt in [highest, lowest] {
+        stopped = Blade { ..leaf.blade, pose: Pose { facing, tilt } }
+        expect tilt.abs() == 1.1 or is_near_a_solid(stopped.midrib(), 0.3)
+      }
+
+      if facing == leaf.aim.facing { expect highest <= leaf.aim.tilt <= lowest }
+      for k in 0..=40 {
+        tilt = shading.mix(highest, lowest, F32(k) / 40)
+        expect is_clear(leaf.blade, Pose { facing, tilt })
+        expect tilt_after_turning(edit garden, leaf.id, facing, tilt).is_near(tilt, 0.0001)
+      }
+    }
+  }
+}
+
+test "every leaf starts clear, and tilts freely until it meets something solid" (seed: u32) {
+  expect_free_until_solid(seed)
+}
+
+test "so does a leaf that would sprout above the eave, or that would touch it when level" {
+  expect_free_until_solid(each(45, 463, 950, 1997))
+}
+
+test "a leaf that's turned while it's cut short or still small is clear once it has grown" (
+  seed: u8,
+  faces_left: Bool,
+  tilt: i8,
+) {
+  set_time_limit(2m)
+  var garden = Garden(seed)
+  garden.replant()
+  while garden.stature > 0 { garden.step() }
+  for id in 0..leaf_count {
+    garden.trim(id, 0.4)
+    meddle(edit garden, :turn(id, faces_left, tilt))
+  }
+
+  garden.run_for(3)
+  expect garden.stature == 1 and garden.leaves.all(leaf => is_clear(leaf.blade, leaf.blade.pose))
 }

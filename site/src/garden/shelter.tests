@@ -1,3 +1,5 @@
+import ./blade { Midrib }
+
 // Measures a midrib against the solid things, without the help of the code that stops a leaf.
 
 const solids: [(Vec2, Vec2); _] = [
@@ -21,6 +23,13 @@ pub fn crosses_a_solid(line: [Vec2]) -> Bool {
   }
 
   false
+}
+
+pub fn is_near_a_solid(midrib: Midrib, within: F32) -> Bool {
+  solids.any(((corner, _)) => midrib.nearest(corner, within) is not none)
+    or [vec2(0, -within), vec2(0, within), vec2(within, 0)].any(shift => {
+      crosses_a_solid(midrib.points.map(point => point + shift))
+    })
 }
 
 test "a line may reach over the pot or into its mouth, but not through anything" {

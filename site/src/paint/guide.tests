@@ -38,3 +38,15 @@ test "every leaf's dots start on it, however it's been turned and whenever it wa
 
   expect garden.leaves.all(leaf => leaf.blade.pose.kept == 1)
 }
+
+test "the dots of a leaf that's been stopped start at its tip, and not where it was pushed" {
+  var garden = Garden(1), hand = Hand()
+  for _ in 0..11 { hand.apply(:select(1), edit garden) }
+  hand.apply(:flip, edit garden)
+  hand.apply(:snip, edit garden)
+  hand.apply(:snip, edit garden)
+  hand.apply(:tilt(2), edit garden)
+  garden.run_for(2)
+  tip = garden.leaves[10].blade.midrib().tip()
+  expect tip.y < 93 and shapes_of(garden, hand).any(dot => (center_of(dot) - tip).length() < 2.5)
+}
