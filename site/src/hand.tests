@@ -1,5 +1,5 @@
 import shading { vec2 }
-import ./garden/blade { Midrib, most_tilt, shortest_trim }
+import ./garden/blade { Blade, Midrib, most_tilt, shortest_trim }
 import ./garden/shelter { crosses_a_solid, pot_mouth, pot_radius, roof_height }
 import ./garden/space { ground }
 import ./play { opening_garden }
@@ -39,6 +39,7 @@ test "wherever a leaf is grasped, a tremble hardly moves it" {
   (facing, tilt) = (each(F32(-1), 1), each(-most_tilt, 0, most_tilt))
   for id in 0..leaf_count { garden.turn(id, facing, tilt) }
   garden.run_for(2)
+  tilts = garden.leaves.map(leaf => leaf.blade.pose.tilt)
   for x in 0..176 {
     for y in 0..110 by 3 {
       var hand = Hand()
@@ -48,7 +49,7 @@ test "wherever a leaf is grasped, a tremble hardly moves it" {
       for tremble in [Vec2.zero(), vec2(0.4, 0.4), vec2(-0.4, -0.4)] {
         hand.apply(:move(at + tremble), edit garden)
         aim = garden.leaves[id].aim
-        expect aim.facing == facing and aim.tilt.is_near(tilt, 0.2)
+        expect aim.facing == facing and aim.tilt.is_near(tilts[id], 0.2)
       }
 
       grasped += 1
@@ -67,8 +68,13 @@ test "the shears cut where they're pressed, and the leaf later grows back" {
 
 test "the keys can't tilt a leaf upside down, or snip it away" {
   repeated = List.filled(20, Gesture.snip) + List.filled(20, Gesture.tilt(0.1))
-  pose = played([Gesture.select(1), :select(-1)] + repeated).leaves[leaf_count - 1].blade.pose
-  expect pose.kept == shortest_trim and pose.tilt == most_tilt
+  leaves = played([Gesture.select(1)] + repeated + [Gesture.select(-1)] + repeated).leaves
+  (top, bottom) = (leaves[0].blade, leaves[leaf_count - 1].blade)
+  expect top.pose.kept == shortest_trim and top.pose.tilt == most_tilt
+
+  // The bottom leaf is stopped sooner, where its whole length would meet the ground.
+  whole = Blade { ..bottom, pose: Pose { ..bottom.pose, kept: 1 } }
+  expect bottom.pose.kept == shortest_trim and 0 <= ground - whole.midrib().tip().y < 0.3
 }
 
 test "a touch on the cloud brings the next shower" {

@@ -4,12 +4,13 @@ import shading { mix }
 import ../rules/ledger { LeafId, Ledger, leaf_count, speck_count }
 import ../rules/spring { Leverage, Spring, most_leverage, push_of }
 import ./bead { Bead, merged, times_in_beads }
-import ./blade { Blade, Midrib, Pose, most_tilt, shortest_trim }
+import ./blade { Blade, Midrib, Pose, shortest_trim }
 import ./clipping { Clipping }
 import ./drop { Drop, times_in_drops }
 import ./plant { crown }
 import ./space { approach, step_seconds }
 import ./spill { Spill }
+import ./sweep { Sweep }
 
 // A drop is caught within this distance of the midrib.
 const thickness: F32 = 1.1
@@ -19,7 +20,7 @@ const healing_seconds: F32 = 60
 
 // `aim` is the pose that the blade is moving toward, and `usual_landing` is how far along it water
 // has been arriving lately. `last_midrib` is its shape a step ago, and `stride` is the farthest
-// that any part has moved since.
+// that any part has moved since. `left` and `right` are the tilts that it can take on each side.
 pub type Leaf {
   pub readonly id: LeafId,
   pub readonly blade: Blade,
@@ -31,20 +32,30 @@ pub type Leaf {
   last_midrib: Midrib,
   stride: F32 = 0,
   full_grown: Blade,
+  left: Sweep,
+  right: Sweep,
   healing: F32 = 0,
 }
   claim @spring.leaf == @id
+  // Whoever turns it, it's never aimed past a stop, and no trimming or growing moves one.
+  claim not (if @aim.facing < 0 { @left } else { @right }).excludes(@aim.tilt)
+  claim every method { identical((@left, @right), old (@left, @right)) }
 
 pub fn Leaf.new(id: LeafId, full_grown: Blade, size: F32 = 1) -> Leaf {
-  blade = scaled(full_grown, size)
+  at_rest(id, full_grown, size, Sweep(full_grown, -1), Sweep(full_grown, 1))
+}
+
+fn at_rest(id: LeafId, full_grown: Blade, size: F32, left: Sweep, right: Sweep) -> Leaf {
+  aim = nearest_allowed(full_grown.pose, left, right)
+  blade = Blade { ..scaled(full_grown, size), pose: aim }
   midrib = blade.midrib()
-  Leaf { id, blade, full_grown, aim: blade.pose, midrib, last_midrib: midrib, spring: Spring(id) }
+  Leaf { id, blade, full_grown, aim, left, right, midrib, last_midrib: midrib, spring: Spring(id) }
 }
 
 // A dry copy of it in another pose, which stays that length for as long as a cut leaf does.
 pub fn Leaf.model(self, pose: Pose) -> Leaf {
   blade = Blade { ..@blade, pose: @nearest_possible(pose) }
-  Leaf { ..Leaf(@id, blade), healing: healing_seconds }
+  Leaf { ..at_rest(@id, blade, 1, @left, @right), healing: healing_seconds }
 }
 
 // Its beads hold each speck that the ledger has on it once, and hold no others.
@@ -116,13 +127,18 @@ pub fn Leaf.shake_dry(edit self, edit ledger: Ledger, edit rng: Rng) -> List<Dro
 
 // ## Turning and trimming
 
+fn nearest_allowed(pose: Pose, left: Sweep, right: Sweep) -> Pose {
+  sweep = if pose.facing < 0 { left } else { right }
+  Pose { ..pose, tilt: pose.tilt.clamp(sweep.highest, sweep.lowest) }
+}
+
 // A leaf can be turned or cut at once, but it only gets longer by growing.
 pub fn Leaf.nearest_possible(self, pose: Pose) -> Pose {
-  Pose { ..pose, kept: min(pose.kept, @blade.pose.kept) }
+  nearest_allowed(Pose { ..pose, kept: min(pose.kept, @blade.pose.kept) }, @left, @right)
 }
 
 pub fn Leaf.turn(edit self, facing: F32, tilt: F32) {
-  (@aim.facing, @aim.tilt) = (facing, tilt.clamp(-most_tilt, most_tilt))
+  @aim = nearest_allowed(Pose { ..@aim, facing, tilt }, @left, @right)
 }
 
 // Returns the piece that's cut off, unless the leaf is already that short.

@@ -1,5 +1,5 @@
 import shading { Vec2, vec2 }
-import ./blade { Pose, Surface }
+import ./blade { Pose, Surface, most_tilt }
 import ./drop { aimed_through, flown }
 
 // One leaf by itself, and all that it has spilled.
