@@ -321,6 +321,17 @@ fn specks_in_air(tab: BrowserTab) -> Int {
   tab.texts(css(".panel dd"))[0].to_int() else panic("it's a number")
 }
 
+test "from 600 up, the panel says that the pot is full" {
+  set_time_limit(4m)
+  tab = open_unpainted()
+  expect becomes_true(60s, () => specks_in_pot(tab) > 500)
+  tab.set_frame_rate(60)
+  for count in [600, 676] {
+    expect becomes_true(20s, () => specks_in_pot(tab) == count)
+    expect pot_reading(tab) == "{count}, full"
+  }
+}
+
 test "the advice suits the tool" {
   set_time_limit(2m)
   tab = open_unpainted()
