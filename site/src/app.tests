@@ -332,6 +332,20 @@ test "from 600 up, the panel says that the pot is full" {
   }
 }
 
+test "as the pot fills, overflows and drains, it reads as whatever the other counts leave" {
+  set_time_limit(4m)
+  tab = open_unpainted()
+  var counts = List<Int>()
+  while counts.size < 650 {
+    wait(100ms)
+    count = 2400 - tab.texts(css(".panel dd"))[..3].sum(text => text.to_int() else panic("{text}"))
+    expect pot_reading(tab) == if count < 600 { "{count} / 600" } else { "{count}, full" }
+    counts.push(count)
+  }
+
+  expect counts.has(600) and counts.any(count => count > 600) and counts.last() == 0
+}
+
 test "the advice suits the tool" {
   set_time_limit(2m)
   tab = open_unpainted()
