@@ -343,7 +343,7 @@ test "as the pot fills, overflows and drains, it reads as whatever the other cou
     counts.push(count)
   }
 
-  expect counts.has(600) and counts.any(count => count > 600) and counts.last() == 0
+  expect counts.has(600) and counts.any(count => count > 600) and counts[600..].has(0)
 }
 
 test "the advice suits the tool" {

@@ -3,6 +3,16 @@ import icons { Icon }
 import ./garden/pot { thirst }
 import ./report { ChainRow, Report }
 
+fn pot_reading(specks: Int) -> Text {
+  if specks < thirst { "{specks} / {thirst}" } else { "{specks}, full" }
+}
+
+test pot_reading {
+  599 => "599 / 600"
+  600 => "600, full"
+  676 => "676, full"
+}
+
 pub view Summary(report: Report) {
   <header class="panel glass">
     <h1>"Leaf to Leaf"</h1>
@@ -10,7 +20,7 @@ pub view Summary(report: Report) {
       <dt>"In the air"</dt><dd>{report.tally.air}</dd>
       <dt>"On leaves"</dt><dd>{report.tally.leaves}</dd>
       <dt>"In the soil"</dt><dd>{report.tally.soil}</dd>
-      <dt>"In the pot"</dt><dd>"{report.tally.pot} / {thirst}"</dd>
+      <dt>"In the pot"</dt><dd>{pot_reading(report.tally.pot)}</dd>
     </dl>
     if report.flowers > 0 {
       <p class="flowers">
