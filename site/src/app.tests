@@ -256,6 +256,53 @@ test "after a shower there's a sun, a rainbow, a butterfly and rising mist" {
   for wisp in low_mist[..5] { expect color_at(tab, wisp.at).b > 90 }
 }
 
+// A test can only read the canvas's own pixels, so what lies over them is worked out from this.
+const style_sheet: [u8] = embed "../style.css"
+
+// The text between two marks, in the first rule for a selector.
+fn styled(selector: Str, from: Str, to: Str) -> Text {
+  rule = style_sheet.cut_bytes("\n{selector} \{").1 else panic("there's a rule for {selector}")
+  rest = rule.cut('}').0.cut_bytes(from).1 else panic("{selector} has {from}")
+  rest.cut_bytes(to).0.utf8_lossy()
+}
+
+fn advice_color() -> Color {
+  hex = styled(".advice", "color: #", ";").parse_digits(16) else panic("it's in hex")
+  Color { r: hex >> 16, g: (hex >> 8) & 255, b: hex & 255 }
+}
+
+fn Color.under_glass(self) -> Color {
+  numbers = styled(".glass", "background: rgb(", ")").words().list().filter_map(n => n.to_float())
+  [r, g, b, opacity] = numbers else panic("it has a color and an opacity")
+  Color { r: tinted(@r, r, opacity), g: tinted(@g, g, opacity), b: tinted(@b, b, opacity) }
+}
+
+fn tinted(level: Int, tint: F64, opacity: F64) -> Int {
+  (F64(level) * (1 - opacity) + tint * opacity).to_int_clamped(0, 255)
+}
+
+fn Color.luminance(self) -> F32 {
+  linear = shading.srgb(u32((@r << 16) | (@g << 8) | @b))
+  0.2126 * linear.r + 0.7152 * linear.g + 0.0722 * linear.b
+}
+
+// This is the contrast that WCAG asks of small text.
+fn Color.is_readable_on(self, ground: Color) -> Bool {
+  (@luminance() + 0.05) / (ground.luminance() + 0.05) >= 4.5
+}
+
+test "the advice is easy to read over the cloud, in rain and in sun" {
+  set_time_limit(12m)
+  tab = open_garden()
+  if each(true, false) { skip(tab, 19s) }
+  box = tab.bounding_box(css(".advice"))
+  has_glass = tab.count(css(".advice .glass")) == 1
+  for x in 300..580 by 40 {
+    sky = color_at(tab, vec2(F32(x), F32(box.y + box.height - 4)) / F32(scale))
+    expect advice_color().is_readable_on(if has_glass { sky.under_glass() } else { sky })
+  }
+}
+
 test "by night there's a moon, a lantern and fireflies, and the first flower is in its bed" {
   set_time_limit(48m)
   tab = open_garden()
