@@ -303,6 +303,15 @@ test "the advice is easy to read over the cloud, in rain and in sun" {
   }
 }
 
+test "every word over the picture is on dark glass, so the advice can be read even over white" {
+  set_time_limit(12m)
+  tab = open_garden()
+  words = "main :is(h1, h2, p, dt, dd, span, b, label, button):not(:has(.glass))"
+  expect tab.count(css(words)) > 10
+  expect tab.texts(css("{words}:not(.glass, .glass *)")) == []
+  expect advice_color().is_readable_on(Color { r: 255, g: 255, b: 255 }.under_glass())
+}
+
 test "by night there's a moon, a lantern and fireflies, and the first flower is in its bed" {
   set_time_limit(48m)
   tab = open_garden()
