@@ -31,6 +31,7 @@ main > footer > :is(.toolbar, dialog) { pointer-events: auto; }
 .toolbar label { margin: 0 0.5rem; white-space: nowrap; }
 
 .advice { flex: 0 1 25rem; margin: 0; color: #f3e3c8; font: italic 1.05rem var(--font-heading); }
+.advice .glass { display: inline-block; padding: 0.15rem 0.6rem; }
 
 .panels {
   position: fixed;
@@ -76,7 +77,7 @@ header.panel { flex: none; }
 
 /* On a phone that's held sideways, the advice goes in the sky, since the soil has no room. */
 @media (max-height: 36rem) and (min-width: 32rem) and (max-width: 60rem) {
-  .advice { position: fixed; inset: 0.1rem 11rem auto; text-shadow: 0 0 0.3rem black; }
+  .advice { position: fixed; inset: 0.1rem 11rem auto; }
   .panel { font-size: 0.7rem; }
   .panel h1 { font-size: 1.1rem; }
   main > footer { bottom: 0.2rem; }

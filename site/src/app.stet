@@ -51,7 +51,7 @@ view Page() {
       <Chains rows={play.figures.chains}/>
     </div>
     <footer>
-      <p class="advice">{play.figures.advice}</p>
+      <p class="advice"><span class="glass">{play.figures.advice}</span></p>
       <Toolbar/>
     </footer>
     if play.has_gpu == false {

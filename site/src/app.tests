@@ -296,10 +296,10 @@ test "the advice is easy to read over the cloud, in rain and in sun" {
   tab = open_garden()
   if each(true, false) { skip(tab, 19s) }
   box = tab.bounding_box(css(".advice"))
-  has_glass = tab.count(css(".advice .glass")) == 1
+  expect tab.count(css(".advice .glass")) == 1
   for x in 300..580 by 40 {
     sky = color_at(tab, vec2(F32(x), F32(box.y + box.height - 4)) / F32(scale))
-    expect advice_color().is_readable_on(if has_glass { sky.under_glass() } else { sky })
+    expect advice_color().is_readable_on(sky.under_glass())
   }
 }
 
