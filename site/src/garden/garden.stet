@@ -42,6 +42,10 @@ pub type Garden {
   // Each speck is in the garden exactly once, in the place that the ledger has for it.
   claim @air_agrees([]) and @leaves_agree() and @soil_agrees([]) and @pot_agrees([])
   claim @trails.show_busiest(@ledger.chains)
+  // A drop that has reached the soil or the pot doesn't count as in the air.
+  claim every pub method {
+    if old @has_only_airborne_drops() { @has_only_airborne_drops() }
+  }
   // A catch that a leaf has yet to feel is of a speck that's on it.
   claim every id in 0..leaf_count { @ledger.caught_by(id) <= @ledger.carried_by(id) }
   // Nothing that the player does bends a leaf, moves a speck or earns any credit.
@@ -83,6 +87,10 @@ spec fn Garden.pot_agrees(self, in_hand: [SpeckId]) -> Bool {
   }
 }
 
+spec fn Garden.has_only_airborne_drops(self) -> Bool {
+  every drop in @drops { not (drop.at.y >= space.ground or drop.is_in_pot()) }
+}
+
 // Each leaf is bent as it was, and has the same water.
 spec fn Garden.has_same_loads_as(self, before: Garden) -> Bool {
   every id in 0..leaf_count {
@@ -122,6 +130,8 @@ spec fn Garden.is_fresh(self) -> Bool {
 // ## Planting
 
 pub fn Garden.new(seed: Int) -> Garden {
+  claim result.has_only_airborne_drops()
+
   var rng = random.new(seed)
   Garden { leaves: grow_leaves(edit rng, 1), rng }
 }
@@ -251,6 +261,7 @@ fn Garden.cut(edit self, id: LeafId, kept: F32) {
 fn Garden.move_water(edit self) {
   claim @is_bent_one_step_from(old self) and identical(@stature, old @stature)
   claim @keeps_dry_leaves_still(old self) and identical(@child, old @child)
+  claim @has_only_airborne_drops()
   claim @pot.planted_out == old @pot.planted_out and @plants_pulled_up() == old @plants_pulled_up()
 
   prove every leaf in @leaves {
@@ -303,12 +314,22 @@ fn Garden.move_drops(edit self) {
     any landing.find(drop, _) returned _ { drop.speck == speck and drop.is_in_soil() }
   }
 
+  // Every drop is looked at, and one that has landed is taken by whatever it landed on.
+  claim landing.find.calls.size == old @drops.size
+  claim after landing.find(drop, _) returned some(:soil) { Ledger.soak(_, drop.speck) called }
+  claim after landing.find(drop, _) returned some(:pot) { Ledger.deliver(_, drop.speck) called }
+  claim after landing.find(drop, _) returned some(:leaf(id, _)) {
+    Ledger.land(_, drop.speck, id) called
+  }
+
+  claim @has_only_airborne_drops()
   claim every id in 0..leaf_count { identical(@leaves[id].spring, (old @leaves)[id].spring) }
 
   for edit drop in @drops { drop.fly() }
   flying = replace(edit @drops, [])
   for done, drop in flying {
     invariant @has_every_leaf() and @trails.show_busiest(@ledger.chains)
+    invariant @has_only_airborne_drops()
     invariant every id in 0..leaf_count { @ledger.caught_by(id) <= @ledger.carried_by(id) }
     invariant @air_agrees(flying[done..])
       and @leaves_agree()

@@ -111,12 +111,18 @@ test "a pot that has only just filled earns one flower, and a step sooner it ear
   }
 }
 
-test "the garden keeps flowering for twenty minutes" {
-  set_time_limit(3m)
+// This has its own figures for the ground and the pot. A low drop passes behind the pot.
+fn is_airborne(drop: Drop) -> Bool {
+  drop.at.y < 96 and not (144.5 < drop.at.x < 157.5 and 85 < drop.at.y < 89)
+}
+
+test "the garden keeps flowering for twenty minutes, and leaves no landed drop in the air" {
+  set_time_limit(4m)
   var garden = Garden(1)
-  for _ in 0..20 * 60 {
-    garden.run_for(1)
-    expect resting_leaves_are_clear(garden)
+  for step in 0..20 * 60 * 60 {
+    garden.step()
+    expect garden.drops.all(is_airborne)
+    if step % 60 == 0 { expect resting_leaves_are_clear(garden) }
   }
 
   expect garden.pot.planted_out >= 14 and agrees_with_ledger(garden)
@@ -141,7 +147,11 @@ test "whatever the player does, each speck is seen where the ledger has it" (scr
   garden.run_for(3)
   for (meddling, steps) in script {
     meddle(edit garden, meddling)
-    for _ in 0..steps { garden.step() }
+    for _ in 0..steps {
+      garden.step()
+      expect garden.drops.all(is_airborne)
+    }
+
     expect agrees_with_ledger(garden) and garden.drops.all(drop => drop.at.is_finite())
   }
 }
