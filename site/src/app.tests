@@ -453,6 +453,36 @@ test "the flower blooms by itself unless the child's help is switched off" {
   expect tab.is_checked("Child helps") == is_helping and tab.is_visible("1 flower") == is_helping
 }
 
+// Presses the long leaf above the pot, and doesn't move or let go.
+fn hold_long_leaf(tab: BrowserTab) {
+  tab.resize(880, 550)
+  point_at(tab, lone_leaf().midrib.point_at(5))
+  tab.pointer_down()
+}
+
+test "with a leaf held from the start the flower stays thirsty, and it blooms once that's let go" {
+  set_time_limit(12m)
+  tab = open_unpainted()
+  hold_long_leaf(tab)
+  wait(60s)
+  expect not tab.is_visible("1 flower")
+  tab.pointer_up()
+  expect becomes_true(90s, () => tab.is_visible("1 flower"))
+}
+
+test "a held plant stays till N is pressed, and the next blooms though the pointer is still down" {
+  set_time_limit(12m)
+  tab = open_unpainted()
+  expect becomes_true(60s, () => tab.is_visible("1 flower"))
+  hold_long_leaf(tab)
+  wait(30s)
+  expect specks_in_pot(tab) >= 600
+  tab.press("n")
+  wait(3s)
+  expect tab.is_visible("1 flower") and specks_in_pot(tab) < 10
+  expect becomes_true(2m, () => tab.is_visible("2 flowers"))
+}
+
 test "in slow motion, the rain falls a third as fast" {
   set_time_limit(2m)
   (normal, slow) = (open_unpainted(), open_unpainted())
