@@ -185,7 +185,7 @@ pub fn Garden.step(edit self) {
   // Nothing that the child had in mind for the old plant is done to the new one.
   claim if @stature == 0 { @child.has_no_plans() }
 
-  // While the player holds a leaf, the plant is left to her. The hold only ends with the plant.
+  // While the player holds a leaf, the child changes nothing. Only a new plant ends the hold.
   claim if old @child.gives_way {
     Leaf.turn never called and Leaf.trim never called and Garden.replant never called
   }
