@@ -225,13 +225,14 @@ fn Garden.grow(edit self) {
 
   if @pot.seconds_in_bloom > admiring_seconds and @child.is_in_charge() { @replant() }
   @stature = approach(@stature, if @is_withering { 0 } else { 1 }, 0.42)
+  prove if @stature == 0 { @is_withering }
   if @stature == 0 { @replace_plant() }
   for edit leaf in @leaves { leaf.grow_to(smoothstep(0, 1, @stature)) }
 }
 
 fn Garden.replace_plant(edit self) {
   claim @is_fresh() and @child.has_no_plans() and identical(@stature, old @stature)
-  claim not @child.gives_way
+  claim not @child.gives_way and not @is_withering and @plant_number == old @plant_number + 1
   claim @ledger.chains.is_empty() and every speck in @ledger.specks { speck.route.is_empty() }
 
   for done, edit leaf in @leaves {
