@@ -153,6 +153,26 @@ test "the keys pick a leaf and turn it round" {
   expect color_at(tab, behind).is_sea_green()
 }
 
+test "a leaf that's stopped by the roof is painted behind the tiles" {
+  set_time_limit(12m)
+  tab = open_garden()
+  var twin = first_frame()
+  id = lone_leaf().id
+  twin.turn(id, 1, -2)
+  midrib = twin.leaves[id].model(twin.leaves[id].aim).midrib
+  tab.set_gpu_drawing(false)
+  for _ in 0..=id { tab.press("right") }
+  for _ in 0..14 { tab.press("up") }
+  tab.press("escape")
+  skip(tab, 1s)
+  expect midrib.tip().y - shelter.roof_height(midrib.tip().x) < 0.3
+  expect color_at(tab, midrib.point_at(midrib.length - 8)).is_sea_green()
+  for short in [F32(0.6), 1, 1.4] {
+    seen = color_at(tab, midrib.point_at(midrib.length - short))
+    expect seen.r > seen.g + 35
+  }
+}
+
 fn Color.is_yellow(self) -> Bool { @r > 170 and @r > @g > @b + 70 }
 
 test "the child runs to her work, the pot fills, and the flower blooms" {

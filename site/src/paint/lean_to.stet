@@ -12,7 +12,7 @@ const flame_color = srgb(0xffc868)
 const iron_color = srgb(0x707880)
 const clay_color = srgb(0xd9834f)
 
-pub fn shelter_shapes() -> List<Shape> { wall() + frame() + tiles() }
+pub fn shelter_shapes() -> List<Shape> { wall() + frame() }
 
 fn under_roof(x: F32, gap: F32) -> Vec2 { vec2(x, roof_height(x) + gap) }
 
@@ -35,7 +35,8 @@ fn frame() -> List<Shape> {
   ]
 }
 
-fn tiles() -> List<Shape> {
+// A leaf stops at the top of the tiles, so they're painted after it, and hide its tip.
+pub fn tiles() -> List<Shape> {
   spacing = (roof_end - eave.x) / 10
   List.filled_by(10, k => {
     x = eave.x + F32(k) * spacing

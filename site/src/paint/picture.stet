@@ -20,6 +20,7 @@ import ./visitors
 import ./water
 
 const scenery = meadow.wild_flowers() + lean_to.shelter_shapes() + meadow.grass()
+const tiles = lean_to.tiles()
 
 pub fn draw(garden: Garden, hand: Hand, canvas: HTMLCanvasElement) {
   var frame = Frame.new(canvas)
@@ -53,7 +54,7 @@ fn draw_behind_water(edit pass: RenderPass, garden: Garden, hand: Hand, light: L
   )
   shapes.draw(edit pass, flower.shapes_of(garden.pot), light)
   leaves.draw(edit pass, garden, hand, light)
-  shapes.draw(edit pass, ribbons.shapes_of(garden, light.time), light)
+  shapes.draw(edit pass, tiles + ribbons.shapes_of(garden, light.time), light)
 }
 
 fn foreground(garden: Garden, hand: Hand, light: Light) -> List<Shape> {
