@@ -28,7 +28,7 @@ pub type Child {
 }
   claim if @gives_way { @activity is :watching(_) | :holding(_, _) }
 
-pub fn Child.new() -> Child { Child {} }
+pub fn Child.new(helps: Bool = true) -> Child { Child { helps } }
 
 pub fn Child.is_in_charge(self) -> Bool { @helps and not @gives_way and @patience == 0 }
 

@@ -2,6 +2,7 @@
 import random { Rng }
 import shading { smoothstep, vec2 }
 import ../rules/ledger { LeafId, Ledger, SpeckId, leaf_count, speck_count }
+import ./blade { Blade, Pose }
 import ./child { Child }
 import ./clipping { Clipping }
 import ./drop { Drop, times_in_drops }
@@ -21,7 +22,8 @@ import ./weather { Weather }
 const admiring_seconds: F32 = 14
 
 // `stature` falls from 1 to 0 as a plant withers, and rises again as the next one grows. The next
-// one's leaves take over the old ones' ids, so `plant_number` tells them apart.
+// one's leaves take over the old ones' ids, so `plant_number` tells them apart. In a puzzle,
+// nothing evaporates and no flower grows.
 pub type Garden {
   pub readonly ledger: Ledger = Ledger(),
   pub readonly leaves: List<Leaf>,
@@ -36,6 +38,7 @@ pub type Garden {
   pub readonly stature: F32 = 1,
   pub readonly plant_number: Int = 1,
   is_withering: Bool = false,
+  is_puzzle: Bool = false,
   rng: Rng,
 }
   claim @has_every_leaf()
@@ -136,6 +139,19 @@ pub fn Garden.new(seed: Int) -> Garden {
   Garden { leaves: grow_leaves(edit rng, 1), rng }
 }
 
+// A puzzle's plant, dry and at rest in these poses, under a cloud that will drop `rainfall` specks.
+pub fn Garden.staged(blades: [Blade], poses: [Pose], cloud_x: F32, rainfall: Size) -> Garden {
+  claim result.has_only_airborne_drops() and result.is_fresh()
+
+  Garden {
+    leaves: List.filled_by(leaf_count, id => Leaf.posed(id, blades[id], poses[id])),
+    weather: Weather.standing(cloud_x, rainfall),
+    child: Child(helps: false),
+    is_puzzle: true,
+    rng: random.new(1),
+  }
+}
+
 fn grow_leaves(edit rng: Rng, size: F32) -> List<Leaf> {
   claim result.size == leaf_count
   claim every id, leaf in result {
@@ -156,6 +172,12 @@ pub fn Garden.turn(edit self, id: LeafId, facing: F32, tilt: F32) {
 pub fn Garden.trim(edit self, id: LeafId, kept: F32) {
   @child.follow_player(id)
   @cut(id, kept)
+}
+
+// Gives a puzzle's leaf any pose, even a longer one, and a cut doesn't grow back.
+pub fn Garden.arrange(edit self, id: LeafId, pose: Pose) {
+  @trim(id, pose.kept)
+  @leaves[id].set_for_good(pose)
 }
 
 pub fn Garden.hold(edit self, id: LeafId) { @child.give_way(id) }
@@ -274,9 +296,16 @@ fn Garden.move_water(edit self) {
   if @weather.step(edit @rng) is some(raindrop) { @drops.push(raindrop) }
   @step_leaves()
   @move_drops()
-  @dry_soil()
-  @dry_pot()
+  if @is_puzzle {
+    @soil.seep()
+  } else {
+    @dry_soil()
+    @dry_pot()
+  }
 }
+
+// A step in which the water holds still, and only the trails finish unrolling.
+pub fn Garden.linger(edit self) { @trails.step() }
 
 pub fn Garden.run_for(edit self, seconds: Int) {
   for _ in 0..seconds * space.steps_per_second { @step() }

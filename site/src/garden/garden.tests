@@ -225,3 +225,37 @@ test "a leaf that's turned while it's cut short or still small is clear once it 
   garden.run_for(3)
   expect garden.stature == 1 and garden.leaves.all(leaf => is_clear(leaf.blade, leaf.blade.pose))
 }
+
+// ## A puzzle's garden
+
+fn staged(rainfall: Size) -> Garden {
+  blades = Garden(1).leaves.map(leaf => leaf.blade)
+  Garden.staged(blades, blades.map(blade => blade.pose), 90, rainfall)
+}
+
+test "a staged cloud stands still, drops what's due one speck at a time, and gets none back" {
+  var garden = staged(300)
+  for step in 1..=60 * 60 {
+    garden.start_shower()
+    garden.step()
+    expect garden.weather.cloud.size == 2400 - min(step, 300) and garden.weather.mist.is_empty()
+    expect garden.weather.cloud_center().x == 90
+  }
+
+  expect garden.soil.seeps.size > 100 and agrees_with_ledger(garden)
+  expect aims(garden) == aims(Garden(1))
+}
+
+test "a leaf that's arranged stays cut, until it's given its whole length again" {
+  var garden = staged(0)
+  (whole, cut) = (copy garden.leaves[0].aim, Pose { facing: -1, tilt: 0.3, kept: 0.5 })
+  garden.arrange(0, cut)
+  expect garden.clippings.size == 1
+  garden.run_for(120)
+  expect garden.leaves[0].blade.pose == cut
+
+  garden.arrange(0, whole)
+  expect garden.leaves[0].blade.pose.kept == 1 and garden.clippings.is_empty()
+  garden.run_for(1)
+  expect garden.leaves[0].midrib == staged(0).leaves[0].midrib
+}

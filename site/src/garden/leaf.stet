@@ -17,6 +17,7 @@ const thickness: F32 = 1.1
 
 // A trimmed leaf waits this long before it grows back.
 const healing_seconds: F32 = 60
+const forever = F32.infinity()
 
 // `aim` is the pose that the blade is moving toward, and `usual_landing` is how far along it water
 // has been arriving lately. `last_midrib` is its shape a step ago, and `stride` is the farthest
@@ -43,6 +44,11 @@ pub type Leaf {
 
 pub fn Leaf.new(id: LeafId, full_grown: Blade, size: F32 = 1) -> Leaf {
   at_rest(id, full_grown, size, Sweep(full_grown, -1), Sweep(full_grown, 1))
+}
+
+// A puzzle's leaf, which stays this length. Its stops are still those of the whole blade.
+pub fn Leaf.posed(id: LeafId, whole: Blade, pose: Pose) -> Leaf {
+  Leaf { ..Leaf(id, Blade { ..whole, pose }), healing: forever }
 }
 
 fn at_rest(id: LeafId, full_grown: Blade, size: F32, left: Sweep, right: Sweep) -> Leaf {
@@ -152,6 +158,13 @@ pub fn Leaf.trim(edit self, share: F32) -> Clipping? {
   // The tip is gone at once, and doesn't sweep up drops on its way to the cut.
   @midrib = @bent_midrib()
   clipping
+}
+
+// In a puzzle, a leaf takes its length at once, and keeps it. It still swings to its tilt.
+pub fn Leaf.set_for_good(edit self, pose: Pose) {
+  @turn(pose.facing, pose.tilt)
+  (@blade.pose.kept, @aim.kept, @healing) = (pose.kept, pose.kept, forever)
+  @midrib = @bent_midrib()
 }
 
 fn Leaf.bend(self) -> F32 { F32(@spring.bend) / 1e6 }

@@ -21,6 +21,14 @@ pub fn Soil.new() -> Soil { Soil {} }
 
 pub fn Soil.soak(edit self, speck: SpeckId, x: F32) { @seeps.push(Seep { speck, x }) }
 
+pub fn Soil.seep(edit self) {
+  claim every speck in 0..speck_count {
+    times_in_seeps(@seeps, speck) == times_in_seeps(old @seeps, speck)
+  }
+
+  for edit seep in @seeps { seep.age += step_seconds }
+}
+
 // Returns the specks that evaporate in this step.
 pub fn Soil.step(edit self, sun: F32, edit rng: Rng) -> List<Seep> {
   claim every speck in 0..speck_count {
@@ -28,8 +36,7 @@ pub fn Soil.step(edit self, sun: F32, edit rng: Rng) -> List<Seep> {
       == times_in_seeps(old @seeps, speck)
   }
 
-  for edit seep in @seeps { seep.age += step_seconds }
-
+  @seep()
   due = F32(@seeps.size) * (0.02 + sun * 0.25) * step_seconds + F32(rng.float())
   var dried = List<Seep>()
   for _ in 0..due.to_int_clamped(0, @seeps.size) {

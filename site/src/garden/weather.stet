@@ -10,12 +10,16 @@ const sunny_seconds: F32 = 9
 const cloud_height: F32 = 14
 pub const cloud_radius: F32 = 24
 
-// This share of the rain falls from high up, anywhere over the garden or the roof.
+// This share of the garden's rain falls from high up, anywhere over the garden or the roof.
 const drizzle = 0.1
 const drizzle_height: F32 = -40
 
 // A speck that's rising to the cloud.
 pub data Wisp { speck: SpeckId, at: Vec2, age: F32 = 0 }
+
+// A puzzle's cloud stands still at `x`. It drops the specks that are `due`, one in each step, and
+// never rains again.
+data Stand { x: F32, due: Size }
 
 // `sun` eases between 0 in a shower and 1 after it.
 pub type Weather {
@@ -25,6 +29,7 @@ pub type Weather {
   pub readonly sun: F32 = 0,
   seconds_left: F32 = shower_seconds,
   seconds: F64 = 0,
+  stand: Stand? = none,
 }
 
 spec fn times_in_mist(mist: [Wisp], speck: SpeckId) -> Int {
@@ -41,8 +46,15 @@ pub fn Weather.new() -> Weather {
   Weather { cloud: List.filled_by(speck_count, id => id) }
 }
 
-// The cloud wanders over the plant, so that different leaves get their turn.
+pub fn Weather.standing(x: F32, due: Size) -> Weather {
+  claim every speck in 0..speck_count { result.times_held(speck) == 1 }
+
+  Weather { ..Weather(), is_raining: false, sun: 1, stand: Stand { x, due } }
+}
+
+// The garden's cloud wanders over the plant, so that different leaves get their turn.
 pub fn Weather.cloud_center(self) -> Vec2 {
+  if @stand is some(stand) { return vec2(stand.x, cloud_height) }
   vec2(70 + F32((@seconds * 0.11).sin()) * 14, cloud_height)
 }
 
@@ -58,7 +70,10 @@ pub fn Weather.step(edit self, edit rng: Rng) -> Drop? {
 
   @seconds += step_seconds
   @seconds_left -= step_seconds
-  if @seconds_left <= 0 {
+  if edit @stand is some(stand) {
+    @is_raining = stand.due > 0
+    if @is_raining { stand.due -= 1 }
+  } else if @seconds_left <= 0 {
     @is_raining = not @is_raining
     @seconds_left = if @is_raining { shower_seconds } else { sunny_seconds }
   }
@@ -86,7 +101,7 @@ fn Weather.gather_mist(edit self) {
 
 fn Weather.shed_drop(edit self, edit rng: Rng) -> Drop? {
   speck = try @cloud.pop()
-  at = if rng.chance(drizzle) {
+  at = if @stand is none and rng.chance(drizzle) {
     vec2(between(edit rng, 0, space.width), drizzle_height)
   } else {
     @cloud_center() + vec2(between(edit rng, -cloud_radius, cloud_radius), 0)
