@@ -18,7 +18,7 @@ fn sightings(garden: Garden) -> List<(SpeckId, Place)> {
 }
 
 // Each speck is seen exactly once, in the place that the ledger has for it.
-fn agrees_with_ledger(garden: Garden) -> Bool {
+pub fn agrees_with_ledger(garden: Garden) -> Bool {
   sightings(garden).sorted_by(((speck, _)) => speck)
     == List.filled_by(speck_count, id => (SpeckId(id), garden.ledger.specks[id].place))
 }

@@ -1,0 +1,54 @@
+// What the player has done to a puzzle's plant. A score depends on this alone.
+import ../garden/blade { Pose }
+import ../garden/garden { Garden }
+import ../rules/ledger { LeafId, leaf_count }
+import ./puzzle { Puzzle }
+
+// `changes` has a pose for each leaf that's been turned or cut, and none for the rest.
+pub type Arrangement { pub readonly puzzle: Puzzle, pub readonly changes: List<Pose?> }
+  where changes.size == leaf_count
+  // No more leaves are ever changed than the puzzle allows.
+  claim @changes.count(change => change is not none) <= @puzzle.allowance
+
+pub fn Arrangement.untouched(puzzle: Puzzle) -> Arrangement {
+  claim result.puzzle == puzzle and every change in result.changes { change is none }
+
+  Arrangement { puzzle, changes: List.filled(leaf_count, none) }
+}
+
+pub fn Arrangement.pose(self, id: LeafId) -> Pose { @changes[id] else @puzzle.plant[id].pose }
+pub fn Arrangement.is_changed(self, id: LeafId) -> Bool { @changes[id] is not none }
+pub fn Arrangement.changed_count(self) -> Int { @changes.count(change => change is not none) }
+pub fn Arrangement.is_at_limit(self) -> Bool { @changed_count() >= @puzzle.allowance }
+pub fn Arrangement.refuses(self, id: LeafId) -> Bool { @is_at_limit() and not @is_changed(id) }
+
+pub fn Arrangement.change(edit self, id: LeafId, pose: Pose) {
+  spec has_room = old @changes[id] is not none or old (@changed_count() < @puzzle.allowance)
+  claim if has_room and pose != old @pose(id) {
+    identical(@changes[id], some(pose))
+  } else {
+    identical(self, old self)
+  }
+
+  claim @differs_only_at(id, old self)
+
+  if pose != @pose(id) and not @refuses(id) { @changes[id] = pose }
+}
+
+pub fn Arrangement.put_back(edit self, id: LeafId) {
+  claim @changes[id] is none and @differs_only_at(id, old self)
+
+  @changes[id] = none
+}
+
+spec fn Arrangement.differs_only_at(self, id: LeafId, before: Arrangement) -> Bool {
+  @puzzle == before.puzzle and every other in 0..leaf_count {
+    other == id or identical(@changes[other], before.changes[other])
+  }
+}
+
+// The plant, dry and at rest, under a cloud that will drop this many specks.
+pub fn Arrangement.staged(self, rainfall: Size) -> Garden {
+  poses = List.filled_by(leaf_count, id => @pose(id))
+  Garden.staged(@puzzle.plant, poses, @puzzle.cloud_x, rainfall)
+}
