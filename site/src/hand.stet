@@ -1,4 +1,4 @@
-// Turns what the player does into changes to the garden.
+// Turns what the player does into requests, and those into changes to the garden.
 import shading { Vec2, abs, vec2 }
 import ./garden/blade { Pose }
 import ./garden/garden { Garden }
@@ -24,10 +24,13 @@ pub type Gesture =
   | replant
   | toggle_help
 
+// The garden grants any of these, but a puzzle has rules.
+pub type Request = turn(LeafId, Pose) | trim(LeafId, kept: F32) | rain | replant | toggle_help
+
 // These keep a leaf from jumping as a drag begins. It turns about `pivot`, which is measured from
 // its base, and is never ahead of where it was grasped. `slack` is its tilt less the pointer's
-// bearing at that moment.
-data Grip { pivot: Vec2, slack: F32 }
+// bearing at that moment, and `pointer` is where that was last seen, from the base.
+data Grip { pivot: Vec2, slack: F32, pointer: Vec2 }
 
 // `leaf` is the one that the player has hold of, is pointing at, or has picked with the keys, and
 // `plant_number` says which plant it's on. `grip` is there during a drag.
@@ -50,30 +53,51 @@ pub fn Hand.keep_up_with(edit self, garden: Garden) {
 }
 
 // A leaf that's only pointed at, or picked with the keys, isn't held.
-fn Hand.held_leaf(self) -> LeafId? {
+pub fn Hand.held_leaf(self) -> LeafId? {
   if @grip is none { none } else { @leaf }
 }
+
+pub fn Hand.release(edit self) { @grip = none }
 
 pub fn Hand.apply(edit self, gesture: Gesture, edit garden: Garden) {
   claim garden.child.gives_way == (@held_leaf() is not none)
 
+  match @follow(gesture, garden) {
+    some(:turn(id, pose)) => garden.turn(id, pose.facing, pose.tilt)
+    some(:trim(id, kept)) => garden.trim(id, kept)
+    some(:rain) => garden.start_shower()
+    some(:replant) => garden.replant()
+    some(:toggle_help) => garden.toggle_help()
+    none => {}
+  }
+
+  @lead_child(edit garden)
+}
+
+pub fn Hand.lead_child(self, edit garden: Garden) {
+  if @held_leaf() is some(id) { garden.hold(id) } else { garden.let_go() }
+}
+
+// Moves the hand, and returns what the gesture asks for.
+pub fn Hand.follow(edit self, gesture: Gesture, garden: Garden) -> Request? {
   @keep_up_with(garden)
   match gesture {
     :choose(tool) => @tool = tool
-    :press(at) => @press(at, edit garden)
-    :move(at) => if @grip is some(grip) { @drag(at, grip, edit garden) } else { @point(at, garden) }
-    :release => @grip = none
+    :press(at) => return @press(at, garden)
+    :move(at) if @grip is not none => return @drag(at, garden)
+    :move(at) => @point(at, garden)
+    :release => @release()
     :withdraw => @let_go()
     :select(by) => @select(by)
-    :tilt(by) => @adjust(edit garden, pose => Pose { ..pose, tilt: pose.tilt + by })
-    :flip => @adjust(edit garden, pose => Pose { ..pose, facing: -pose.facing })
-    :snip => if @leaf is some(id) { garden.trim(id, garden.leaves[id].blade.pose.kept - 0.15) }
-    :call_rain => garden.start_shower()
-    :replant => garden.replant()
-    :toggle_help => garden.toggle_help()
+    :tilt(by) => return @adjust(garden, pose => Pose { ..pose, tilt: pose.tilt + by })
+    :flip => return @adjust(garden, pose => Pose { ..pose, facing: -pose.facing })
+    :snip => return @leaf.map(id => :trim(id, garden.leaves[id].blade.pose.kept - 0.15))
+    :call_rain => return :rain
+    :replant => return :replant
+    :toggle_help => return :toggle_help
   }
 
-  if @held_leaf() is some(id) { garden.hold(id) } else { garden.let_go() }
+  none
 }
 
 fn Hand.point(edit self, at: Vec2, garden: Garden) {
@@ -83,19 +107,24 @@ fn Hand.point(edit self, at: Vec2, garden: Garden) {
   @pointing_along = nearest.map(((_, place)) => place.along)
 }
 
-fn Hand.press(edit self, at: Vec2, edit garden: Garden) {
+fn Hand.press(edit self, at: Vec2, garden: Garden) -> Request? {
   @point(at, garden)
   (some(id), some(along)) = (@leaf, @pointing_along) else {
     from_cloud = at - garden.weather.cloud_center()
-    if abs(from_cloud.x) < cloud_radius + 4 and abs(from_cloud.y) < 10 { garden.start_shower() }
-    return
+    return if abs(from_cloud.x) < cloud_radius + 4 and abs(from_cloud.y) < 10 {
+      :rain
+    } else {
+      none
+    }
   }
 
   blade = garden.leaves[id].blade
   match @tool {
     :turn => @grip = Grip(at - blade.base, blade.pose)
-    :trim => garden.trim(id, along / blade.full_length)
+    :trim => return :trim(id, along / blade.full_length)
   }
+
+  none
 }
 
 // The angle below level, whichever side it's on.
@@ -103,13 +132,17 @@ fn bearing(offset: Vec2) -> F32 { offset.y.atan2(max(abs(offset.x), 4)) }
 
 fn Grip.new(from_base: Vec2, pose: Pose) -> Grip {
   pivot = vec2(if from_base.x * pose.facing < 0 { from_base.x } else { 0 }, 0)
-  Grip { pivot, slack: pose.tilt - bearing(from_base - pivot) }
+  Grip { pivot, slack: pose.tilt - bearing(from_base - pivot), pointer: from_base }
 }
 
-fn Hand.drag(self, at: Vec2, grip: Grip, edit garden: Garden) {
-  id = @leaf else return
-  offset = at - garden.leaves[id].blade.base - grip.pivot
-  @adjust(edit garden, pose => {
+fn Hand.drag(edit self, at: Vec2, garden: Garden) -> Request? {
+  (from_base, grip) = (at - garden.leaves[try @leaf].blade.base, try @grip)
+
+  // A browser may report a move when only the pressure has changed, and that turns nothing.
+  if from_base == grip.pointer { return none }
+  @grip = Grip { ..grip, pointer: from_base }
+  offset = from_base - grip.pivot
+  @adjust(garden, pose => {
     facing = if abs(offset.x) > 3 { offset.x.sign() } else { pose.facing }
     Pose { ..pose, facing, tilt: bearing(offset) + grip.slack }
   })
@@ -121,8 +154,7 @@ fn Hand.select(edit self, by: Int) {
   @leaf = next
 }
 
-fn Hand.adjust(self, edit garden: Garden, change: fn(Pose) -> Pose) {
-  id = @leaf else return
-  pose = change(garden.leaves[id].aim)
-  garden.turn(id, pose.facing, pose.tilt)
+fn Hand.adjust(self, garden: Garden, change: fn(Pose) -> Pose) -> Request? {
+  id = try @leaf
+  :turn(id, change(garden.leaves[id].aim))
 }

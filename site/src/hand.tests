@@ -26,6 +26,16 @@ test "pointing at a leaf, or holding it still, changes nothing" {
   }
 }
 
+test "a move that goes nowhere asks for nothing, even of a leaf that's swinging round" {
+  var garden = Garden(1), hand = Hand()
+  garden.turn(0, -1, 0.5)
+  for _ in 0..4 { garden.step() }
+  at = garden.leaves[0].midrib.middle()
+  expect hand.follow(:press(at), garden) is none and hand.follow(:move(at), garden) is none
+  expect hand.follow(:move(at + 1), garden) is some(:turn(0, _))
+  expect hand.follow(:move(at), garden) is some(:turn(0, _))
+}
+
 test "a leaf that's held by its stalk doesn't turn round till it's dragged" {
   leaf = Garden(1).leaves[0]
   at = leaf.blade.base - vec2(4, 0)
