@@ -8,7 +8,8 @@ import ./rules/ledger { LeafId, leaf_count }
 // How far from its midrib a leaf can be grasped.
 const reach: F32 = 6
 
-pub type Tool = turn | trim
+// Only a puzzle has the third tool.
+pub type Tool = turn | trim | put_back
 
 pub type Gesture =
   | choose(Tool)
@@ -23,9 +24,20 @@ pub type Gesture =
   | call_rain
   | replant
   | toggle_help
+  | put_back
+  | undo
+  | try_again
 
-// The garden grants any of these, but a puzzle has rules.
-pub type Request = turn(LeafId, Pose) | trim(LeafId, kept: F32) | rain | replant | toggle_help
+// The garden and a puzzle each grant some of these, by their own rules.
+pub type Request =
+  | turn(LeafId, Pose)
+  | trim(LeafId, kept: F32)
+  | put_back(LeafId)
+  | rain
+  | replant
+  | toggle_help
+  | undo
+  | try_again
 
 // These keep a leaf from jumping as a drag begins. It turns about `pivot`, which is measured from
 // its base, and is never ahead of where it was grasped. `slack` is its tilt less the pointer's
@@ -68,7 +80,7 @@ pub fn Hand.apply(edit self, gesture: Gesture, edit garden: Garden) {
     some(:rain) => garden.start_shower()
     some(:replant) => garden.replant()
     some(:toggle_help) => garden.toggle_help()
-    none => {}
+    some(:put_back(_) | :undo | :try_again) | none => {}
   }
 
   @lead_child(edit garden)
@@ -95,6 +107,9 @@ pub fn Hand.follow(edit self, gesture: Gesture, garden: Garden) -> Request? {
     :call_rain => return :rain
     :replant => return :replant
     :toggle_help => return :toggle_help
+    :put_back => return @leaf.map(id => :put_back(id))
+    :undo => return :undo
+    :try_again => return :try_again
   }
 
   none
@@ -122,6 +137,7 @@ fn Hand.press(edit self, at: Vec2, garden: Garden) -> Request? {
   match @tool {
     :turn => @grip = Grip(at - blade.base, blade.pose)
     :trim => return :trim(id, along / blade.full_length)
+    :put_back => return :put_back(id)
   }
 
   none

@@ -42,5 +42,6 @@ fn advice(garden: Garden, tool: Tool) -> Text {
   match tool {
     :turn => "Drag the leaves to pass the rain along to the pot."
     :trim => "Press a leaf to cut it short, and make it a chute."
+    :put_back => "Press a marked leaf to put it back as it began."
   }
 }

@@ -1,0 +1,115 @@
+// A puzzle that's open: the player arranges it, lets it rain, and tries again.
+import extra/undo { History }
+import ../garden/blade { Pose, shortest_trim }
+import ../garden/garden { Garden }
+import ../hand { Gesture, Hand, Request }
+import ../rules/ledger { LeafId, leaf_count }
+import ./arrangement { Arrangement }
+import ./puzzle { Puzzle }
+import ./shower { Outcome, Shower }
+
+// Cutting a leaf where it already ends can take off this share of it, which nobody could see.
+const sliver: F32 = 0.005
+
+// It never rains on `dry`, where the leaves swing to their poses and the child follows the hand.
+// `before_drag` is there once a drag has changed something, and becomes one step when that ends.
+pub type Attempt {
+  pub readonly arrangement: Arrangement,
+  pub readonly dry: Garden,
+  pub readonly shower: Shower? = none,
+  pub readonly hand: Hand = Hand(),
+  history: History<Arrangement> = History<Arrangement>.new(max_steps: Size.largest()),
+  before_drag: Arrangement? = none,
+}
+
+pub fn Attempt.new(puzzle: Puzzle) -> Attempt {
+  arrangement = Arrangement.untouched(puzzle)
+  Attempt { arrangement, dry: arrangement.staged(0) }
+}
+
+// The one whose leaves and water are seen.
+pub fn Attempt.garden(self) -> read Garden {
+  if @shower is some(shower) { shower.garden } else { @dry }
+}
+
+pub fn Attempt.can_undo(self) -> Bool { @shower is none and @history.can_undo() }
+
+// Returns the outcome in the step that ends a shower.
+pub fn Attempt.step(edit self) -> Outcome? {
+  @dry.step()
+  if edit @shower is some(shower) { shower.step() } else { none }
+}
+
+pub fn Attempt.apply(edit self, gesture: Gesture) {
+  var hand = @hand
+  request = hand.follow(gesture, @garden())
+  @hand = hand
+  if @shower is none {
+    if request is some(wanted) { @grant(wanted, is_dragged: gesture is :move(_)) }
+  } else if request is some(:try_again) {
+    @shower = none
+  }
+
+  // A locked leaf can't be held, so no drag outlasts a shower.
+  if @shower is not none { @hand.release() }
+  if @hand.held_leaf() is none or gesture is :press(_) { @end_drag() }
+  @hand.lead_child(edit @dry)
+}
+
+// Takes up another arrangement of this puzzle, as one step.
+pub fn Attempt.restore(edit self, arrangement: Arrangement) {
+  require arrangement.puzzle == @arrangement.puzzle
+
+  if @shower is not none { return }
+  @apply(:release)
+  @rearrange(arrangement, is_dragged: false)
+}
+
+fn Attempt.grant(edit self, request: Request, is_dragged: Bool) {
+  var next = copy @arrangement
+  match request {
+    :turn(id, pose) => next.change(id, @dry.leaves[id].nearest_possible(pose))
+    :trim(id, share) => next.change(id, trimmed(next.pose(id), share))
+    :put_back(id) => next.put_back(id)
+    :undo => return @undo()
+    :rain => @shower = Shower(@arrangement)
+    :replant | :toggle_help | :try_again => {}
+  }
+
+  @rearrange(next, is_dragged)
+}
+
+fn trimmed(pose: Pose, share: F32) -> Pose {
+  kept = max(share, shortest_trim)
+  if kept < pose.kept - sliver { Pose { ..pose, kept } } else { pose }
+}
+
+fn Attempt.rearrange(edit self, next: Arrangement, is_dragged: Bool) {
+  if next == @arrangement { return }
+  if not is_dragged {
+    @end_drag()
+    @history.record(@arrangement)
+  } else if @before_drag is none {
+    @before_drag = @arrangement
+  }
+
+  @arrangement = next
+  @move_leaves()
+}
+
+fn Attempt.end_drag(edit self) {
+  if @before_drag.take() is some(before) and before != @arrangement { @history.record(before) }
+}
+
+fn Attempt.undo(edit self) {
+  @hand.release()
+  @end_drag()
+  @history.undo(edit @arrangement)
+  @move_leaves()
+}
+
+fn Attempt.move_leaves(edit self) {
+  for id in 0..leaf_count {
+    if @dry.leaves[id].aim != @arrangement.pose(id) { @dry.arrange(id, @arrangement.pose(id)) }
+  }
+}
