@@ -2,6 +2,7 @@
 import browser
 import gpu
 import graphics
+import ./game { Game, Input }
 import ./garden/garden { Garden }
 import ./garden/space { step_seconds }
 import ./hand { Gesture, Hand }
@@ -14,10 +15,11 @@ pub var figures = Report {}
 pub var is_slow = false
 
 var screen: HTMLCanvasElement? = none
-var gestures: List<Gesture> = []
+var inputs: List<Input> = []
 
 pub fn paint_on(canvas: HTMLCanvasElement) { @screen = canvas }
-pub fn send(gesture: Gesture) { @gestures.push(gesture) }
+pub fn ask(input: Input) { @inputs.push(input) }
+pub fn send(gesture: Gesture) { ask(:gesture(gesture)) }
 pub fn toggle_slow_motion() { @is_slow = not @is_slow }
 
 // A browser may take its GPU away, as after a long sleep, and then have none for a while.
@@ -42,26 +44,26 @@ pub fn opening_garden() -> Garden {
 
 // The garden keeps nothing on the GPU, so it outlasts the loss of one.
 task run {
-  var garden = opening_garden()
+  var game = Game(opening_garden())
   var last_frame = await Window.next_frame(), unspent = step_seconds / 4
   loop {
     now = await Window.next_frame()
-    for gesture in replace(edit @gestures, []) { @player.apply(gesture, edit garden) }
+    for input in replace(edit @inputs, []) { game.apply(input) }
 
     // Steps are all the same length. A hidden tab gets no frames, so the gap is limited.
     elapsed = F32(now - last_frame) / (if @is_slow { 3000 } else { 1000 })
     unspent = min(unspent + elapsed, 6.25 * step_seconds)
     last_frame = now
     while unspent >= step_seconds {
-      garden.step()
+      _ = game.step()
       unspent -= step_seconds
     }
 
-    @player.keep_up_with(garden)
-    @figures = Report.of(garden, @player.tool, @player.leaf)
+    @player = game.player()
+    @figures = Report.of(game)
     if @has_gpu == true and @screen is some(canvas) {
       graphics.resize_to_display(canvas)
-      picture.draw(garden, @player, canvas)
+      picture.draw(game, canvas)
     }
   }
 }

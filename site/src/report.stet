@@ -1,20 +1,34 @@
 // The figures and the advice that the page shows beside the picture.
+import ./game { Game }
 import ./garden/garden { Garden }
 import ./garden/trails { Dye }
 import ./hand { Tool }
+import ./puzzle/attempt { Attempt }
+import ./puzzle/puzzle { Puzzle }
 import ./rules/ledger { LeafId, Tally }
 
 pub data ChainRow { key dye: Dye, leaves: Int, deliveries: Int }
 
+pub type Stage = arranging | raining | scored(Int)
+pub data Progress { puzzle: Puzzle, changed: Int, can_undo: Bool, stage: Stage }
+
+// `progress` is there while a puzzle is open.
 pub data Report {
   tally: Tally = Tally {},
   chains: List<ChainRow> = [],
   flowers: Int = 0,
   child_helps: Bool = true,
   advice: Text = "",
+  progress: Progress? = none,
 }
 
-pub fn Report.of(garden: Garden, tool: Tool, chosen: LeafId?) -> Report {
+pub fn Report.of(game: Game) -> Report {
+  report = Report.of_garden(game.shown(), game.player().tool, game.player().leaf)
+  attempt = game.attempt else return report
+  Report { ..report, advice: puzzle_advice(attempt), progress: progress_in(attempt) }
+}
+
+pub fn Report.of_garden(garden: Garden, tool: Tool, chosen: LeafId?) -> Report {
   chains = garden.trails.shown.map(trail => {
     chain = garden.ledger.chains[trail.chain]
     ChainRow { dye: trail.dye, leaves: chain.route.size, deliveries: chain.deliveries }
@@ -39,9 +53,61 @@ fn advice(garden: Garden, tool: Tool) -> Text {
     return "It's in bloom! Grow a new plant for the next flower."
   }
 
+  tool_advice(tool)
+}
+
+fn tool_advice(tool: Tool) -> Text {
   match tool {
     :turn => "Drag the leaves to pass the rain along to the pot."
     :trim => "Press a leaf to cut it short, and make it a chute."
     :put_back => "Press a marked leaf to put it back as it began."
+  }
+}
+
+// ## Puzzles
+
+fn progress_in(attempt: Attempt) -> Progress {
+  stage: Stage = match attempt.shower {
+    none => :arranging
+    some(shower) if shower.is_over() => :scored(shower.score())
+    some(_) => :raining
+  }
+
+  Progress {
+    puzzle: attempt.arrangement.puzzle,
+    changed: attempt.arrangement.changed_count(),
+    can_undo: attempt.can_undo(),
+    stage,
+  }
+}
+
+fn puzzle_advice(attempt: Attempt) -> Text {
+  shower = attempt.shower else return arranging_advice(attempt)
+  if not shower.is_over() {
+    seconds = shower.seconds_left().with_noun("second", "seconds")
+    return "The leaves are locked for the shower. {seconds} to go."
+  }
+
+  id = attempt.hand.leaf else return "Try again to change the leaves."
+  describe_leaf(shower.garden, id)
+}
+
+// A finger leaves no leaf chosen when it lifts, so the limit is explained without one too.
+fn arranging_advice(attempt: Attempt) -> Text {
+  (arrangement, tool) = (attempt.arrangement, attempt.hand.tool)
+  allowed = arrangement.puzzle.allowance.with_noun("leaf", "leaves")
+  if attempt.hand.leaf is some(id) {
+    leaf = "This {attempt.dry.leaves[id].blade.surface.name} leaf"
+    if arrangement.is_changed(id) { return "{leaf} is changed. You can still work on it." }
+    if not arrangement.refuses(id) { return "{leaf} is as it began." }
+    return "Only {allowed} may be changed. Put one back to change this one."
+  }
+
+  if arrangement.is_at_limit() and tool != :put_back {
+    "Only {allowed} may be changed. Let it rain, or put one back."
+  } else if tool == :turn {
+    "Change {allowed} to pass the rain to the pot, then let it rain."
+  } else {
+    tool_advice(tool)
   }
 }

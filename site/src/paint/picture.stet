@@ -2,6 +2,8 @@
 import browser
 import graphics { Frame, RenderPass }
 import shading { black, transparent }
+import ../game { Game }
+import ../garden/child { Child }
 import ../garden/garden { Garden }
 import ../hand { Hand }
 import ./backdrop
@@ -22,10 +24,13 @@ import ./water
 const scenery = meadow.wild_flowers() + lean_to.shelter_shapes() + meadow.grass()
 const tiles = lean_to.tiles()
 
-pub fn draw(garden: Garden, hand: Hand, canvas: HTMLCanvasElement) {
+pub fn draw(game: Game, canvas: HTMLCanvasElement) {
+  garden = game.shown()
+  hand = game.player()
+  around = game.surroundings()
   var frame = Frame.new(canvas)
   view = camera(F32(frame.width) / F32(frame.height))
-  light = Light(garden.seconds, sun: garden.weather.sun, pixel: view.size.y / F32(frame.height))
+  light = Light(around.seconds, sun: garden.weather.sun, pixel: view.size.y / F32(frame.height))
 
   scene = frame.render_to_texture(frame.width, frame.height, transparent, (edit pass) => {
     pass.camera = view
@@ -40,7 +45,7 @@ pub fn draw(garden: Garden, hand: Hand, canvas: HTMLCanvasElement) {
   frame.render_to_screen(black, (edit pass) => {
     pass.camera = view
     pass.fill(pixel => water.over_scene(pixel, scene, field, light))
-    shapes.draw(edit pass, foreground(garden, hand, light), light)
+    shapes.draw(edit pass, foreground(garden, around.child, hand, light), light)
   })
 }
 
@@ -57,7 +62,7 @@ fn draw_behind_water(edit pass: RenderPass, garden: Garden, hand: Hand, light: L
   shapes.draw(edit pass, tiles + ribbons.shapes_of(garden, light.time), light)
 }
 
-fn foreground(garden: Garden, hand: Hand, light: Light) -> List<Shape> {
+fn foreground(garden: Garden, child: Child, hand: Hand, light: Light) -> List<Shape> {
   vapor.damp(garden.soil)
     + vapor.mist(garden.weather)
     + vapor.cloud(garden.weather, light)
@@ -65,5 +70,5 @@ fn foreground(garden: Garden, hand: Hand, light: Light) -> List<Shape> {
     + visitors.fireflies(light)
     + guide.shapes_of(garden, hand)
     + lean_to.pot_shapes(garden.pot.fullness())
-    + gardener.shapes_of(garden.child, garden.pot.is_in_bloom(), light.time)
+    + gardener.shapes_of(child, garden.pot.is_in_bloom(), light.time)
 }

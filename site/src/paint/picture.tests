@@ -41,11 +41,11 @@ test "whatever the player does, there's a picture to paint and figures to show" 
     hand.keep_up_with(garden)
 
     light = Light(garden.seconds, sun: garden.weather.sun, pixel: 0.2)
-    painted = foreground(garden, hand, light)
+    painted = foreground(garden, garden.child, hand, light)
       + ribbons.shapes_of(garden, light.time)
       + flower.shapes_of(garden.pot)
     expect painted.all(shape => center_of(shape).is_finite())
-    tally = Report.of(garden, hand.tool, hand.leaf).tally
+    tally = Report.of_garden(garden, hand.tool, hand.leaf).tally
     expect tally.air + tally.leaves + tally.soil + tally.pot == speck_count
   }
 }

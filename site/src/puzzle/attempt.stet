@@ -58,9 +58,7 @@ pub fn Attempt.apply(edit self, gesture: Gesture) {
 
 // Takes up another arrangement of this puzzle, as one step.
 pub fn Attempt.restore(edit self, arrangement: Arrangement) {
-  require arrangement.puzzle == @arrangement.puzzle
-
-  if @shower is not none { return }
+  if @shower is not none or arrangement.puzzle != @arrangement.puzzle { return }
   @apply(:release)
   @rearrange(arrangement, is_dragged: false)
 }

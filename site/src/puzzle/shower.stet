@@ -22,6 +22,7 @@ pub fn Shower.new(arrangement: Arrangement) -> Shower {
 }
 
 pub fn Shower.is_over(self) -> Bool { @steps == all_steps }
+pub fn Shower.score(self) -> Int { @garden.pot.specks.size }
 pub fn Shower.seconds_left(self) -> Int { (all_steps - @steps).ceil_div(steps_per_second) }
 
 // Returns the outcome in the step that ends it. After that, the water holds still.
@@ -34,7 +35,7 @@ pub fn Shower.step(edit self) -> Outcome? {
   @garden.step()
   @steps += 1
   if not @is_over() { return none }
-  Outcome { arrangement: @arrangement, score: @garden.pot.specks.size }
+  Outcome { arrangement: @arrangement, score: @score() }
 }
 
 // Runs a whole shower at once.
