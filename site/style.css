@@ -8,6 +8,7 @@ canvas { position: fixed; inset: 0; width: 100%; height: 100%; touch-action: non
 canvas.tool-turn.over-leaf { cursor: grab; }
 canvas.tool-turn.over-leaf:active { cursor: grabbing; }
 canvas.tool-trim.over-leaf { cursor: crosshair; }
+canvas.tool-put_back.over-leaf { cursor: pointer; }
 
 .glass { border-radius: 1rem; background: rgb(10 28 36 / 0.72); }
 dialog h2:focus { outline: none; }
@@ -46,6 +47,7 @@ main > footer > :is(.toolbar, dialog) { pointer-events: auto; }
 .panel { padding: 0.6rem 0.9rem; font-size: 0.85rem; }
 .panel :is(dl, ol, p) { margin: 0.25rem 0 0; padding: 0; font-variant-numeric: tabular-nums; }
 .panel h1 { margin: 0; color: #bdf0cf; font-size: 1.5rem; font-style: italic; }
+.panel h1.numbered { font-size: 1.1rem; }
 .panel h2 { margin: 0; color: #bdf0cf; font: italic bold 1.1rem var(--font-heading); }
 .panel dl { display: grid; grid-template-columns: auto 4.6rem; gap: 0 0.5rem; }
 .panel dt { color: #b9cfd4; font-size: inherit; }
@@ -53,6 +55,24 @@ main > footer > :is(.toolbar, dialog) { pointer-events: auto; }
 
 header.panel { flex: none; }
 .flowers { display: flex; gap: 0.4rem; align-items: center; color: #ffd75e; }
+
+.panel .changed { color: #ffd75e; }
+
+.stars { display: inline-flex; color: #b9cfd4; }
+.stars span { display: flex; }
+.stars .earned { color: #ffd75e; }
+.stars .earned svg { fill: currentColor; }
+
+.result p { display: flex; gap: 0 0.75rem; align-items: center; justify-content: center; margin: 0; }
+.result p { flex-wrap: wrap; padding: 0.4rem 1rem; font: 1.3rem var(--font-heading); }
+
+.chooser { width: 40rem; }
+.chooser h2 { margin: 0; }
+.chooser ol { display: grid; gap: 0.4rem; margin: 0; padding: 0; list-style: none; }
+.chooser ol { grid-template-columns: repeat(auto-fit, minmax(min(15rem, 100%), 1fr)); }
+.chooser li { margin: 0; }
+.chooser li button { justify-content: space-between; width: 100%; height: auto; padding: 0.3rem 0.8rem; }
+.chooser li button > span { display: grid; justify-items: start; }
 
 .chains { min-width: min(9rem, 35vw); max-width: 10rem; }
 .chains li { display: flex; gap: 0.75rem; align-items: center; justify-content: space-between; }
@@ -75,9 +95,15 @@ header.panel { flex: none; }
   .toolbar label { flex-basis: 40%; }
 }
 
+/* There's no room for a result between the panels, so it goes below them. */
+@media (max-width: 31.99rem) {
+  .result { position: absolute; inset: calc(100% + 0.4rem) 0 auto; display: flex; justify-content: center; }
+}
+
 /* On a phone that's held sideways, the advice goes in the sky, since the soil has no room. */
 @media (max-height: 36rem) and (min-width: 32rem) and (max-width: 60rem) {
   .advice { position: fixed; inset: 0.1rem 11rem auto; }
+  .result { margin-top: 1.1rem; }
   .panel { font-size: 0.7rem; }
   .panel h1 { font-size: 1.1rem; }
   main > footer { bottom: 0.2rem; }

@@ -5,7 +5,7 @@ import widgets/tooltips { Tooltips }
 import ./controls { Toolbar }
 import ./hand { Gesture }
 import ./paint/light { camera }
-import ./panels { Chains, Summary }
+import ./panels { Chains, Result, Summary }
 import ./play
 
 // Where the pointer is in the garden.
@@ -48,6 +48,9 @@ view Page() {
     ></canvas>
     <div class="panels">
       <Summary report={play.figures}/>
+      <div class="result" role="status">
+        if play.figures.progress?.stage is some(:scored(score)) { <Result score={score}/> }
+      </div>
       <Chains rows={play.figures.chains}/>
     </div>
     <footer>

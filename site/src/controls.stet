@@ -2,12 +2,14 @@
 import icons { Icon }
 import widgets/dialog { Dialog }
 import widgets/shortcuts { Command, Listener }
-import ./hand { Gesture }
+import ./chooser { Chooser }
+import ./hand { Gesture, Tool }
 import ./play
+import ./report { Progress }
 
-type Action = gesture(Gesture) | slow_motion | help
+type Action = gesture(Gesture) | slow_motion | puzzles | help
 
-const commands: List<Command<Action>> = [
+const usual_commands: List<Command<Action>> = [
   Command { id: :gesture(:select(1)), label: "Pick the next leaf", keys: "right" },
   Command { id: :gesture(:select(-1)), label: "Pick the previous leaf", keys: "left" },
   Command { id: :gesture(:tilt(-0.08)), label: "Tilt it up", keys: "up" },
@@ -17,9 +19,20 @@ const commands: List<Command<Action>> = [
   Command { id: :gesture(:withdraw), label: "Let go of it", keys: "escape" },
   Command { id: :gesture(:call_rain), label: "Start a shower", keys: "r" },
   Command { id: :gesture(:replant), label: "Grow a new plant", keys: "n" },
+  Command { id: :puzzles, label: "Puzzles", keys: "p" },
   Command { id: :slow_motion, label: "Slow motion", keys: "s" },
   Command { id: :help, label: "Help", keys: "?" },
 ]
+
+const puzzle_commands: List<Command<Action>> = [
+  Command { id: :gesture(:put_back), label: "Put the picked leaf back", keys: "b" },
+  Command { id: :gesture(:undo), label: "Undo", keys: "z" },
+  Command { id: :gesture(:call_rain), label: "Let it rain", keys: "r" },
+  Command { id: :gesture(:try_again), label: "Try again", keys: "t" },
+]
+
+// The garden and a puzzle each ignore the other's gestures.
+const commands = usual_commands + puzzle_commands
 
 const child_tip = "She tends the plant when you leave it alone"
 
@@ -30,42 +43,33 @@ pub fn press_key(event: KeyEvent) {
   match @listener.press(event, commands) else return {
     :gesture(gesture) => play.send(gesture)
     :slow_motion => play.toggle_slow_motion()
+    :puzzles => play.show_puzzles(true)
     :help => @shows_help = true
   }
 }
 
 pub view Toolbar() {
-  <div class="toolbar glass" role="group" aria-label="Tools">
+  live in_puzzle = play.figures.progress is not none
+
+  <div class="toolbar glass" class.in-puzzle={@in_puzzle} role="group" aria-label="Tools">
     <div class="segmented">
-      <button
-        aria-pressed={play.player.tool == :turn}
-        data-tip="Drag a leaf to turn it"
-        on.click={play.send(:choose(:turn))}
-      >
+      <ToolButton tool={:turn} tip="Drag a leaf to turn it">
         <Icon name={icons.hand}/>"Turn"
-      </button>
-      <button
-        aria-pressed={play.player.tool == :trim}
-        data-tip="Press a leaf where you want it cut"
-        on.click={play.send(:choose(:trim))}
-      >
+      </ToolButton>
+      <ToolButton tool={:trim} tip="Press a leaf where you want it cut">
         <Icon name={icons.scissors}/>"Trim"
-      </button>
+      </ToolButton>
+      if @in_puzzle {
+        <ToolButton tool={:put_back} tip="Press a marked leaf to make it as it began">
+          <Icon name={icons.eraser}/>"Put back"
+        </ToolButton>
+      }
     </div>
-    // The pointer rests on the label, but the focus goes to the switch.
-    <label data-tip={child_tip}>
-      <input
-        type="checkbox"
-        role="switch"
-        data-tip={child_tip}
-        checked={play.figures.child_helps}
-        on.change={play.send(:toggle_help)}
-      />
-      "Child helps"
-    </label>
-    <IconButton label="Start a shower" on.click={play.send(:call_rain)}>
-      <Icon name={icons.cloud_rain}/>
-    </IconButton>
+    if play.figures.progress is some(progress) {
+      <PuzzleControls progress={progress}/>
+    } else {
+      <GardenControls/>
+    }
     <IconButton
       label="Slow motion"
       aria-pressed={play.is_slow}
@@ -73,12 +77,64 @@ pub view Toolbar() {
     >
       <Icon name={icons.snail}/>
     </IconButton>
-    <IconButton label="Grow a new plant" on.click={play.send(:replant)}>
-      <Icon name={icons.sprout}/>
-    </IconButton>
+    if not @in_puzzle {
+      <IconButton label="Grow a new plant" on.click={play.send(:replant)}>
+        <Icon name={icons.sprout}/>
+      </IconButton>
+    }
+    <button class="ghost" data-tip="Choose one of eight puzzles" on.click={play.show_puzzles(true)}>
+      <Icon name={icons.puzzle}/>"Puzzles"
+    </button>
     <IconButton label="Help" on.click={@shows_help = true}><Icon name={icons.info}/></IconButton>
   </div>
   if @shows_help { <Help/> }
+  if play.shows_puzzles { <Chooser/> }
+}
+
+view GardenControls() {
+  // The pointer rests on the label, but the focus goes to the switch.
+  <label data-tip={child_tip}>
+    <input
+      type="checkbox"
+      role="switch"
+      data-tip={child_tip}
+      checked={play.figures.child_helps}
+      on.change={play.send(:toggle_help)}
+    />
+    "Child helps"
+  </label>
+  <IconButton label="Start a shower" on.click={play.send(:call_rain)}>
+    <Icon name={icons.cloud_rain}/>
+  </IconButton>
+}
+
+view PuzzleControls(progress: Progress) {
+  live is_arranging = progress.stage == :arranging
+
+  <IconButton label="Undo" disabled={not progress.can_undo} on.click={play.send(:undo)}>
+    <Icon name={icons.undo_2}/>
+  </IconButton>
+
+  // It's one button, so that it keeps the focus.
+  <button
+    class="primary"
+    data-tip={
+      if @is_arranging { "Score this arrangement" } else { "Dry the plant, and keep your changes" }
+    }
+    on.click={play.send(if @is_arranging { :call_rain } else { :try_again })}
+  >
+    if @is_arranging { "Let it rain" } else { "Try again" }
+  </button>
+}
+
+view ToolButton(tool: Tool, tip: Str, children: view()) {
+  <button
+    aria-pressed={play.player.tool == tool}
+    data-tip={tip}
+    on.click={play.send(:choose(tool))}
+  >
+    children()
+  </button>
 }
 
 view IconButton(label: Str, children: view(), ...button) {
@@ -100,7 +156,7 @@ view Help() {
         "drips from underneath."
       </p>
       <p>"Each colored trail is a chain of leaves that has brought water to the pot."</p>
-      <shortcuts.Sheet commands={commands}/>
+      <shortcuts.Sheet commands={usual_commands}/>
       <button class="primary" on.click={@shows_help = false}>"Back to the garden"</button>
     </div>
   </Dialog>

@@ -13,6 +13,7 @@ pub var has_gpu: Bool? = none
 pub var player = Hand()
 pub var figures = Report {}
 pub var is_slow = false
+pub var shows_puzzles = false
 
 var screen: HTMLCanvasElement? = none
 var inputs: List<Input> = []
@@ -21,6 +22,10 @@ pub fn paint_on(canvas: HTMLCanvasElement) { @screen = canvas }
 pub fn ask(input: Input) { @inputs.push(input) }
 pub fn send(gesture: Gesture) { ask(:gesture(gesture)) }
 pub fn toggle_slow_motion() { @is_slow = not @is_slow }
+
+// Nothing moves behind the list, so the garden is left as it was last seen, and a shower can't end
+// while the player is leaving it.
+pub fn show_puzzles(is_shown: Bool) { @shows_puzzles = is_shown }
 
 // A browser may take its GPU away, as after a long sleep, and then have none for a while.
 task find_gpu {
@@ -52,7 +57,7 @@ task run {
 
     // Steps are all the same length. A hidden tab gets no frames, so the gap is limited.
     elapsed = F32(now - last_frame) / (if @is_slow { 3000 } else { 1000 })
-    unspent = min(unspent + elapsed, 6.25 * step_seconds)
+    if not @shows_puzzles { unspent = min(unspent + elapsed, 6.25 * step_seconds) }
     last_frame = now
     while unspent >= step_seconds {
       _ = game.step()
