@@ -2,6 +2,7 @@ import shading { Vec2, vec2 }
 import test_tabs {
   BoundingBox, BrowserTab, becomes_true, css, open_blank_tab, open_tab, role, wait,
 }
+import ./chooser
 import ./garden/forecast
 import ./garden/garden { Garden }
 import ./garden/leaf { Leaf }
@@ -9,6 +10,7 @@ import ./garden/shelter
 import ./garden/trails { Dye }
 import ./paint/ribbons
 import ./paint/visitors
+import ./puzzle/arrangement { Arrangement }
 
 with test_tabs
 
@@ -356,6 +358,21 @@ test "a dotted guide shows where the chosen leaf's water will go" {
   point_at(tab, leaf.midrib.middle())
   wait(34ms)
   expect stretch.any(at => color_at(tab, at).brightness() > 500)
+}
+
+test "a puzzle's plant and cloud are painted, with a bow on a leaf while it's changed" {
+  set_time_limit(12m)
+  tab = open_garden()
+  tab.set_gpu_drawing(false)
+  chooser.choose(tab, :off_the_roof)
+  leaves = Arrangement.untouched(:off_the_roof).staged(0).leaves
+  loops = leaves.map(leaf => leaf.blade.base + vec2(-2.2, -0.6))
+  chooser.press(tab, "right x right x b escape")
+  skip(tab, 3s)
+  expect color_at(tab, vec2(160, 12)).brightness() > 600
+  expect color_at(tab, vec2(70, 3)).brightness() < 600
+  expect color_at(tab, leaves[1].midrib.edge_at(8) - vec2(0, 1)).is_lime()
+  expect loops.map(at => color_at(tab, at).is_yellow()) == leaves.map(leaf => leaf.id == 0)
 }
 
 test "the figures are the ledger's" {

@@ -7,6 +7,7 @@ import ../garden/child { Child }
 import ../garden/garden { Garden }
 import ../hand { Hand }
 import ./backdrop
+import ./bows
 import ./flower
 import ./gardener
 import ./guide
@@ -28,6 +29,7 @@ pub fn draw(game: Game, canvas: HTMLCanvasElement) {
   garden = game.shown()
   hand = game.player()
   around = game.surroundings()
+  marks = if game.attempt is some(attempt) { bows.shapes_of(attempt.arrangement) } else { [] }
   var frame = Frame.new(canvas)
   view = camera(F32(frame.width) / F32(frame.height))
   light = Light(around.seconds, sun: garden.weather.sun, pixel: view.size.y / F32(frame.height))
@@ -45,7 +47,7 @@ pub fn draw(game: Game, canvas: HTMLCanvasElement) {
   frame.render_to_screen(black, (edit pass) => {
     pass.camera = view
     pass.fill(pixel => water.over_scene(pixel, scene, field, light))
-    shapes.draw(edit pass, foreground(garden, around.child, hand, light), light)
+    shapes.draw(edit pass, foreground(garden, around.child, hand, light) + marks, light)
   })
 }
 
