@@ -1,5 +1,6 @@
 // The shape of a leaf. Seen from the side it's a spoon, which dips from its stalk to a hollow and
 // rises again to a lip. Bending flattens the lip, and trimming cuts it off.
+import json { Json }
 import shading { Vec2, direction, saturate, vec2 }
 
 pub const segment_count = 12
@@ -16,6 +17,7 @@ pub table Surface | drag: F32 | pinning: F32 | grip: F32 {
 // How a leaf has been arranged. `facing` is 1 for right and -1 for left, and passes through 0 as
 // the leaf swings round. `tilt` is in radians below level, and `kept` is the share that's uncut.
 pub data Pose { facing: F32 = 1, tilt: F32 = 0, kept: F32 = 1 }
+Pose is Json
 
 pub data Blade { base: Vec2, full_length: F32, surface: Surface, pose: Pose = Pose {} }
 

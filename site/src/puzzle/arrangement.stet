@@ -1,5 +1,5 @@
 // What the player has done to a puzzle's plant. A score depends on this alone.
-import ../garden/blade { Pose }
+import ../garden/blade { Pose, shortest_trim }
 import ../garden/garden { Garden }
 import ../rules/ledger { LeafId, leaf_count }
 import ./puzzle { Puzzle }
@@ -14,6 +14,19 @@ pub fn Arrangement.untouched(puzzle: Puzzle) -> Arrangement {
   claim result.puzzle == puzzle and every change in result.changes { change is none }
 
   Arrangement { puzzle, changes: List.filled(leaf_count, none) }
+}
+
+// Returns none unless a player could have made these changes.
+pub fn Arrangement.if_allowed(puzzle: Puzzle, changes: [Pose?]) -> Arrangement? {
+  if changes.size != leaf_count { return none }
+  if changes.count(change => change is not none) > puzzle.allowance { return none }
+  for leaf in Arrangement.untouched(puzzle).staged(0).leaves {
+    pose = changes[leaf.id] else continue
+    if pose.facing.abs() != 1 or not shortest_trim <= pose.kept <= 1 { return none }
+    if leaf.nearest_possible(pose) != pose { return none }
+  }
+
+  Arrangement { puzzle, changes }
 }
 
 pub fn Arrangement.pose(self, id: LeafId) -> Pose { @changes[id] else @puzzle.plant[id].pose }
