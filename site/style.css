@@ -65,6 +65,7 @@ header.panel { flex: none; }
 
 .result p { display: flex; gap: 0 0.75rem; align-items: center; justify-content: center; margin: 0; }
 .result p { flex-wrap: wrap; padding: 0.4rem 1rem; font: 1.3rem var(--font-heading); }
+.result em { color: #ffd75e; }
 
 .chooser { width: 40rem; }
 .chooser h2 { margin: 0; }
@@ -73,6 +74,7 @@ header.panel { flex: none; }
 .chooser li { margin: 0; }
 .chooser li button { justify-content: space-between; width: 100%; height: auto; padding: 0.3rem 0.8rem; }
 .chooser li button > span { display: grid; justify-items: start; }
+.chooser li button > .best { justify-items: end; }
 
 .chains { min-width: min(9rem, 35vw); max-width: 10rem; }
 .chains li { display: flex; gap: 0.75rem; align-items: center; justify-content: space-between; }

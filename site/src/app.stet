@@ -4,6 +4,7 @@ import shading { Vec2, vec2 }
 import widgets/tooltips { Tooltips }
 import ./controls { Toolbar }
 import ./hand { Gesture }
+import ./keeping
 import ./paint/light { camera }
 import ./panels { Chains, Result, Summary }
 import ./play
@@ -49,7 +50,7 @@ view Page() {
     <div class="panels">
       <Summary report={play.figures}/>
       <div class="result" role="status">
-        if play.figures.progress?.stage is some(:scored(score)) { <Result score={score}/> }
+        if play.figures.progress?.stage is some(:scored(score)) { <Result score={score} is_new_best={keeping.is_new_best}/> }
       </div>
       <Chains rows={play.figures.chains}/>
     </div>

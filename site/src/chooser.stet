@@ -1,6 +1,8 @@
 // The list of puzzles.
 import widgets/dialog { Dialog }
 import ./game { Input }
+import ./keeping
+import ./panels { Stars }
 import ./play
 import ./puzzle/puzzle { Puzzle }
 
@@ -21,6 +23,7 @@ pub view Chooser() {
                 <b>"{puzzle.number()}. {puzzle.title}"</b>
                 <small>"Change {puzzle.allowance.with_noun("leaf", "leaves")}"</small>
               </span>
+              <Best puzzle={puzzle}/>
             </button>
           </li>
         }
@@ -33,4 +36,19 @@ pub view Chooser() {
       </div>
     </div>
   </Dialog>
+}
+
+view Best(puzzle: Puzzle) {
+  live score = keeping.bests.of(puzzle)?.score
+
+  <span class="best">
+    <Stars score={@score else 0}/>
+    <small>
+      match @score {
+        _ if keeping.is_checking(puzzle) => "Checking…"
+        some(best) => "Best {best}"
+        none => "No best yet"
+      }
+    </small>
+  </span>
 }

@@ -59,7 +59,7 @@ test "P lists eight puzzles, and the keys alone open one and leave it" {
   tab = open_page()
   expect tab.is_visible("Child helps") and tab.is_visible("Grow a new plant")
   press(tab, "p")
-  expect tab.texts(css(".chooser li small")).map(text => text.words().list()[1].to_int() else 0)
+  expect tab.texts(css(".chooser li b + small")).map(text => text.words().list()[1].to_int() else 0)
     == [1, 2, 2, 3, 3, 4, 4, 5]
   press(tab, "tab tab enter")
   expect tab.texts(css("h1")) == ["2. Two stairs"] and changed(tab) == "0 of 2 leaves changed"

@@ -4,10 +4,11 @@ import widgets/dialog { Dialog }
 import widgets/shortcuts { Command, Listener }
 import ./chooser { Chooser }
 import ./hand { Gesture, Tool }
+import ./keeping
 import ./play
 import ./report { Progress }
 
-type Action = gesture(Gesture) | slow_motion | puzzles | help
+type Action = gesture(Gesture) | slow_motion | show_best | puzzles | help
 
 const usual_commands: List<Command<Action>> = [
   Command { id: :gesture(:select(1)), label: "Pick the next leaf", keys: "right" },
@@ -27,6 +28,7 @@ const usual_commands: List<Command<Action>> = [
 const puzzle_commands: List<Command<Action>> = [
   Command { id: :gesture(:put_back), label: "Put the picked leaf back", keys: "b" },
   Command { id: :gesture(:undo), label: "Undo", keys: "z" },
+  Command { id: :show_best, label: "Show my best", keys: "m" },
   Command { id: :gesture(:call_rain), label: "Let it rain", keys: "r" },
   Command { id: :gesture(:try_again), label: "Try again", keys: "t" },
 ]
@@ -43,9 +45,15 @@ pub fn press_key(event: KeyEvent) {
   match @listener.press(event, commands) else return {
     :gesture(gesture) => play.send(gesture)
     :slow_motion => play.toggle_slow_motion()
+    :show_best => show_best()
     :puzzles => play.show_puzzles(true)
     :help => @shows_help = true
   }
+}
+
+fn show_best() {
+  progress = play.figures.progress else return
+  if keeping.bests.of(progress.puzzle) is some(best) { play.ask(:restore(best.arrangement)) }
 }
 
 pub view Toolbar() {
@@ -115,6 +123,13 @@ view PuzzleControls(progress: Progress) {
     <Icon name={icons.undo_2}/>
   </IconButton>
 
+  <IconButton
+    label="Show my best"
+    disabled={not @is_arranging or keeping.bests.of(progress.puzzle) is none}
+    on.click={show_best()}
+  >
+    <Icon name={icons.trophy}/>
+  </IconButton>
   // It's one button, so that it keeps the focus.
   <button
     class="primary"

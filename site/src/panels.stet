@@ -71,9 +71,10 @@ pub view Stars(score: Int) {
 }
 
 // It goes over the cloud, where there are no trails.
-pub view Result(score: Int) {
+pub view Result(score: Int, is_new_best: Bool) {
   <p class="glass">
     <b>"Score {score}"</b>
     <Stars score={score}/>
+    if is_new_best { <em>"New best!"</em> }
   </p>
 }

@@ -6,6 +6,7 @@ import ./game { Game, Input }
 import ./garden/garden { Garden }
 import ./garden/space { step_seconds }
 import ./hand { Gesture, Hand }
+import ./keeping
 import ./paint/picture
 import ./report { Report }
 
@@ -60,7 +61,7 @@ task run {
     if not @shows_puzzles { unspent = min(unspent + elapsed, 6.25 * step_seconds) }
     last_frame = now
     while unspent >= step_seconds {
-      _ = game.step()
+      if game.step() is some(outcome) { keeping.keep(outcome) }
       unspent -= step_seconds
     }
 

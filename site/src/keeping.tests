@@ -1,0 +1,150 @@
+import json
+import test_tabs { BrowserTab, becomes_true, css, wait }
+import ./chooser { changed, choose, key_in, open_page, press, result, score_of }
+import ./garden/blade { Pose }
+import ./puzzle/bests { SavedBest }
+import ./puzzle/puzzle { Fix, arranged, solution }
+
+with test_tabs
+
+fn reload(tab: BrowserTab) {
+  tab.reload()
+  tab.set_frame_rate(10)
+  wait(300ms)
+}
+
+// What the list says of each puzzle.
+fn listed(tab: BrowserTab) -> List<Text> {
+  tab.click("Puzzles")
+  expect becomes_true(10s, () => not tab.texts(css(".best small")).has("Checking…"))
+  rows = List.filled_by(8, k => {
+    row = ".chooser li:nth-child({k + 1})"
+    "{tab.texts(css("{row} .best small"))[0]}, {tab.count(css("{row} .earned"))} stars"
+  })
+
+  press(tab, "escape")
+  rows
+}
+
+// Returns whether it's said to be a new best.
+fn earn(tab: BrowserTab, puzzle: Puzzle, fixes: [Fix]) -> Bool {
+  choose(tab, puzzle)
+  key_in(tab, fixes, then: "r")
+  wait(31s)
+  expect result(tab) != ""
+  tab.is_visible("New best!")
+}
+
+const no_best: Text = "No best yet, 0 stars"
+
+fn solved(puzzle: Puzzle) -> Text { "Best {score_of(puzzle, solution(puzzle))}, 3 stars" }
+
+test "a best survives a lower score, a reload, and a tab that was opened before it was earned" {
+  set_time_limit(4m)
+  (tab, second) = (open_page(), open_page())
+  expect listed(second) == List.filled(8, no_best)
+  expect earn(tab, :wrong_way, solution(:wrong_way)) and not earn(tab, :wrong_way, [])
+  reload(tab)
+  expect listed(tab) == [solved(:wrong_way)] + List.filled(7, no_best)
+  expect tab.texts(css("h1")) == ["Leaf to Leaf"]
+
+  expect not earn(second, :wrong_way, [])
+  reload(tab)
+  expect listed(tab)[0] == solved(:wrong_way) and listed(second)[0] == solved(:wrong_way)
+}
+
+test "showers that end in the same frame of three tabs lose no best" {
+  set_time_limit(4m)
+  tabs = [open_page(), open_page(), open_page()]
+  for k, tab in tabs {
+    puzzle: Puzzle = if k == 1 { :two_stairs } else { :wrong_way }
+    choose(tab, puzzle)
+    key_in(tab, if k < 2 { solution(puzzle) } else { [] })
+  }
+
+  for k in each([0, 1, 2], [2, 1, 0]) { tabs[k].press("r") }
+  wait(32s)
+  reload(tabs[2])
+  for tab in tabs {
+    expect listed(tab)[..3] == [solved(:wrong_way), solved(:two_stairs), no_best]
+  }
+}
+
+test "after a reload, Show my best is one step, and scores the same, in slow motion too" {
+  set_time_limit(4m)
+  tab = open_page()
+  expect earn(tab, :the_long_way, solution(:the_long_way))
+  first = (result(tab), tab.texts(css(".chains li")))
+  expect tab.is_disabled("Show my best")
+  reload(tab)
+  expect listed(tab)[4] == solved(:the_long_way)
+
+  choose(tab, :the_long_way)
+  press(tab, "right f")
+  tab.click("Show my best")
+  press(tab, "m")
+  expect changed(tab) == "3 of 3 leaves changed"
+  press(tab, "z")
+  expect changed(tab) == "1 of 3 leaves changed"
+  press(tab, "m s r")
+  wait(89s)
+  expect result(tab) == ""
+  wait(2s)
+  expect (result(tab), tab.texts(css(".chains li"))) == first and not tab.is_visible("New best!")
+}
+
+test "a tie keeps the earlier arrangement, and a shower that's abandoned or left saves nothing" {
+  set_time_limit(4m)
+  tab = open_page()
+  expect earn(tab, :wrong_way, []) and not earn(tab, :wrong_way, [Fix { leaf: 13, flips: true }])
+  press(tab, "t m")
+  expect changed(tab) == "0 of 1 leaf changed"
+
+  before = (tab.stored(:local, "bests"), listed(tab))
+  for leaving in ["t", "p tab tab enter", "p" + " tab".repeat(9) + " enter"] {
+    choose(tab, :wrong_way)
+    key_in(tab, solution(:wrong_way), then: "r")
+    wait(29s)
+    press(tab, leaving)
+    wait(2s)
+  }
+
+  expect before.0 is not none and (tab.stored(:local, "bests"), listed(tab)) == before
+}
+
+fn honest(puzzle: Puzzle) -> SavedBest {
+  fixes = solution(puzzle)
+  SavedBest { score: score_of(puzzle, fixes), changes: arranged(puzzle, fixes).changes }
+}
+
+type Damage = nonsense | two_leaves | false_score
+
+test "what's unreadable or breaks the rules shows no best, and a new one can be kept" {
+  set_time_limit(4m)
+  (tab, damage) = (open_page(), each(Damage.all))
+  var forged = honest(:wrong_way), saved = Saved {}
+
+  // That leaf is far from the rain, so the score is still true.
+  if damage == :two_leaves { forged.changes[13] = Pose { tilt: 0.2 } }
+  if damage == :false_score { forged.score = 1200 }
+  saved.bests["wrong_way"] = forged
+  saved.bests["two_stairs"] = honest(:two_stairs)
+  tab.store(:local, "bests", if damage == :nonsense { "]nonsense" } else { json.encode(saved) })
+  reload(tab)
+  other = if damage == :nonsense { no_best } else { solved(:two_stairs) }
+  expect listed(tab)[..2] == [no_best, other]
+
+  expect earn(tab, :wrong_way, solution(:wrong_way))
+  reload(tab)
+  expect listed(tab)[..2] == [solved(:wrong_way), other]
+}
+
+test "if nothing can be saved, a best lasts as long as the page" {
+  set_time_limit(4m)
+  tab = open_page()
+  tab.set_storage_full(true)
+  expect earn(tab, :wrong_way, solution(:wrong_way)) and not earn(tab, :wrong_way, [])
+  expect listed(tab)[0] == solved(:wrong_way) and tab.stored(:local, "bests") is none
+  press(tab, "t m")
+  expect changed(tab) == "1 of 1 leaf changed"
+}
