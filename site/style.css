@@ -93,6 +93,14 @@ header.panel { flex: none; }
   .toolbar { flex-wrap: wrap; justify-content: center; }
 }
 
+/* A puzzle has more buttons, and another row of them would cover the pot. */
+@media (max-width: 40rem) {
+  .in-puzzle button:not(.icon) svg { display: none; }
+  footer:has(.in-puzzle) { row-gap: 0.25rem; }
+  footer:has(.in-puzzle) .advice { font-size: 0.8rem; }
+  .result p { padding: 0.2rem 0.6rem; font-size: 1rem; }
+}
+
 @media (max-width: 30rem) {
   .toolbar label { flex-basis: 40%; }
 }
@@ -105,7 +113,8 @@ header.panel { flex: none; }
 /* On a phone that's held sideways, the advice goes in the sky, since the soil has no room. */
 @media (max-height: 36rem) and (min-width: 32rem) and (max-width: 60rem) {
   .advice { position: fixed; inset: 0.1rem 11rem auto; }
-  .result { margin-top: 1.1rem; }
+  .result { margin-top: 2.1rem; }
+  .result p { gap: 0 0.4rem; padding-block: 0; }
   .panel { font-size: 0.7rem; }
   .panel h1 { font-size: 1.1rem; }
   main > footer { bottom: 0.2rem; }

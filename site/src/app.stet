@@ -50,7 +50,9 @@ view Page() {
     <div class="panels">
       <Summary report={play.figures}/>
       <div class="result" role="status">
-        if play.figures.progress?.stage is some(:scored(score)) { <Result score={score} is_new_best={keeping.is_new_best}/> }
+        if play.figures.progress?.stage is some(:scored(score)) {
+          <Result score={score} is_new_best={keeping.is_new_best}/>
+        }
       </div>
       <Chains rows={play.figures.chains}/>
     </div>

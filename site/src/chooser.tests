@@ -1,5 +1,7 @@
 // Puzzles, as they're played on the page.
-import test_tabs { BrowserTab, becomes_true, css, open_tab, wait }
+import shading { Vec2, vec2 }
+import test_tabs { BoundingBox, BrowserTab, becomes_true, css, open_blank_tab, open_tab, wait }
+import ./paint/light { camera }
 import ./puzzle/puzzle { Fix, arranged, solution }
 import ./puzzle/shower { outcome_of }
 
@@ -81,7 +83,9 @@ test "each puzzle stays dry for a minute, earns no star untouched, and three by 
   tab.click("Try again")
   key_in(tab, solution(puzzle), then: "r")
   wait(31s)
-  expect result(tab) == "Score {counts(tab)[3]}, 3 of 3 stars" and tab.count(css(".flowers")) == 0
+  score = score_of(puzzle, solution(puzzle))
+  expect result(tab) == "Score {score}, 3 of 3 stars" and counts(tab)[3] == "{score}"
+  expect tab.count(css(".flowers")) == 0
 }
 
 test "the panel counts the leaves that are changed, through the limit, putting back and undo" {
@@ -152,4 +156,138 @@ test "the garden waits behind the list and the puzzle, and a shower waits behind
   press(tab, "escape")
   wait(1s)
   expect counts(tab) != left.0 and not tab.is_checked("Child helps")
+}
+
+test "the help has the puzzles' rules and keys, and leads back to the puzzle" {
+  set_time_limit(2m)
+  tab = open_page()
+  choose(tab, :wrong_way)
+  press(tab, "?")
+  expect tab.has_text(css("dialog"), "one star from 400, two from 600 and three from 800")
+  for key in [
+    "Puzzles",
+    "Put the picked leaf back",
+    "Undo",
+    "Show my best",
+    "Let it rain",
+    "Try again",
+  ] {
+    expect tab.texts(css("dialog dt")).has(key)
+  }
+
+  tab.click("Back to the puzzle")
+  expect tab.count(css("dialog")) == 0 and changed(tab) == "0 of 1 leaf changed"
+}
+
+// ## Phones
+
+type Screen { width: Int, height: Int }
+
+fn Screen.pixel_at(self, at: Vec2) -> Vec2 {
+  shown = camera(F32(@width) / F32(@height))
+  (at - shown.top_left) / shown.size * vec2(F32(@width), F32(@height))
+}
+
+fn Screen.box_between(self, top_left: Vec2, bottom_right: Vec2) -> BoundingBox {
+  (from, to) = (@pixel_at(top_left).to_f64(), @pixel_at(bottom_right).to_f64())
+  BoundingBox { x: from.x, y: from.y, width: to.x - from.x, height: to.y - from.y }
+}
+
+fn Screen.holds(self, box: BoundingBox) -> Bool {
+  0 <= box.x <= F64(@width) - box.width and 0 <= box.y <= F64(@height) - box.height
+}
+
+// A finger comes down at the first place, and lifts at the last.
+fn Screen.touch(self, tab: BrowserTab, places: [Vec2]) {
+  for k, place in places {
+    at = @pixel_at(place).to_f64()
+    if k == 0 {
+      tab.finger_down(css("canvas"), at.x, at.y)
+    } else {
+      tab.finger_move(css("canvas"), at.x, at.y)
+    }
+  }
+
+  tab.finger_up()
+  wait(1s)
+}
+
+test "on a phone either way up, a finger alone can earn three stars" {
+  set_time_limit(8m)
+  screen = each(Screen { width: 390, height: 800 }, Screen { width: 800, height: 390 })
+  tab = open_blank_tab()
+  tab.add_touch_screen()
+  tab.resize(screen.width, screen.height)
+  tab.visit("/")
+  tab.set_frame_rate(10)
+  tab.tap("Puzzles")
+  for k in 1..=8 {
+    expect screen.holds(tab.bounding_box(css(".chooser li:nth-child({k})")))
+  }
+
+  expect screen.holds(tab.bounding_box("Back to the garden"))
+  tab.tap(css(".chooser li:nth-child(1) button"))
+  wait(a_frame)
+
+  leaves = arranged(:wrong_way, []).staged(0).leaves
+  (idle, backward) = (leaves[13].midrib.middle(), leaves[12].midrib.middle())
+  turn_round = [backward, vec2(leaves[12].blade.base.x * 2 - backward.x, backward.y)]
+  screen.touch(tab, [idle])
+  expect changed(tab) == "0 of 1 leaf changed"
+  tab.tap("Trim")
+  screen.touch(tab, [idle])
+  tab.tap("Turn")
+  screen.touch(tab, turn_round)
+  expect tab.has_text(css(".advice"), "Only 1 leaf may be changed.")
+  tab.tap("Put back")
+  screen.touch(tab, [idle])
+  expect changed(tab) == "0 of 1 leaf changed"
+  tab.tap("Turn")
+  screen.touch(tab, turn_round)
+  screen.touch(tab, [vec2(Puzzle.wrong_way.cloud_x, 16)])
+  wait(30s)
+  expect result(tab).ends_with("3 of 3 stars")
+}
+
+const screens: List<(Int, Int)> = [
+  (390, 800), (800, 390), (320, 568), (375, 553), (568, 320), (720, 352), (880, 550), (1366, 650),
+]
+
+test "in any window, a puzzle's words and controls fit, and its result hides no trail or pot" {
+  set_time_limit(12m)
+  tab = open_page()
+  choose(tab, :bucket_brigade)
+  is_scored = each(false, true)
+  key_in(tab, solution(:bucket_brigade), then: if is_scored { "r" } else { "left" })
+  if is_scored {
+    wait(31s)
+
+    // A wettable leaf that has helped has the longest advice.
+    press(tab, "escape right right right right")
+  }
+
+  expect tab.is_visible("New best!") == is_scored
+  for (width, height) in screens {
+    screen = Screen { width, height }
+    tab.resize(width, height)
+    var boxes =
+      ["header", ".chains", ".advice .glass", ".toolbar"].map(it => tab.bounding_box(css(it)))
+    pot = screen.box_between(vec2(144, 84), vec2(158, 94))
+    if is_scored {
+      shown = tab.bounding_box(css(".result p"))
+      expect not shown.overlaps(screen.box_between(vec2(20, 26), vec2(160, 96)))
+      boxes.push(shown)
+    }
+
+    for k, box in boxes {
+      expect screen.holds(box) and not boxes[..k].any(other => other.overlaps(box))
+      expect not box.overlaps(pot)
+    }
+
+    expect not tab.overflows_horizontally(css(".toolbar"))
+    tab.click("Puzzles")
+    expect screen.holds(tab.bounding_box(css("dialog h2")))
+    expect not tab.overflows_horizontally(css("dialog"))
+    tab.press("escape")
+  }
 }

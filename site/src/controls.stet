@@ -130,6 +130,7 @@ view PuzzleControls(progress: Progress) {
   >
     <Icon name={icons.trophy}/>
   </IconButton>
+
   // It's one button, so that it keeps the focus.
   <button
     class="primary"
@@ -172,7 +173,35 @@ view Help() {
       </p>
       <p>"Each colored trail is a chain of leaves that has brought water to the pot."</p>
       <shortcuts.Sheet commands={usual_commands}/>
-      <button class="primary" on.click={@shows_help = false}>"Back to the garden"</button>
+      <PuzzleHelp/>
+      <button class="primary" on.click={@shows_help = false}>
+        if play.figures.progress is none { "Back to the garden" } else { "Back to the puzzle" }
+      </button>
     </div>
   </Dialog>
+}
+
+view PuzzleHelp() {
+  <h3>"In a puzzle"</h3>
+  <p>
+    "Puzzles lists eight, and the garden waits while you play one. You may only turn or cut a few "
+    "leaves, and each of those wears a gold bow. Cuts don't grow back, and the child doesn't help."
+  </p>
+  <p>
+    "Press a leaf with Put back to make it as it began, so that you can change another. Undo "
+    <Icon name={icons.undo_2}/>
+    " takes back one drag, key press, cut or putting back."
+  </p>
+  <p>
+    "Let it rain, or touch the cloud, for one shower of 1,200 specks. The leaves are locked, and "
+    "after 30 seconds the pot's count is your score: one star from 400, two from 600 and three "
+    "from 800. Try again dries the plant and keeps your changes, but an unfinished shower scores "
+    "nothing."
+  </p>
+  <p>
+    "This browser keeps each puzzle's best score. Show my best "
+    <Icon name={icons.trophy}/>
+    " brings back the arrangement that earned it."
+  </p>
+  <shortcuts.Sheet commands={puzzle_commands}/>
 }

@@ -31,12 +31,13 @@ pub fn solution(puzzle: Puzzle) -> List<Fix> {
 }
 
 pub fn Fix.pose_in(self, puzzle: Puzzle) -> Pose {
-  first = puzzle.plant[@leaf].pose
-  Pose {
-    facing: if @flips { -first.facing } else { first.facing },
-    tilt: first.tilt + F32(@downs) * 0.08,
-    kept: 1 - F32(@snips) * 0.15,
-  }
+  var pose = puzzle.plant[@leaf].pose
+  if @flips { pose.facing = -pose.facing }
+
+  // It rounds as the keys do, since the last digit of a tilt can change a score.
+  for _ in 0..@downs.abs() { pose.tilt += if @downs < 0 { -0.08 } else { 0.08 } }
+  for _ in 0..@snips { pose.kept -= 0.15 }
+  pose
 }
 
 pub fn arranged(puzzle: Puzzle, fixes: [Fix]) -> Arrangement {
