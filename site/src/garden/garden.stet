@@ -217,6 +217,9 @@ pub fn Garden.step(edit self) {
   // However wet the rest of the plant is, a still leaf with no bead on it doesn't stir.
   claim @keeps_dry_leaves_still(old self)
 
+  // In a puzzle nothing evaporates, so the pot keeps all that it gets.
+  claim if old @is_puzzle { Ledger.evaporate never called }
+
   // The child's plans are rehearsed on a ledger of their own.
   claim never uses Ledger.land except [Garden.move_drops, forecast.spills]
   claim never uses Ledger.deliver except [Garden.move_drops]

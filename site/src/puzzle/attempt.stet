@@ -21,6 +21,11 @@ pub type Attempt {
   history: History<Arrangement> = History<Arrangement>.new(max_steps: Size.largest()),
   before_drag: Arrangement? = none,
 }
+  claim if @shower is some(shower) { identical(shower.arrangement, @arrangement) }
+  // The leaves are locked from the start of a shower until it's cleared away.
+  claim every pub method {
+    if old @shower is not none { identical(@arrangement, old @arrangement) }
+  }
 
 pub fn Attempt.new(puzzle: Puzzle) -> Attempt {
   arrangement = Arrangement.untouched(puzzle)
@@ -41,6 +46,11 @@ pub fn Attempt.step(edit self) -> Outcome? {
 }
 
 pub fn Attempt.apply(edit self, gesture: Gesture) {
+  // Trying again clears a shower away, and no other gesture has any effect on it.
+  claim if old @shower is not none {
+    if gesture is :try_again { @shower is none } else { identical(@shower, old @shower) }
+  }
+
   var hand = @hand
   request = hand.follow(gesture, @garden())
   @hand = hand
@@ -64,13 +74,18 @@ pub fn Attempt.restore(edit self, arrangement: Arrangement) {
 }
 
 fn Attempt.grant(edit self, request: Request, is_dragged: Bool) {
+  proved require @shower is none
+
   var next = copy @arrangement
   match request {
     :turn(id, pose) => next.change(id, @dry.leaves[id].nearest_possible(pose))
     :trim(id, share) => next.change(id, trimmed(next.pose(id), share))
     :put_back(id) => next.put_back(id)
     :undo => return @undo()
-    :rain => @shower = Shower(@arrangement)
+    :rain => {
+      @shower = Shower(@arrangement)
+      return
+    }
     :replant | :toggle_help | :try_again => {}
   }
 
@@ -83,6 +98,8 @@ fn trimmed(pose: Pose, share: F32) -> Pose {
 }
 
 fn Attempt.rearrange(edit self, next: Arrangement, is_dragged: Bool) {
+  proved require @shower is none
+
   if next == @arrangement { return }
   if not is_dragged {
     @end_drag()
@@ -100,6 +117,8 @@ fn Attempt.end_drag(edit self) {
 }
 
 fn Attempt.undo(edit self) {
+  proved require @shower is none
+
   @hand.release()
   @end_drag()
   @history.undo(edit @arrangement)

@@ -35,7 +35,10 @@ pub fn Fix.pose_in(self, puzzle: Puzzle) -> Pose {
   if @flips { pose.facing = -pose.facing }
 
   // It rounds as the keys do, since the last digit of a tilt can change a score.
-  for _ in 0..@downs.abs() { pose.tilt += if @downs < 0 { -0.08 } else { 0.08 } }
+  for _ in 0..@downs.abs() {
+    pose.tilt += if @downs < 0 { -0.08 } else { 0.08 }
+  }
+
   for _ in 0..@snips { pose.kept -= 0.15 }
   pose
 }
