@@ -1,6 +1,7 @@
 // An onlooker, who follows every speck by eye and keeps a score of her own. She measures for
 // herself whether a drop has touched a leaf, and only opens the ledger to compare the totals.
 import shading { Vec2, saturate }
+import ../puzzle/puzzle { Puzzle, arranged, solution }
 import ../rules/ledger { LeafId, SpeckId, leaf_count, speck_count }
 import ./drop { Drop, flown }
 import ./garden { Garden, Meddlings, meddle }
@@ -248,4 +249,12 @@ test "she agrees whatever the player does" (seed: u8, script: Meddlings) {
     meddle(edit garden, meddling)
     onlooker.watch(edit garden, steps)
   }
+}
+
+test "she agrees in each puzzle's shower" {
+  set_time_limit(5m)
+  puzzle = each(Puzzle.all)
+  var garden = arranged(puzzle, solution(puzzle)).staged(1200), onlooker = Onlooker {}
+  onlooker.watch(edit garden, 30 * steps_per_second)
+  expect onlooker.delivered() == garden.pot.specks.size >= 800
 }
