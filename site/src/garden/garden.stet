@@ -141,7 +141,7 @@ pub fn Garden.new(seed: Int) -> Garden {
 
 // A puzzle's plant, dry and at rest in these poses, under a cloud that will drop `rainfall` specks.
 pub fn Garden.staged(blades: [Blade], poses: [Pose], cloud_x: F32, rainfall: Size) -> Garden {
-  claim result.has_only_airborne_drops() and result.is_fresh()
+  claim result.has_only_airborne_drops() and result.is_fresh() and result.is_puzzle
 
   Garden {
     leaves: List.filled_by(leaf_count, id => Leaf.posed(id, blades[id], poses[id])),
