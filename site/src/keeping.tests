@@ -148,3 +148,30 @@ test "if nothing can be saved, a best lasts as long as the page" {
   press(tab, "t m")
   expect changed(tab) == "1 of 1 leaf changed"
 }
+
+// The page wrote this before it had hints, and only the line breaks are new.
+const old_bests: [u8] = embed "bests_before_hints.json"
+const old_scores: List<Int> = [25, 422, 972, 582, 436, 799, 0, 543]
+
+fn open_with_old_bests() -> BrowserTab {
+  tab = open_page()
+  tab.store(:local, "bests", old_bests.utf8_lossy())
+  reload(tab)
+  tab
+}
+
+fn listed_scores(tab: BrowserTab) -> List<Int> {
+  listed(tab).map(row => row.cut(',').0.strip_prefix("Best ")?.to_int() else panic("{row}"))
+}
+
+test "the bests that were saved before there were hints are listed, and each is earned again" {
+  set_time_limit(8m)
+  tab = open_with_old_bests()
+  expect listed_scores(tab) == old_scores
+  for k, puzzle in Puzzle.all {
+    choose(tab, puzzle)
+    press(tab, "m r")
+    wait(31s)
+    expect result(tab).starts_with("Score {old_scores[k]},") and not tab.is_visible("New best!")
+  }
+}
