@@ -2,7 +2,7 @@
 import shading { Vec2, vec2 }
 import test_tabs { BoundingBox, BrowserTab, becomes_true, css, open_blank_tab, open_tab, wait }
 import ./paint/light { camera }
-import ./puzzle/puzzle { Fix, arranged, solution }
+import ./puzzle/solutions { Fix, arranged, solution }
 import ./puzzle/shower { outcome_of }
 
 with test_tabs

@@ -1,6 +1,6 @@
 import ./play { opening_garden }
 import ./puzzle/attempt { keys_for }
-import ./puzzle/puzzle { solution }
+import ./puzzle/solutions { solution }
 import ./report { Report }
 
 fn Game.play(edit self, gestures: [Gesture]) {

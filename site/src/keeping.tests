@@ -3,7 +3,7 @@ import test_tabs { BrowserTab, becomes_true, css, wait }
 import ./chooser { changed, choose, key_in, open_page, press, result, score_of }
 import ./garden/blade { Pose }
 import ./puzzle/bests { SavedBest }
-import ./puzzle/puzzle { Fix, arranged, solution }
+import ./puzzle/solutions { Fix, arranged, solution }
 
 with test_tabs
 

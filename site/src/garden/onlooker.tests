@@ -1,7 +1,8 @@
 // An onlooker, who follows every speck by eye and keeps a score of her own. She measures for
 // herself whether a drop has touched a leaf, and only opens the ledger to compare the totals.
 import shading { Vec2, saturate }
-import ../puzzle/puzzle { Puzzle, arranged, solution }
+import ../puzzle/puzzle { Puzzle }
+import ../puzzle/solutions { arranged, solution }
 import ../rules/ledger { LeafId, SpeckId, leaf_count, speck_count }
 import ./drop { Drop, flown }
 import ./garden { Garden, Meddlings, meddle }

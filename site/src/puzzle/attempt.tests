@@ -1,6 +1,6 @@
 import shading { Vec2, vec2 }
 import ../garden/shelter { crosses_a_solid }
-import ./puzzle { Fix, solution }
+import ./solutions { Fix, solution }
 import ./shower { outcome_of }
 
 fn Attempt.play(edit self, gestures: [Gesture]) {

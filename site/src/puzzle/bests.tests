@@ -1,6 +1,6 @@
 import shading
 import ./attempt { Attempt, keys_for }
-import ./puzzle { Fix, arranged, solution }
+import ./solutions { Fix, arranged, solution }
 
 fn outcome(fixes: [Fix]) -> Outcome { outcome_of(arranged(:wrong_way, fixes)) }
 

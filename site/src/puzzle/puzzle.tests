@@ -1,53 +1,8 @@
-import ../garden/blade { Pose }
 import ../garden/shelter { crosses_a_solid }
 import ../rules/ledger { LeafId }
 import ./arrangement { Arrangement }
 import ./shower { outcome_of }
-
-// What a solution does to one leaf, in presses of the keys. `downs` is negative for Up.
-pub data Fix { leaf: LeafId, flips: Bool = false, downs: Int = 0, snips: Int = 0 }
-
-fn flip(leaf: LeafId) -> Fix { Fix { leaf, flips: true } }
-fn tilt(leaf: LeafId, downs: Int) -> Fix { Fix { leaf, downs } }
-fn snip(leaf: LeafId, snips: Int) -> Fix { Fix { leaf, snips } }
-
-pub fn solution(puzzle: Puzzle) -> List<Fix> {
-  match puzzle {
-    :wrong_way => [flip(12)]
-    :two_stairs => [flip(3), tilt(5, 11)]
-    :off_the_roof => [tilt(7, 9), flip(11)]
-    :overgrown => [tilt(0, -11), flip(8), snip(12, 3)]
-    :the_long_way => [tilt(1, -11), tilt(5, 11), flip(9)]
-    :drip_by_drip => [flip(0), flip(3), tilt(6, -11), tilt(10, 6)]
-    :switchback => [flip(1), flip(4), tilt(6, 11), snip(9, 3)]
-    :bucket_brigade => [
-      tilt(0, -11),
-      tilt(3, 6),
-      Fix { ..flip(5), downs: -11 },
-      tilt(7, 11),
-      flip(13),
-    ]
-  }
-}
-
-pub fn Fix.pose_in(self, puzzle: Puzzle) -> Pose {
-  var pose = puzzle.plant[@leaf].pose
-  if @flips { pose.facing = -pose.facing }
-
-  // It rounds as the keys do, since the last digit of a tilt can change a score.
-  for _ in 0..@downs.abs() {
-    pose.tilt += if @downs < 0 { -0.08 } else { 0.08 }
-  }
-
-  for _ in 0..@snips { pose.kept -= 0.15 }
-  pose
-}
-
-pub fn arranged(puzzle: Puzzle, fixes: [Fix]) -> Arrangement {
-  var arrangement = Arrangement.untouched(puzzle)
-  for fix in fixes { arrangement.change(fix.leaf, fix.pose_in(puzzle)) }
-  arrangement
-}
+import ./solutions { Fix, arranged, solution }
 
 fn score(puzzle: Puzzle, fixes: [Fix]) -> Int { outcome_of(arranged(puzzle, fixes)).score }
 
@@ -82,7 +37,9 @@ test "two solutions rely on a cut, and no tilt of that leaf will do instead" {
   puzzle = each(Puzzle.overgrown, :switchback)
   cut = solution(puzzle).first_where(fix => fix.snips > 0) else panic("it has a cut")
   others = solution(puzzle).filter(fix => fix != cut)
-  for downs in -12..=4 by 2 { expect score(puzzle, others + [tilt(cut.leaf, downs)]) < 400 }
+  for downs in -12..=4 by 2 {
+    expect score(puzzle, others + [Fix { leaf: cut.leaf, downs }]) < 400
+  }
 }
 
 test "from the fourth on, no one leaf of a solution earns a star" {

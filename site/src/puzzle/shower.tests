@@ -1,5 +1,6 @@
 import ../garden/garden { agrees_with_ledger }
-import ./puzzle { Puzzle, arranged, solution }
+import ./puzzle { Puzzle }
+import ./solutions { arranged, solution }
 
 test "a shower drops 1,200 specks in 20 seconds and ends at 30, and untouched it earns no star" {
   set_time_limit(2m)
