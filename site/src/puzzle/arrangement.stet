@@ -54,6 +54,25 @@ pub fn Arrangement.put_back(edit self, id: LeafId) {
   @changes[id] = none
 }
 
+// Makes one more leaf as it is in `goal`, and returns which. The leaves are numbered from the top.
+pub fn Arrangement.step_toward(edit self, goal: Arrangement) -> LeafId? {
+  var only_marked: LeafId? = none
+  for id in 0..leaf_count {
+    // A leaf that the limit refuses has to wait until another has been put back.
+    if @changes[id] == goal.changes[id] or @refuses(id) { continue }
+    if @pose(id) != goal.pose(id) {
+      @changes[id] = goal.changes[id]
+      return id
+    }
+
+    if only_marked is none { only_marked = id }
+  }
+
+  // One that was turned back to where it began looks right, but still counts toward the limit.
+  if only_marked is some(id) { @changes[id] = goal.changes[id] }
+  only_marked
+}
+
 spec fn Arrangement.differs_only_at(self, id: LeafId, before: Arrangement) -> Bool {
   @puzzle == before.puzzle and every other in 0..leaf_count {
     other == id or identical(@changes[other], before.changes[other])

@@ -49,3 +49,8 @@ pub fn arranged(puzzle: Puzzle, fixes: [Fix]) -> Arrangement {
   for fix in fixes { arrangement.change(fix.leaf, fix.pose_in(puzzle)) }
   arrangement
 }
+
+// Sets one leaf as it is in the solution, and returns which.
+pub fn take_hint(edit arrangement: Arrangement) -> LeafId? {
+  arrangement.step_toward(arranged(arrangement.puzzle, solution(arrangement.puzzle)))
+}
