@@ -26,6 +26,7 @@ pub type Gesture =
   | toggle_help
   | put_back
   | undo
+  | hint
   | try_again
 
 // The garden and a puzzle each grant some of these, by their own rules.
@@ -37,6 +38,7 @@ pub type Request =
   | replant
   | toggle_help
   | undo
+  | hint
   | try_again
 
 // These keep a leaf from jumping as a drag begins. It turns about `pivot`, which is measured from
@@ -71,6 +73,11 @@ pub fn Hand.held_leaf(self) -> LeafId? {
 
 pub fn Hand.release(edit self) { @grip = none }
 
+pub fn Hand.pick(edit self, id: LeafId) {
+  @let_go()
+  @leaf = id
+}
+
 pub fn Hand.apply(edit self, gesture: Gesture, edit garden: Garden) {
   claim garden.child.gives_way == (@held_leaf() is not none)
 
@@ -80,7 +87,7 @@ pub fn Hand.apply(edit self, gesture: Gesture, edit garden: Garden) {
     some(:rain) => garden.start_shower()
     some(:replant) => garden.replant()
     some(:toggle_help) => garden.toggle_help()
-    some(:put_back(_) | :undo | :try_again) | none => {}
+    some(:put_back(_) | :undo | :hint | :try_again) | none => {}
   }
 
   @lead_child(edit garden)
@@ -109,6 +116,7 @@ pub fn Hand.follow(edit self, gesture: Gesture, garden: Garden) -> Request? {
     :toggle_help => return :toggle_help
     :put_back => return @leaf.map(id => :put_back(id))
     :undo => return :undo
+    :hint => return :hint
     :try_again => return :try_again
   }
 
@@ -165,9 +173,7 @@ fn Hand.drag(edit self, at: Vec2, garden: Garden) -> Request? {
 }
 
 fn Hand.select(edit self, by: Int) {
-  next = if @leaf is some(id) { (id + by).floor_mod(leaf_count) } else { 0 }
-  @let_go()
-  @leaf = next
+  @pick(if @leaf is some(id) { (id + by).floor_mod(leaf_count) } else { 0 })
 }
 
 fn Hand.adjust(self, garden: Garden, change: fn(Pose) -> Pose) -> Request? {

@@ -7,6 +7,7 @@ import ../rules/ledger { LeafId, leaf_count }
 import ./arrangement { Arrangement }
 import ./puzzle { Puzzle }
 import ./shower { Outcome, Shower }
+import ./solutions { take_hint }
 
 // Cutting a leaf where it already ends can take off this share of it, which nobody could see.
 const sliver: F32 = 0.005
@@ -82,6 +83,7 @@ fn Attempt.grant(edit self, request: Request, is_dragged: Bool) {
     :trim(id, share) => next.change(id, trimmed(next.pose(id), share))
     :put_back(id) => next.put_back(id)
     :undo => return @undo()
+    :hint => if take_hint(edit next) is some(id) { @hand.pick(id) }
     :rain => {
       @shower = Shower(@arrangement)
       return

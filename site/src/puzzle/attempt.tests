@@ -163,7 +163,7 @@ test "the child follows the hand" {
   expect attempt.dry.leaves[0].midrib.nearest(attempt.dry.child.pole_tip, 1) is not none
 }
 
-type Act = drag(i8, i8) | up | flip | snip | shears(u8) | put_back | undo | shower(u8)
+type Act = drag(i8, i8) | up | flip | snip | shears(u8) | put_back | undo | hint | shower(u8)
 type Acts = List<(u8, Act)> where it.size <= 24
 
 // A leaf's pose as it's seen, and whether it's marked.
@@ -191,8 +191,9 @@ test "whatever the player does, the limit and the stops hold, and undo retraces 
       }
       :put_back => attempt.apply(:put_back)
       :undo => attempt.apply(:undo)
+      :hint => expect attempt.hint().size <= 1
       :shower(steps) => {
-        attempt.play([:call_rain, :flip, :undo])
+        attempt.play([:call_rain, :flip, :undo, :hint])
         _ = attempt.wait(steps)
         attempt.apply(:try_again)
       }
@@ -257,7 +258,7 @@ test "nothing that the player does affects a shower, except trying again" {
   (left_alone, from) = (outcome_of(attempt.arrangement), attempt.middle_of(5))
   attempt.play([:press(from), :call_rain, :move(from + vec2(0, 9))])
   expect attempt.wait(10 * 60).is_empty()
-  attempt.play(pick(5) + [Gesture.call_rain, :undo, :put_back, :snip, :replant])
+  attempt.play(pick(5) + [Gesture.call_rain, :undo, :put_back, :snip, :hint, :replant])
   attempt.apply(:press(vec2(54, 14)))
   attempt.restore(Arrangement.untouched(:the_long_way))
   expect attempt.wait(20 * 60 - 1).is_empty() and attempt.step() == left_alone
@@ -270,4 +271,88 @@ test "nothing that the player does affects a shower, except trying again" {
   expect garden.leaves.all(leaf => leaf.beads.is_empty() and leaf.spring.is_at_rest())
   expect garden.trails.shown.is_empty() and garden.ledger.chains.is_empty()
   expect attempt.wait(60 * 60).is_empty() and attempt.arrangement == left_alone.arrangement
+}
+
+// ## Hints
+
+// Asks for a hint, and returns the leaves that are seen to change.
+fn Attempt.hint(edit self) -> List<LeafId> {
+  before = @seen()
+  @apply(:hint)
+  _ = @wait(70)
+  @dry.leaves.map(leaf => leaf.id).filter(id => @seen()[id] != before[id])
+}
+
+fn hinted_to_the_end(puzzle: Puzzle) -> (List<LeafId>, List<Pose>, Int) {
+  var attempt = Attempt(puzzle), leaves = List<LeafId>()
+  for count in 1..=puzzle.allowance {
+    [id] = attempt.hint() else panic("it alters one leaf")
+    expect attempt.changed() == count and attempt.hand.leaf == id
+    expect leaves.all(last => puzzle.plant[last].base.y <= puzzle.plant[id].base.y)
+    leaves.push(id)
+  }
+
+  expect attempt.hint().is_empty()
+  poses = attempt.poses()
+  (leaves, poses, attempt.rain_to_end().0)
+}
+
+test "each hint alters one leaf and picks it, and they always end in the same three stars" {
+  set_time_limit(2m)
+  puzzle = each(Puzzle.all)
+  first = hinted_to_the_end(puzzle)
+  expect first.2 >= 800 and hinted_to_the_end(puzzle) == first
+}
+
+test "a hint that's undone is given again" {
+  var attempt = Attempt(:overgrown)
+  expect attempt.hint() == [0]
+  after_one = attempt.seen()
+  expect attempt.hint() == [8]
+  after_two = attempt.seen()
+  attempt.apply(:undo)
+  _ = attempt.wait(70)
+  expect attempt.seen() == after_one and attempt.changed() == 1
+  expect attempt.hint() == [8] and attempt.seen() == after_two
+}
+
+test "a hint sets a leaf's side, tilt and length together, as one step" {
+  var attempt = Attempt(:the_long_way)
+  expect attempt.hint() == [1]
+  hinted = attempt.seen()
+  attempt.play([:flip, :snip, :snip, :snip, :tilt(0.08)])
+  _ = attempt.wait(70)
+  spoiled = attempt.seen()
+  expect spoiled[1].0.facing == -1 and spoiled[1].0.kept.is_near(0.55, 0.0001)
+  expect attempt.hint() == [1] and attempt.seen() == hinted and attempt.changed() == 1
+  attempt.apply(:undo)
+  _ = attempt.wait(70)
+  expect attempt.seen() == spoiled
+}
+
+test "a hinted leaf swings to its pose, and can be put back" {
+  var attempt = Attempt(:wrong_way)
+  attempt.apply(:hint)
+  _ = attempt.wait(5)
+  expect -1 < attempt.poses()[12].facing < 1
+  attempt.apply(:put_back)
+  _ = attempt.wait(70)
+  expect attempt.poses() == first_poses(:wrong_way) and attempt.changed() == 0
+}
+
+test "with nothing left to set, a hint isn't a step" {
+  var attempt = Attempt(:wrong_way)
+  expect [attempt.hint(), attempt.hint(), attempt.hint(), attempt.hint()] == [[12], [], [], []]
+  expect attempt.steps_undone() == 1 and attempt.arrangement == Arrangement.untouched(:wrong_way)
+}
+
+test "a hint ends a drag, and is a step of its own" {
+  var attempt = Attempt(:overgrown)
+  from = attempt.middle_of(4)
+  attempt.play([:press(from), :move(from + vec2(0, 6))])
+  dragged = copy attempt.arrangement
+  attempt.apply(:hint)
+  expect attempt.hand.leaf == 0 and not attempt.dry.child.gives_way
+  attempt.play([:move(from + vec2(0, 9)), :release, :undo])
+  expect attempt.arrangement == dragged and attempt.steps_undone() == 1
 }
