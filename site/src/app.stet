@@ -44,7 +44,7 @@ view Page() {
       on.pointerdown={press(event)}
       on.pointermove={if is_followed(event) { play.send(:move(place_of(event))) }}
       on.pointerup={let_go(event, :release)}
-      on.pointerleave={let_go(event, :withdraw)}
+      on.pointerleave={let_go(event, :move_away)}
       on.pointercancel={let_go(event, :withdraw)}
     ></canvas>
     <div class="panels">

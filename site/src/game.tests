@@ -1,3 +1,4 @@
+import shading { vec2 }
 import ./play { opening_garden }
 import ./puzzle/attempt { keys_for }
 import ./puzzle/solutions { solution }
@@ -70,4 +71,75 @@ test "the advice says why a leaf refuses, even once the finger has gone" {
   game.play([:call_rain])
   expect game.scores_in(12).is_empty()
   expect Report.of(game).advice == "The leaves are locked for the shower. 18 seconds to go."
+}
+
+// ## Hints
+
+fn opened(puzzle: Puzzle) -> Game {
+  var game = Game(Garden(1))
+  game.apply(:open(puzzle))
+  game
+}
+
+fn Game.advice_after(edit self, gestures: [Gesture]) -> Text {
+  @play(gestures)
+  Report.of(self).advice
+}
+
+test "the advice says what each hint did, and at last to let it rain" {
+  var game = opened(:overgrown)
+  expect game.advice_after([:hint]) == "The child tilted this leaf up."
+  expect game.advice_after([:hint]) == "The child turned this leaf round."
+  expect game.advice_after([:select(1), :flip, :hint])
+    == "The child put this leaf back as it began."
+  expect game.advice_after([:hint]) == "The child trimmed this leaf."
+  expect game.advice_after([:flip, :snip, :hint])
+    == "The child turned this leaf round and lengthened it."
+  expect game.advice_after([:flip, :tilt(-0.08), :snip, :hint])
+    == "The child turned this leaf round, tilted it down and lengthened it."
+  expect game.advice_after([:hint]) == "The child has nothing left to set, so let it rain."
+  expect game.player().leaf == 12
+  expect game.advice_after([:call_rain, :hint])
+    == "The leaves are locked for the shower. 30 seconds to go."
+  expect game.advice_after([:try_again]) == "This waxy leaf is changed. You can still work on it."
+}
+
+test "a hint's advice and its picked leaf outlast time and a wandering pointer" {
+  var game = opened(:wrong_way)
+  game.play([:hint])
+  expect game.scores_in(60).is_empty()
+  on_it = game.shown().leaves[12].midrib.middle()
+  for gesture in [Gesture.move(vec2(90, 105)), :move(on_it), :move_away, :release] {
+    expect game.advice_after([gesture]) == "The child turned this leaf round."
+    expect game.player().leaf == 12
+  }
+
+  // After that, the pointer lets go of a leaf as it always did.
+  game.play([:choose(:turn), each(Gesture.move_away, :move(vec2(90, 105)))])
+  expect game.player().leaf is none
+}
+
+test "whatever else the player does ends a hint's advice" {
+  var game = opened(:wrong_way)
+  other_leaf = game.shown().leaves[0].midrib.middle()
+  expect game.advice_after(List.filled(each(1, 2), :hint)).starts_with("The child")
+  gestures: List<Gesture> = [
+    :move(other_leaf), :press(vec2(90, 105)), :withdraw, :select(1), :choose(:trim), :tilt(0.08),
+    :flip, :snip, :put_back, :undo, :call_rain,
+  ]
+
+  game.apply(
+    each(gestures.map(it => Input.gesture(it)) + [:restore(Arrangement.untouched(:wrong_way))])
+  )
+  expect not Report.of(game).advice.starts_with("The child")
+}
+
+test "a hint does nothing in the garden" {
+  var game = Game(opening_garden())
+  game.play([:select(1)])
+  var unasked = copy game
+  game.play([:hint])
+  expect game.scores_in(2) == unasked.scores_in(2)
+  expect Report.of(game) == Report.of(unasked) and game.player() == unasked.player()
+  expect game.garden.leaves.map(it => it.midrib) == unasked.garden.leaves.map(it => it.midrib)
 }

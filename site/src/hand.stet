@@ -16,6 +16,7 @@ pub type Gesture =
   | press(Vec2)
   | move(Vec2)
   | release
+  | move_away
   | withdraw
   | select(by: Int)
   | tilt(by: F32)
@@ -106,7 +107,7 @@ pub fn Hand.follow(edit self, gesture: Gesture, garden: Garden) -> Request? {
     :move(at) if @grip is not none => return @drag(at, garden)
     :move(at) => @point(at, garden)
     :release => @release()
-    :withdraw => @let_go()
+    :move_away | :withdraw => @let_go()
     :select(by) => @select(by)
     :tilt(by) => return @adjust(garden, pose => Pose { ..pose, tilt: pose.tilt + by })
     :flip => return @adjust(garden, pose => Pose { ..pose, facing: -pose.facing })

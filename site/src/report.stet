@@ -1,9 +1,10 @@
 // The figures and the advice that the page shows beside the picture.
 import ./game { Game }
+import ./garden/blade { Pose }
 import ./garden/garden { Garden }
 import ./garden/trails { Dye }
 import ./hand { Tool }
-import ./puzzle/attempt { Attempt }
+import ./puzzle/attempt { Attempt, Hint }
 import ./puzzle/puzzle { Puzzle }
 import ./rules/ledger { LeafId, Tally }
 
@@ -82,6 +83,7 @@ fn progress_in(attempt: Attempt) -> Progress {
 }
 
 fn puzzle_advice(attempt: Attempt) -> Text {
+  if attempt.last_hint is some(hint) { return describe_hint(hint) }
   shower = attempt.shower else return arranging_advice(attempt)
   if not shower.is_over() {
     seconds = shower.seconds_left().with_noun("second", "seconds")
@@ -90,6 +92,38 @@ fn puzzle_advice(attempt: Attempt) -> Text {
 
   id = attempt.hand.leaf else return "Try again to change the leaves."
   describe_leaf(shower.garden, id)
+}
+
+fn describe_hint(hint: Hint) -> Text {
+  match hint {
+    :set(from, to) => "The child {describe_change(from, to)}."
+    :put_back => "The child put this leaf back as it began."
+    :nothing_left => "The child has nothing left to set, so let it rain."
+  }
+}
+
+fn describe_change(from: Pose, to: Pose) -> Text {
+  // Each is a verb, and whatever follows its object.
+  var deeds = List<(Str, Str)>()
+  if to.facing != from.facing { deeds.push(("turned", " round")) }
+  if to.tilt != from.tilt {
+    deeds.push(("tilted", if to.tilt < from.tilt { " up" } else { " down" }))
+  }
+
+  if to.kept != from.kept {
+    deeds.push((if to.kept < from.kept { "trimmed" } else { "lengthened" }, ""))
+  }
+
+  var told = ""
+  for k, (verb, ending) in deeds {
+    if k > 0 {
+      told.add(if k == deeds.size - 1 { " and " } else { ", " })
+    }
+
+    told.add("{verb} {if k == 0 { "this leaf" } else { "it" }}{ending}")
+  }
+
+  told
 }
 
 // A finger leaves no leaf chosen when it lifts, so the limit is explained without one too.

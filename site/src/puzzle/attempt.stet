@@ -12,13 +12,18 @@ import ./solutions { take_hint }
 // Cutting a leaf where it already ends can take off this share of it, which nobody could see.
 const sliver: F32 = 0.005
 
+// What the child did when she was asked for a hint.
+pub type Hint = set(from: Pose, to: Pose) | put_back | nothing_left
+
 // It never rains on `dry`, where the leaves swing to their poses and the child follows the hand.
 // `before_drag` is there once a drag has changed something, and becomes one step when that ends.
+// `last_hint` is there until the player next does something.
 pub type Attempt {
   pub readonly arrangement: Arrangement,
   pub readonly dry: Garden,
   pub readonly shower: Shower? = none,
   pub readonly hand: Hand = Hand(),
+  pub readonly last_hint: Hint? = none,
   history: History<Arrangement> = History<Arrangement>.new(max_steps: Size.largest()),
   before_drag: Arrangement? = none,
 }
@@ -52,9 +57,7 @@ pub fn Attempt.apply(edit self, gesture: Gesture) {
     if gesture is :try_again { @shower is none } else { identical(@shower, old @shower) }
   }
 
-  var hand = @hand
-  request = hand.follow(gesture, @garden())
-  @hand = hand
+  request = @follow(gesture)
   if @shower is none {
     if request is some(wanted) { @grant(wanted, is_dragged: gesture is :move(_)) }
   } else if request is some(:try_again) {
@@ -71,7 +74,22 @@ pub fn Attempt.apply(edit self, gesture: Gesture) {
 pub fn Attempt.restore(edit self, arrangement: Arrangement) {
   if @shower is not none or arrangement.puzzle != @arrangement.puzzle { return }
   @apply(:release)
+  @last_hint = none
   @rearrange(arrangement, is_dragged: false)
+}
+
+fn Attempt.follow(edit self, gesture: Gesture) -> Request? {
+  var hand = @hand
+  request = hand.follow(gesture, @garden())
+
+  // A hint and its picked leaf outlast a pointer that wanders, until that finds another leaf.
+  is_wandering = gesture is :move(_) | :release | :move_away
+    and request is none
+    and (hand.leaf is none or hand.leaf == @hand.leaf)
+  if not is_wandering { @last_hint = none }
+  if @last_hint is not none and hand.leaf is none and @hand.leaf is some(id) { hand.pick(id) }
+  @hand = hand
+  request
 }
 
 fn Attempt.grant(edit self, request: Request, is_dragged: Bool) {
@@ -83,7 +101,7 @@ fn Attempt.grant(edit self, request: Request, is_dragged: Bool) {
     :trim(id, share) => next.change(id, trimmed(next.pose(id), share))
     :put_back(id) => next.put_back(id)
     :undo => return @undo()
-    :hint => if take_hint(edit next) is some(id) { @hand.pick(id) }
+    :hint => return @hint()
     :rain => {
       @shower = Shower(@arrangement)
       return
@@ -92,6 +110,25 @@ fn Attempt.grant(edit self, request: Request, is_dragged: Bool) {
   }
 
   @rearrange(next, is_dragged)
+}
+
+fn Attempt.hint(edit self) {
+  proved require @shower is none
+
+  var next = copy @arrangement
+  id = take_hint(edit next) else {
+    @last_hint = :nothing_left
+    return
+  }
+
+  @last_hint = if next.is_changed(id) {
+    :set(@arrangement.pose(id), next.pose(id))
+  } else {
+    :put_back
+  }
+
+  @hand.pick(id)
+  @rearrange(next, is_dragged: false)
 }
 
 fn trimmed(pose: Pose, share: F32) -> Pose {

@@ -191,7 +191,7 @@ test "whatever the player does, the limit and the stops hold, and undo retraces 
       }
       :put_back => attempt.apply(:put_back)
       :undo => attempt.apply(:undo)
-      :hint => expect attempt.hint().size <= 1
+      :hint => expect attempt.ask().size <= 1
       :shower(steps) => {
         attempt.play([:call_rain, :flip, :undo, :hint])
         _ = attempt.wait(steps)
@@ -276,7 +276,7 @@ test "nothing that the player does affects a shower, except trying again" {
 // ## Hints
 
 // Asks for a hint, and returns the leaves that are seen to change.
-fn Attempt.hint(edit self) -> List<LeafId> {
+fn Attempt.ask(edit self) -> List<LeafId> {
   before = @seen()
   @apply(:hint)
   _ = @wait(70)
@@ -286,13 +286,13 @@ fn Attempt.hint(edit self) -> List<LeafId> {
 fn hinted_to_the_end(puzzle: Puzzle) -> (List<LeafId>, List<Pose>, Int) {
   var attempt = Attempt(puzzle), leaves = List<LeafId>()
   for count in 1..=puzzle.allowance {
-    [id] = attempt.hint() else panic("it alters one leaf")
+    [id] = attempt.ask() else panic("it alters one leaf")
     expect attempt.changed() == count and attempt.hand.leaf == id
     expect leaves.all(last => puzzle.plant[last].base.y <= puzzle.plant[id].base.y)
     leaves.push(id)
   }
 
-  expect attempt.hint().is_empty()
+  expect attempt.ask().is_empty()
   poses = attempt.poses()
   (leaves, poses, attempt.rain_to_end().0)
 }
@@ -306,25 +306,25 @@ test "each hint alters one leaf and picks it, and they always end in the same th
 
 test "a hint that's undone is given again" {
   var attempt = Attempt(:overgrown)
-  expect attempt.hint() == [0]
+  expect attempt.ask() == [0]
   after_one = attempt.seen()
-  expect attempt.hint() == [8]
+  expect attempt.ask() == [8]
   after_two = attempt.seen()
   attempt.apply(:undo)
   _ = attempt.wait(70)
   expect attempt.seen() == after_one and attempt.changed() == 1
-  expect attempt.hint() == [8] and attempt.seen() == after_two
+  expect attempt.ask() == [8] and attempt.seen() == after_two
 }
 
 test "a hint sets a leaf's side, tilt and length together, as one step" {
   var attempt = Attempt(:the_long_way)
-  expect attempt.hint() == [1]
+  expect attempt.ask() == [1]
   hinted = attempt.seen()
   attempt.play([:flip, :snip, :snip, :snip, :tilt(0.08)])
   _ = attempt.wait(70)
   spoiled = attempt.seen()
   expect spoiled[1].0.facing == -1 and spoiled[1].0.kept.is_near(0.55, 0.0001)
-  expect attempt.hint() == [1] and attempt.seen() == hinted and attempt.changed() == 1
+  expect attempt.ask() == [1] and attempt.seen() == hinted and attempt.changed() == 1
   attempt.apply(:undo)
   _ = attempt.wait(70)
   expect attempt.seen() == spoiled
@@ -342,7 +342,7 @@ test "a hinted leaf swings to its pose, and can be put back" {
 
 test "with nothing left to set, a hint isn't a step" {
   var attempt = Attempt(:wrong_way)
-  expect [attempt.hint(), attempt.hint(), attempt.hint(), attempt.hint()] == [[12], [], [], []]
+  expect [attempt.ask(), attempt.ask(), attempt.ask(), attempt.ask()] == [[12], [], [], []]
   expect attempt.steps_undone() == 1 and attempt.arrangement == Arrangement.untouched(:wrong_way)
 }
 
