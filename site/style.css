@@ -94,8 +94,17 @@ header.panel { flex: none; }
 }
 
 /* A puzzle has more buttons, and another row of them would cover the pot. */
-@media (max-width: 40rem) {
+@media (max-width: 52rem) {
   .in-puzzle button:not(.icon) svg { display: none; }
+}
+
+@media (max-width: 43rem) {
+  .in-puzzle button:not(.icon) { padding-inline: 0.35rem; font-size: 0.9rem; }
+  .in-puzzle > button.ghost:not(.icon) { min-width: 2.75rem; }
+  footer:has(.in-puzzle) { inset-inline: 0.25rem; }
+}
+
+@media (max-width: 40rem) {
   footer:has(.in-puzzle) { row-gap: 0.25rem; }
   footer:has(.in-puzzle) .advice { font-size: 0.8rem; }
   .result p { padding: 0.2rem 0.6rem; font-size: 1rem; }

@@ -164,10 +164,12 @@ test "the help has the puzzles' rules and keys, and leads back to the puzzle" {
   choose(tab, :wrong_way)
   press(tab, "?")
   expect tab.has_text(css("dialog"), "one star from 400, two from 600 and three from 800")
+  expect tab.has_text(css("dialog"), "Hint has the child set one leaf")
   for key in [
     "Puzzles",
     "Put the picked leaf back",
     "Undo",
+    "Hint",
     "Show my best",
     "Let it rain",
     "Try again",
@@ -181,19 +183,19 @@ test "the help has the puzzles' rules and keys, and leads back to the puzzle" {
 
 // ## Phones
 
-type Screen { width: Int, height: Int }
+pub data Screen { width: Int, height: Int }
 
-fn Screen.pixel_at(self, at: Vec2) -> Vec2 {
+pub fn Screen.pixel_at(self, at: Vec2) -> Vec2 {
   shown = camera(F32(@width) / F32(@height))
   (at - shown.top_left) / shown.size * vec2(F32(@width), F32(@height))
 }
 
-fn Screen.box_between(self, top_left: Vec2, bottom_right: Vec2) -> BoundingBox {
+pub fn Screen.box_between(self, top_left: Vec2, bottom_right: Vec2) -> BoundingBox {
   (from, to) = (@pixel_at(top_left).to_f64(), @pixel_at(bottom_right).to_f64())
   BoundingBox { x: from.x, y: from.y, width: to.x - from.x, height: to.y - from.y }
 }
 
-fn Screen.holds(self, box: BoundingBox) -> Bool {
+pub fn Screen.holds(self, box: BoundingBox) -> Bool {
   0 <= box.x <= F64(@width) - box.width and 0 <= box.y <= F64(@height) - box.height
 }
 
@@ -249,7 +251,7 @@ test "on a phone either way up, a finger alone can earn three stars" {
   expect result(tab).ends_with("3 of 3 stars")
 }
 
-const screens: List<(Int, Int)> = [
+pub const screens: List<(Int, Int)> = [
   (390, 800), (800, 390), (320, 568), (375, 553), (568, 320), (720, 352), (880, 550), (1366, 650),
 ]
 

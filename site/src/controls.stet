@@ -28,6 +28,7 @@ const usual_commands: List<Command<Action>> = [
 const puzzle_commands: List<Command<Action>> = [
   Command { id: :gesture(:put_back), label: "Put the picked leaf back", keys: "b" },
   Command { id: :gesture(:undo), label: "Undo", keys: "z" },
+  Command { id: :gesture(:hint), label: "Hint", keys: "h" },
   Command { id: :show_best, label: "Show my best", keys: "m" },
   Command { id: :gesture(:call_rain), label: "Let it rain", keys: "r" },
   Command { id: :gesture(:try_again), label: "Try again", keys: "t" },
@@ -131,6 +132,15 @@ view PuzzleControls(progress: Progress) {
     <Icon name={icons.trophy}/>
   </IconButton>
 
+  <button
+    class="ghost"
+    data-tip="Have the child set one leaf"
+    disabled={not @is_arranging}
+    on.click={play.send(:hint)}
+  >
+    <Icon name={icons.lightbulb}/>"Hint"
+  </button>
+
   // It's one button, so that it keeps the focus.
   <button
     class="primary"
@@ -185,12 +195,18 @@ view PuzzleHelp() {
   <h3>"In a puzzle"</h3>
   <p>
     "Puzzles lists eight, and the garden waits while you play one. You may only turn or cut a few "
-    "leaves, and each of those wears a gold bow. Cuts don't grow back, and the child doesn't help."
+    "leaves, and each of those wears a gold bow. Cuts don't grow back, and the child only helps "
+    "if you ask."
   </p>
   <p>
     "Press a leaf with Put back to make it as it began, so that you can change another. Undo "
     <Icon name={icons.undo_2}/>
-    " takes back one drag, key press, cut or putting back."
+    " takes back one drag, key press, cut, hint or putting back."
+  </p>
+  <p>
+    "If you're stuck, Hint has the child set one leaf as it is in a three-star arrangement, working "
+    "down from the top. She puts back any of yours that isn't part of it. Hints cost nothing, and "
+    "you can keep asking until it's solved."
   </p>
   <p>
     "Let it rain, or touch the cloud, for one shower of 1,200 specks. The leaves are locked, and "

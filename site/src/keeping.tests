@@ -175,3 +175,14 @@ test "the bests that were saved before there were hints are listed, and each is 
     expect result(tab).starts_with("Score {old_scores[k]},") and not tab.is_visible("New best!")
   }
 }
+
+test "a higher score that's reached with hints is a new best, and survives a reload" {
+  set_time_limit(4m)
+  tab = open_with_old_bests()
+  choose(tab, :overgrown)
+  press(tab, "m h h r")
+  wait(31s)
+  expect result(tab) == "Score 1191, 3 of 3 stars" and tab.is_visible("New best!")
+  reload(tab)
+  expect listed_scores(tab) == old_scores[..3] + [1191] + old_scores[4..]
+}
