@@ -2,15 +2,17 @@ import shading { Vec2, vec2 }
 import test_tabs {
   BoundingBox, BrowserTab, becomes_true, css, open_blank_tab, open_tab, role, wait,
 }
-import ./chooser
+import ./chooser { Screen }
 import ./garden/forecast
 import ./garden/garden { Garden }
 import ./garden/leaf { Leaf }
 import ./garden/shelter
 import ./garden/trails { Dye }
+import ./paint/flower { seedling_tip }
 import ./paint/ribbons
 import ./paint/visitors
 import ./puzzle/arrangement { Arrangement }
+import ./puzzle/solutions { arranged, solution }
 
 with test_tabs
 
@@ -373,6 +375,85 @@ test "a puzzle's plant and cloud are painted, with a bow on a leaf while it's ch
   expect color_at(tab, vec2(70, 3)).brightness() < 600
   expect color_at(tab, leaves[1].midrib.edge_at(8) - vec2(0, 1)).is_lime()
   expect loops.map(at => color_at(tab, at).is_yellow()) == leaves.map(leaf => leaf.id == 0)
+}
+
+fn Screen.color_at(self, tab: BrowserTab, at: Vec2) -> Color {
+  pixel = @pixel_at(at).to_f64()
+  seen = tab.color_at(css("canvas"), pixel.x, pixel.y)
+  Color { r: seen.r, g: seen.g, b: seen.b }
+}
+
+// Waxy or wettable, a leaf's own edge has much more green than red or blue.
+fn Screen.shows_outline(self, tab: BrowserTab, leaf: Leaf) -> Bool {
+  [F32(6), 7, 8, 9].any(along => {
+    seen = @color_at(tab, leaf.midrib.edge_at(along) - vec2(0, 0.2))
+    min(seen.r, seen.b) > 180
+  })
+}
+
+test "two hints tie two bows, and the second leaf is outlined and has its dots" {
+  set_time_limit(12m)
+  (tab, screen) = (open_garden(), Screen { width: 880, height: 550 })
+  tab.set_gpu_drawing(false)
+  chooser.choose(tab, :overgrown)
+  chooser.press(tab, "h h")
+  skip(tab, 5s)
+  leaves = arranged(:overgrown, solution(:overgrown)[..2]).staged(0).leaves
+  bowed = leaves.filter(leaf => color_at(tab, leaf.blade.base + vec2(-2.2, -0.6)).is_yellow())
+  expect bowed.map(leaf => leaf.id) == [0, 8]
+  expect bowed.map(leaf => screen.shows_outline(tab, leaf)) == [false, true]
+
+  poured = forecast.spills(leaves[8], leaves[8].aim).filter(drop => drop.velocity.y > -12)
+  path = forecast.flight(poured[0], leaves).path
+  expect path.any(at => color_at(tab, at).brightness() > 600)
+  chooser.press(tab, "escape")
+  wait(200ms)
+  expect not path.any(at => color_at(tab, at).brightness() > 600)
+}
+
+test "on a phone, touching Hint and Let it rain earns three stars, and revives the seedling" {
+  set_time_limit(12m)
+  screen = each(Screen { width: 390, height: 800 }, Screen { width: 800, height: 390 })
+  tab = open_blank_tab()
+  tab.add_gpu()
+  tab.add_touch_screen()
+  tab.resize(screen.width, screen.height)
+  tab.visit("/")
+  tab.set_gpu_drawing(false)
+  tab.tap("Puzzles")
+  tab.tap(css(".chooser li:nth-child(8) button"))
+  wait(100ms)
+  leaves = arranged(:bucket_brigade, solution(:bucket_brigade)).staged(0).leaves
+  for id in [0, 3, 5, 7, 13] {
+    tab.tap("Hint")
+    skip(tab, 1s)
+    advice = tab.bounding_box(css(".advice .glass"))
+    expect screen.shows_outline(tab, leaves[id]) and tab.has_text(css(".advice"), "The child")
+    expect screen.holds(advice) and not advice.overlaps(tab.bounding_box(css(".toolbar")))
+  }
+
+  expect screen.seedling_seen(tab) == [0]
+  tab.tap("Let it rain")
+  tab.set_gpu_drawing(false)
+  expect becomes_true(30s, () => specks_in_pot(tab) >= 400)
+  skip(tab, 200ms)
+  halfway = screen.color_at(tab, seedling_tip(specks_in_pot(tab)))
+  expect specks_in_pot(tab) < 500 and halfway.g > halfway.b + 40 and halfway.g > 110
+  skip(tab, 15s)
+  expect chooser.result(tab).ends_with("3 of 3 stars") and screen.seedling_seen(tab) == [800]
+  bud = screen.color_at(tab, seedling_tip(800))
+  expect bud.g > bud.r + 40 and tab.count(css(".flowers")) == 0
+  tab.tap("Try again")
+  skip(tab, 300ms)
+  expect screen.seedling_seen(tab) == [0]
+}
+
+// The counts at which its tip is painted, of those that make it wilted and upright.
+fn Screen.seedling_seen(self, tab: BrowserTab) -> List<Int> {
+  [0, 800].filter(specks => {
+    seen = @color_at(tab, seedling_tip(specks))
+    seen.g > 110 and seen.g > seen.b + 30
+  })
 }
 
 test "the figures are the ledger's" {

@@ -4,6 +4,7 @@ import shading { Rgb, Vec2, direction, mix, smoothstep, sqrt, srgb, vec2 }
 import ../garden/pot { Pot }
 import ../garden/shelter { pot_mouth }
 import ../garden/space { ground }
+import ../puzzle/puzzle { star_scores }
 import ./shapes { Shape, disc, glow, oval, stroke }
 
 const wilted_color = srgb(0xa88c50)
@@ -41,9 +42,18 @@ pub fn shapes_of(pot: Pot) -> List<Shape> {
   all
 }
 
-// `growth` runs from 0 to 1. Each `variety` is a different flower, until they come round again.
+// A puzzle's seedling doesn't grow, but it revives as the pot fills, and fully by three stars.
+pub fn seedling(specks: Size) -> List<Shape> {
+  stem_and_blossom(pot_mouth, 0, min(F32(specks) / F32(star_scores[2]), 1), 0)
+}
+
 fn flower(root: Vec2, growth: F32, variety: Size) -> List<Shape> {
-  vigor = smoothstep(0, 0.35, growth)
+  stem_and_blossom(root, growth, smoothstep(0, 0.35, growth), variety)
+}
+
+// `growth` runs from 0 to 1, and so does `vigor`, from wilted to upright and green. Each `variety`
+// is a different flower, until they come round again.
+fn stem_and_blossom(root: Vec2, growth: F32, vigor: F32, variety: Size) -> List<Shape> {
   green = wilted_color.mix(fresh_color, vigor)
   var stem = List<Shape>(), at = root
   for k in 0..stem_pieces {

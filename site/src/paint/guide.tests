@@ -1,3 +1,5 @@
+import ../puzzle/attempt { Attempt }
+import ../puzzle/puzzle { Puzzle }
 import ../rules/ledger { leaf_count }
 import ./shapes { center_of }
 
@@ -49,4 +51,13 @@ test "the dots of a leaf that's been stopped start at its tip, and not where it 
   garden.run_for(2)
   tip = garden.leaves[10].blade.midrib().tip()
   expect tip.y < 93 and shapes_of(garden, hand).any(dot => (center_of(dot) - tip).length() < 2.5)
+}
+
+test "every leaf that a hint sets has its dots" {
+  puzzle = each(Puzzle.all)
+  var attempt = Attempt(puzzle)
+  for _ in 0..puzzle.allowance {
+    attempt.apply(:hint)
+    expect dots_start_on(attempt.garden(), attempt.hand)
+  }
 }

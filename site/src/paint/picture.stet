@@ -30,13 +30,19 @@ pub fn draw(game: Game, canvas: HTMLCanvasElement) {
   hand = game.player()
   around = game.surroundings()
   marks = if game.attempt is some(attempt) { bows.shapes_of(attempt.arrangement) } else { [] }
+
+  // A puzzle's seedling is so small that it's painted over the leaves and the water.
+  is_puzzle = game.attempt is not none
+  seedling = if is_puzzle { flower.seedling(garden.pot.specks.size) } else { [] }
+  flowers = if is_puzzle { [] } else { flower.shapes_of(garden.pot) }
+
   var frame = Frame.new(canvas)
   view = camera(F32(frame.width) / F32(frame.height))
   light = Light(around.seconds, sun: garden.weather.sun, pixel: view.size.y / F32(frame.height))
 
   scene = frame.render_to_texture(frame.width, frame.height, transparent, (edit pass) => {
     pass.camera = view
-    draw_behind_water(edit pass, garden, hand, light)
+    draw_behind_water(edit pass, garden, flowers, hand, light)
   })
 
   field = frame.render_to_texture(frame.width, frame.height, transparent, (edit pass) => {
@@ -47,11 +53,17 @@ pub fn draw(game: Game, canvas: HTMLCanvasElement) {
   frame.render_to_screen(black, (edit pass) => {
     pass.camera = view
     pass.fill(pixel => water.over_scene(pixel, scene, field, light))
-    shapes.draw(edit pass, foreground(garden, around.child, hand, light) + marks, light)
+    shapes.draw(edit pass, seedling + foreground(garden, around.child, hand, light) + marks, light)
   })
 }
 
-fn draw_behind_water(edit pass: RenderPass, garden: Garden, hand: Hand, light: Light) {
+fn draw_behind_water(
+  edit pass: RenderPass,
+  garden: Garden,
+  flowers: [Shape],
+  hand: Hand,
+  light: Light,
+) {
   pass.fill(pixel => backdrop.color_at(pixel.position_2d(), light))
   shapes.draw(edit pass, scenery + lean_to.lantern(light.night), light)
   shapes.draw(
@@ -59,7 +71,7 @@ fn draw_behind_water(edit pass: RenderPass, garden: Garden, hand: Hand, light: L
     garden.leaves.flat_map(leaf => stalks.shapes_of(leaf, garden.stature)),
     light,
   )
-  shapes.draw(edit pass, flower.shapes_of(garden.pot), light)
+  shapes.draw(edit pass, flowers, light)
   leaves.draw(edit pass, garden, hand, light)
   shapes.draw(edit pass, tiles + ribbons.shapes_of(garden, light.time), light)
 }
