@@ -56,8 +56,31 @@ pub fn Arrangement.put_back(edit self, id: LeafId) {
 
 // Makes one more leaf as it is in `goal`, and returns which. The leaves are numbered from the top.
 pub fn Arrangement.step_toward(edit self, goal: Arrangement) -> LeafId? {
+  proved require goal.puzzle == @puzzle
+
+  // Whatever has been changed, the limit never leaves it stuck short of the goal.
+  claim (result is none) == (old @changes == goal.changes)
+  claim if result is some(id) {
+    old @changes[id] != goal.changes[id]
+      and identical(@changes[id], goal.changes[id])
+      and @differs_only_at(id, old self)
+  } else {
+    identical(self, old self)
+  }
+
+  // It only passes over a higher leaf that already has its pose, or that the limit refuses.
+  claim if result is some(id) {
+    every higher in 0..id {
+      (old self).pose(higher) == goal.pose(higher) or (old self).refuses(higher)
+    }
+  }
+
   var only_marked: LeafId? = none
   for id in 0..leaf_count {
+    invariant if only_marked is none {
+      every higher in 0..id { @changes[higher] == goal.changes[higher] or @refuses(higher) }
+    }
+
     // A leaf that the limit refuses has to wait until another has been put back.
     if @changes[id] == goal.changes[id] or @refuses(id) { continue }
     if @pose(id) != goal.pose(id) {
@@ -68,12 +91,29 @@ pub fn Arrangement.step_toward(edit self, goal: Arrangement) -> LeafId? {
     if only_marked is none { only_marked = id }
   }
 
+  proof has_a_spare(@changes, goal.changes)
+
   // One that was turned back to where it began looks right, but still counts toward the limit.
   if only_marked is some(id) { @changes[id] = goal.changes[id] }
   only_marked
 }
 
-spec fn Arrangement.differs_only_at(self, id: LeafId, before: Arrangement) -> Bool {
+// If every change of mine is one of theirs, and I lack one of theirs, then I have fewer.
+proof fn has_a_spare(mine: [Pose?], theirs: [Pose?]) {
+  require mine.size == theirs.size
+
+  spec spare = theirs.count(change => change is not none) - mine.count(change => change is not none)
+  claim if every id, change in mine { change is none or theirs[id] is not none } {
+    spare >= 0
+      and (spare > 0 or every id, change in mine { change is not none or theirs[id] is none })
+  }
+
+  if mine.size > 0 {
+    has_a_spare(mine[..mine.size - 1], theirs[..theirs.size - 1])
+  }
+}
+
+pub spec fn Arrangement.differs_only_at(self, id: LeafId, before: Arrangement) -> Bool {
   @puzzle == before.puzzle and every other in 0..leaf_count {
     other == id or identical(@changes[other], before.changes[other])
   }

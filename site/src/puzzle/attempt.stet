@@ -7,7 +7,7 @@ import ../rules/ledger { LeafId, leaf_count }
 import ./arrangement { Arrangement }
 import ./puzzle { Puzzle }
 import ./shower { Outcome, Shower }
-import ./solutions { take_hint }
+import ./solutions { hints_left, take_hint }
 
 // Cutting a leaf where it already ends can take off this share of it, which nobody could see.
 const sliver: F32 = 0.005
@@ -28,6 +28,8 @@ pub type Attempt {
   before_drag: Arrangement? = none,
 }
   claim if @shower is some(shower) { identical(shower.arrangement, @arrangement) }
+  // There's always room to record a step.
+  claim @history.max_steps > 0
   // The leaves are locked from the start of a shower until it's cleared away.
   claim every pub method {
     if old @shower is not none { identical(@arrangement, old @arrangement) }
@@ -57,6 +59,27 @@ pub fn Attempt.apply(edit self, gesture: Gesture) {
     if gesture is :try_again { @shower is none } else { identical(@shower, old @shower) }
   }
 
+  // A hint alters one leaf at most. Before a shower, it always brings the solution one leaf nearer.
+  claim if gesture is :hint {
+    identical(@arrangement, old @arrangement)
+      or (@hand.leaf is some(id) and @arrangement.differs_only_at(id, old @arrangement))
+  }
+
+  claim if gesture is :hint and old @shower is none {
+    hints_left(@arrangement) == max(hints_left(old @arrangement) - 1, 0)
+  }
+
+  // One Undo takes back a hint, even one that's asked for during a drag.
+  claim if gesture is :hint and old @shower is none and hints_left(old @arrangement) > 0 {
+    @shower is none
+      and @before_drag is none
+      and identical(undone(@history, @arrangement), old @arrangement)
+  }
+
+  claim if gesture is :undo and old @shower is none and old @before_drag is none {
+    identical(@arrangement, undone(old @history, old @arrangement))
+  }
+
   request = @follow(gesture)
   if @shower is none {
     if request is some(wanted) { @grant(wanted, is_dragged: gesture is :move(_)) }
@@ -68,6 +91,13 @@ pub fn Attempt.apply(edit self, gesture: Gesture) {
   if @shower is not none { @hand.release() }
   if @hand.held_leaf() is none or gesture is :press(_) { @end_drag() }
   @hand.lead_child(edit @dry)
+}
+
+// What Undo would bring back. Only claims use this.
+fn undone(history: History<Arrangement>, now: Arrangement) -> Arrangement {
+  var steps = history, earlier = now
+  steps.undo(edit earlier)
+  earlier
 }
 
 // Takes up another arrangement of this puzzle, as one step.

@@ -1,7 +1,7 @@
 // Each puzzle's one solution, which earns three stars. It's given in presses of the keys, so a
 // player can reach it exactly.
 import ../garden/blade { Pose }
-import ../rules/ledger { LeafId }
+import ../rules/ledger { LeafId, leaf_count }
 import ./arrangement { Arrangement }
 import ./puzzle { Puzzle }
 
@@ -50,7 +50,31 @@ pub fn arranged(puzzle: Puzzle, fixes: [Fix]) -> Arrangement {
   arrangement
 }
 
+const all_solved = Puzzle.all.map(puzzle => arranged(puzzle, solution(puzzle)))
+
+pub fn solved(puzzle: Puzzle) -> Arrangement {
+  // A pose that wasn't a number would equal nothing, and be hinted for ever.
+  claim result.puzzle == puzzle and result.changes == result.changes
+
+  all_solved[Int(puzzle)]
+}
+
+// How many leaves aren't as they are in the solution.
+pub spec fn hints_left(arrangement: Arrangement) -> Int {
+  goal = solved(arrangement.puzzle)
+  range_list(0, leaf_count).count(id => arrangement.changes[id] != goal.changes[id])
+}
+
 // Sets one leaf as it is in the solution, and returns which.
 pub fn take_hint(edit arrangement: Arrangement) -> LeafId? {
-  arrangement.step_toward(arranged(arrangement.puzzle, solution(arrangement.puzzle)))
+  // The hints run out, and only at the solution.
+  claim (result is none) == (old arrangement == solved(arrangement.puzzle))
+  claim if result is some(id) {
+    hints_left(arrangement) == hints_left(old arrangement) - 1
+      and arrangement.differs_only_at(id, old arrangement)
+  } else {
+    identical(arrangement, old arrangement)
+  }
+
+  arrangement.step_toward(solved(arrangement.puzzle))
 }
