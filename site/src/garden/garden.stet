@@ -261,6 +261,7 @@ fn Garden.replace_plant(edit self) {
   claim @ledger.chains.is_empty() and every speck in @ledger.specks { speck.route.is_empty() }
 
   for done, edit leaf in @leaves {
+    // The old leaves end up dry, so no speck goes with them.
     invariant @has_every_leaf() and every id in 0..done { @leaves[id].beads.is_empty() }
     invariant @air_agrees([]) and @leaves_agree() and @soil_agrees([]) and @pot_agrees([])
 
