@@ -1,14 +1,18 @@
 // Watches for water that gets through the roof, without the help of the code that stops it.
-import shading { Vec2 }
-import ./garden/blade { Pose }
-import ./garden/garden { Garden }
+import random
+import shading { Vec2, vec2 }
+import ./garden/blade { Blade, Pose, Surface }
+import ./garden/forecast
+import ./garden/garden { Garden, Meddlings, meddle }
+import ./garden/shelter { crosses_a_solid }
+import ./garden/space { between }
 import ./paint/guide
 import ./paint/shapes { center_of }
 import ./puzzle/attempt { Attempt, keys_for }
 import ./puzzle/puzzle { Puzzle }
 import ./puzzle/shower { outcome_of }
 import ./puzzle/solutions { Fix, arranged, solution }
-import ./rules/ledger { speck_count }
+import ./rules/ledger { leaf_count, speck_count }
 
 type Side = over | beneath | beside
 
@@ -23,28 +27,37 @@ fn is_on_tiles(at: Vec2) -> Bool { side_of(at) == :over and depth_of(at) > -0.01
 
 fn goes_through(from: Side, to: Side) -> Bool { from != to and from != :beside and to != :beside }
 
-// Where each speck is seen, whether it's a drop, in a bead or mist.
-fn sides_in(garden: Garden) -> List<Side> {
-  var sides = List.filled(speck_count, Side.beside)
-  for drop in garden.drops { sides[drop.speck] = side_of(drop.at) }
-  for wisp in garden.weather.mist { sides[wisp.speck] = side_of(wisp.at) }
+data Sighting { at: Vec2, is_on_leaf: Bool = false }
+
+// Each speck that's a drop, in a bead or mist.
+fn sightings_in(garden: Garden) -> List<Sighting?> {
+  var seen: List<Sighting?> = List.filled(speck_count, none)
+  for drop in garden.drops { seen[drop.speck] = Sighting { at: drop.at } }
+  for wisp in garden.weather.mist { seen[wisp.speck] = Sighting { at: wisp.at } }
   for leaf in garden.leaves {
     for bead in leaf.beads {
-      side = side_of(bead.at(leaf.midrib_under(bead)))
-      for speck in bead.specks { sides[speck] = side }
+      at = bead.at(leaf.midrib_under(bead))
+      for speck in bead.specks { seen[speck] = Sighting { at, is_on_leaf: true } }
     }
   }
 
-  sides
+  seen
 }
 
 // Runs the garden, and counts the times that a speck goes through the roof.
 fn leaks_in(edit garden: Garden, steps: Int) -> Int {
-  var before = sides_in(garden), leaks = 0
+  var before = sightings_in(garden), leaks = 0
   for _ in 0..steps {
     garden.step()
-    after = sides_in(garden)
-    for speck, side in after { leaks += Int(goes_through(before[speck], side)) }
+    after = sightings_in(garden)
+    for speck in 0..speck_count {
+      (some(was), some(now)) = (before[speck], after[speck]) else continue
+
+      // In one step a bead can be carried, spilled and caught, which may take it round the eave.
+      if was.is_on_leaf and min(was.at.x, now.at.x) < 135 { continue }
+      leaks += Int(goes_through(side_of(was.at), side_of(now.at)))
+    }
+
     before = after
   }
 
@@ -89,7 +102,11 @@ test "a leaf that's tilted down to the roof spills on the tiles, and that runs o
     }
   }
 
-  expect spilled.size > 150 and run_off.size == spilled.size
+  // The leaf is so low that it can catch a speck again as that slides beneath it.
+  expect spilled.size > 150 and landed.size == spilled.size
+  for speck in landed {
+    expect run_off.has(speck) or garden.ledger.specks[speck].place == :leaf(2)
+  }
 }
 
 test "its dots go the same way, and so do those of the sixth puzzle's leaf above the roof" {
@@ -128,4 +145,73 @@ test "an arrangement whose water keeps clear of the roof scores what it always h
   var by_the_eave = arranged(:wrong_way, [])
   by_the_eave.change(7, Pose { tilt: -0.21 })
   expect outcome_of(by_the_eave).score == 152
+}
+
+// ## However a leaf is set or bent
+
+// Leaves of every kind, over, beneath and beside the eave, under a cloud that rains on the roof.
+fn crowded_eave(seed: Int) -> Garden {
+  var rng = random.new(seed), blades = List<Blade>()
+  while blades.size < leaf_count {
+    blades.push(Blade {
+      base: vec2(between(edit rng, 105, 136), between(edit rng, 25, 75)),
+      full_length: between(edit rng, 16, 38),
+      surface: Surface.all[rng.below(2)],
+      pose: Pose { tilt: between(edit rng, -2, 2) },
+    })
+  }
+
+  Garden.staged(blades, blades.map(blade => blade.pose), 135, speck_count)
+}
+
+test "no water goes through the roof, however the leaves are set, swung, cut or pulled up" (
+  seed: u32,
+  script: Meddlings,
+) {
+  set_time_limit(3m)
+  var garden = crowded_eave(seed)
+  expect leaks_in(edit garden, 600) == 0
+  for (meddling, steps) in script {
+    meddle(edit garden, meddling)
+    expect leaks_in(edit garden, steps) == 0
+  }
+}
+
+test "nor when every leaf is swung round and back with its pool" (seed: u32) {
+  set_time_limit(3m)
+  var garden = crowded_eave(seed)
+  for round in 0..6 {
+    expect leaks_in(edit garden, 150) == 0
+    for id in 0..leaf_count {
+      garden.turn(id, if (round + id) % 2 == 0 { -1 } else { 1 }, F32((round + id) % 3) - 1)
+    }
+  }
+}
+
+// These plants have a leaf above the eave, or one that only just goes beneath it.
+test "nor in the garden, as the mist rises and plants wither and grow" {
+  set_time_limit(3m)
+  var garden = Garden(each(1, 45, 463, 950, 1997))
+  for tilt in [F32(-2), 2] {
+    for id in 0..leaf_count { garden.turn(id, 1, tilt) }
+    expect leaks_in(edit garden, 1800) == 0
+    garden.replant()
+    expect leaks_in(edit garden, 360) == 0
+  }
+}
+
+test "no leaf's dots go through the roof, or start across it from the leaf's stalk" (seed: u32) {
+  set_time_limit(3m)
+  var garden = crowded_eave(seed)
+
+  // A forecast goes by where the rain has been landing.
+  garden.run_for(10)
+
+  // No plant has a leaf that's so near the tiles that it has to lie through them.
+  for leaf in garden.leaves.filter(leaf => not crosses_a_solid(leaf.blade.midrib().points)) {
+    for drop in forecast.spills(leaf, leaf.aim) {
+      sides = [side_of(leaf.blade.base)] + forecast.flight(drop, garden.leaves).path.map(side_of)
+      for k in 1..sides.size { expect not goes_through(sides[k - 1], sides[k]) }
+    }
+  }
 }
