@@ -14,18 +14,18 @@ import ./puzzle/shower { outcome_of }
 import ./puzzle/solutions { Fix, arranged, solution }
 import ./rules/ledger { leaf_count, speck_count }
 
-type Side = over | beneath | beside
+pub type Side = over | beneath | beside
 
 // How far a place is below the top of the tiles.
 fn depth_of(at: Vec2) -> F32 { at.y - (53 - (at.x - 133) * 0.3) }
 
-fn side_of(at: Vec2) -> Side {
+pub fn side_of(at: Vec2) -> Side {
   if not 133 <= at.x <= 175 { :beside } else if depth_of(at) > 0 { :beneath } else { :over }
 }
 
 fn is_on_tiles(at: Vec2) -> Bool { side_of(at) == :over and depth_of(at) > -0.01 }
 
-fn goes_through(from: Side, to: Side) -> Bool { from != to and from != :beside and to != :beside }
+pub fn goes_through(from: Side, to: Side) -> Bool { from != to and from != :beside and to != :beside }
 
 data Sighting { at: Vec2, is_on_leaf: Bool = false }
 
@@ -150,7 +150,7 @@ test "an arrangement whose water keeps clear of the roof scores what it always h
 // ## However a leaf is set or bent
 
 // Leaves of every kind, over, beneath and beside the eave, under a cloud that rains on the roof.
-fn crowded_eave(seed: Int) -> Garden {
+pub fn crowded_eave(seed: Int) -> Garden {
   var rng = random.new(seed), blades = List<Blade>()
   while blades.size < leaf_count {
     blades.push(Blade {

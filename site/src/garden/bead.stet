@@ -2,6 +2,7 @@
 import shading { Vec2, abs, sqrt }
 import ../rules/ledger { SpeckId, speck_count }
 import ./blade { Midrib, Surface }
+import ./shelter { is_roof_between, stopped_by_roof }
 import ./space { approach, gravity, step_seconds }
 
 // A bead rolls on a leaf's face until it reaches an end, and there it pours until only its `dregs`
@@ -9,10 +10,12 @@ import ./space { approach, gravity, step_seconds }
 pub type Motion = rolling | pouring(dregs: Int) | hanging
 
 // `sag` goes from 0 on the midrib to 1 on the lower edge. `carried_at` is the velocity of the leaf
-// beneath the bead.
+// beneath the bead. A leaf can bow or swing through the roof, but its water can't, so a bead has
+// to get to its place on the leaf from `last_at`, where it last was.
 pub data Bead {
   specks: List<SpeckId>,
   along: F32,
+  last_at: Vec2,
   speed: F32 = 0,
   motion: Motion = :rolling,
   sag: F32 = 0,
@@ -25,8 +28,19 @@ pub spec fn times_in_beads(beads: [Bead], speck: SpeckId) -> Int {
 
 pub fn Bead.radius(self) -> F32 { 0.42 * sqrt(F32(@specks.size)) }
 
-pub fn Bead.at(self, midrib: Midrib) -> Vec2 {
-  midrib.point_at(@along).mix(midrib.edge_at(@along), @sag)
+pub fn Bead.at(self, midrib: Midrib) -> Vec2 { stopped_by_roof(@last_at, @place_on(midrib)) }
+
+fn Bead.place_on(self, midrib: Midrib) -> Vec2 {
+  on_midrib = midrib.point_at(@along)
+  if @sag == 0 { on_midrib } else { on_midrib.mix(midrib.edge_at(@along), @sag) }
+}
+
+// Returns false if the roof is in the way.
+pub fn Bead.keep_up_with(edit self, midrib: Midrib) -> Bool {
+  place = @place_on(midrib)
+  if is_roof_between(@last_at, place) { return false }
+  @last_at = place
+  true
 }
 
 pub fn Bead.slide(edit self, midrib: Midrib, surface: Surface) {
@@ -82,6 +96,7 @@ fn Bead.touches(self, other: Bead) -> Bool {
   @motion == other.motion
     and abs(@sag - other.sag) < 0.3
     and abs(@along - other.along) < @radius() + other.radius()
+    and not is_roof_between(@last_at, other.last_at)
 }
 
 fn Bead.absorb(edit self, other: Bead) {

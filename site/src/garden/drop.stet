@@ -1,8 +1,8 @@
 // A speck that's flying through the air.
 import shading { Vec2, abs, sign, vec2 }
 import ../rules/ledger { LeafId, SpeckId }
-import ./shelter { eave, pot_mouth, pot_radius, roof_end, roof_height, roof_slope }
-import ./space { gravity, ground, step_seconds }
+import ./shelter { is_roof_between, pot_mouth, pot_radius, roof_height, roof_slope }
+import ./space { crossing, gravity, ground, step_seconds }
 
 // A drop falls no faster than this, though it may be thrown sideways at any speed.
 const top_speed: F32 = 60
@@ -41,16 +41,8 @@ pub fn Drop.fly(edit self) {
   @stride = @at - from
 }
 
-// Where a straight path crosses a line. `beyond` says how far a point is past that line.
-fn crossing(from: Vec2, to: Vec2, beyond: fn(Vec2) -> F32) -> Vec2? {
-  (before, after) = (beyond(from), beyond(to))
-  if (before > 0) == (after > 0) { return none }
-  from.mix(to, before / (before - after))
-}
-
 fn Drop.meet_roof(edit self, from: Vec2) {
-  hit = crossing(from, @at, point => point.y - roof_height(point.x)) else return
-  if not eave.x <= hit.x <= roof_end { return }
+  if not is_roof_between(from, @at) { return }
   if from.y <= roof_height(from.x) { @slide_down_roof() } else { @drop_from_rafters() }
 }
 

@@ -1,4 +1,5 @@
 import math { tau }
+import ./shelter { eave, roof_end }
 
 fn thrown(at: Vec2, velocity: Vec2) -> Drop {
   var drop = Drop { speck: 0, at, velocity }

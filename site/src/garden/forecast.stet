@@ -17,6 +17,10 @@ const sample_size = 16
 // An even sample of the drops that a leaf would spill in this pose.
 pub fn spills(leaf: Leaf, pose: Pose) -> List<Drop> {
   var model = leaf.model(pose), ledger = Ledger(), rng = random.new(1), spilled = List<Drop>()
+
+  // The water arrives where the leaf lies when it's dry, so if that part bows through the roof, the
+  // water stays behind.
+  dry_landing = model.midrib.point_at(min(leaf.usual_landing, model.midrib.length))
   for step in 0..most_steps {
     invariant model.agrees_with(ledger)
     invariant every speck in step..most_steps { ledger.specks[speck].place == :air }
@@ -25,7 +29,7 @@ pub fn spills(leaf: Leaf, pose: Pose) -> List<Drop> {
 
     // The water comes in bursts, as it would from the leaf above.
     if step % 90 < 30 {
-      raindrop = Drop { speck: step, at: leaf.blade.base, velocity: Vec2.zero() }
+      raindrop = Drop { speck: step, at: dry_landing, velocity: Vec2.zero() }
       model.receive(raindrop, leaf.usual_landing, edit ledger, edit rng)
     }
 

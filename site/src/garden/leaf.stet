@@ -8,6 +8,7 @@ import ./blade { Blade, Midrib, Pose, shortest_trim }
 import ./clipping { Clipping }
 import ./drop { Drop, times_in_drops }
 import ./plant { crown }
+import ./shelter { is_screened }
 import ./space { approach, step_seconds }
 import ./spill { Spill }
 import ./sweep { Sweep }
@@ -190,12 +191,26 @@ fn Leaf.follow_aim(edit self) {
 
 // ## Catching
 
-// Where along the leaf a drop lands, if it does. A rising drop passes behind it.
+// Where along the leaf a drop lands, if it does. A rising drop passes behind it, and it can't take
+// one that was across the roof at either end of the step.
 pub fn Leaf.intercept(self, drop: Drop) -> F32? {
   if drop.velocity.y < 0 or drop.has_just_left(@id) { return none }
   closing = @stride + drop.stride.length()
   nearest = try @midrib.nearest(drop.at, max(thickness, closing))
-  if nearest.distance <= thickness { nearest.along } else { @intercept_midway(drop, closing) }
+  along = if nearest.distance <= thickness {
+    nearest.along
+  } else {
+    try @intercept_midway(drop, closing)
+  }
+
+  place = @midrib.point_at(@inside_ends(along))
+  if is_screened(place, drop.at) or is_screened(place, drop.at - drop.stride) { return none }
+  along
+}
+
+// Where a new bead forms, for a drop that lands this far along.
+fn Leaf.inside_ends(self, along: F32) -> F32 {
+  along.clamp(@midrib.length * 0.02, @midrib.length * 0.98)
 }
 
 // A fast drop and a swinging leaf can pass through each other within a step. So this goes over the
@@ -222,9 +237,13 @@ pub fn Leaf.receive(edit self, drop: Drop, along: F32, edit ledger: Ledger, edit
   ledger.land(drop.speck, @id)
   @usual_landing = mix(@usual_landing, along, 0.02)
   strays = @blade.surface == :wettable and rng.chance(0.12)
+
+  // A forecast's water isn't intercepted, so it may be across the roof from a leaf that has bowed.
+  place = @midrib.point_at(@inside_ends(along))
   @beads.push(Bead {
     specks: [drop.speck],
-    along: along.clamp(@midrib.length * 0.02, @midrib.length * 0.98),
+    along: @inside_ends(along),
+    last_at: if is_screened(place, drop.at) { drop.at } else { place },
     speed: drop.velocity.dot(@midrib.heading_at(along)) * 0.3,
     motion: if strays { :hanging } else { :rolling },
   })

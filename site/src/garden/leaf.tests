@@ -44,7 +44,8 @@ test "specks gather into one pool in the hollow, and weigh the leaf down" {
 }
 
 test "a bead has more leverage the farther out it is, and a pool has the mean of its specks'" {
-  (near, far) = (Bead { specks: [0], along: 10 }, Bead { specks: [1, 2, 3], along: 20 })
+  near = Bead { specks: [0], along: 10, last_at: Vec2.zero() }
+  far = Bead { ..near, specks: [1, 2, 3], along: 20 }
   expect leverage([near]) == 3220 and leverage([far]) == 10_160
   expect leverage([near, far]) == 8425 and leverage([]) == 0
 }

@@ -1,5 +1,5 @@
 // The ways that water leaves a leaf: it pours off an end, slops over the side, drips from the lower
-// edge, or is flicked away.
+// edge, is flicked away, or is wiped off by the roof.
 import math { tau }
 import random { Rng }
 import shading { Vec2, direction, vec2 }
@@ -7,6 +7,7 @@ import ../rules/ledger { LeafId, SpeckId }
 import ./bead { Bead }
 import ./blade { Midrib, Surface }
 import ./drop { Drop }
+import ./shelter { stopped_by_roof }
 import ./space { between }
 
 // These are counts of specks.
@@ -22,7 +23,8 @@ pub data Spill { count: Int, velocity: Vec2, scatter: F32 }
 
 pub fn Spill.drop(self, speck: SpeckId, source: LeafId, at: Vec2, edit rng: Rng) -> Drop {
   stray = direction(between(edit rng, 0, tau)) * between(edit rng, 0, 1).sqrt()
-  Drop { speck, at: at + stray * 0.6, velocity: @velocity + stray * @scatter, source }
+  start = stopped_by_roof(at, at + stray * 0.6)
+  Drop { speck, at: start, velocity: @velocity + stray * @scatter, source }
 }
 
 // The leaf has gone from under the bead.
@@ -42,6 +44,7 @@ pub fn next(edit bead: Bead, midrib: Midrib, surface: Surface, leaf_velocity: Ve
 
   is_past_end = not 0 <= bead.along <= midrib.length
   bead.along = bead.along.clamp(0, midrib.length)
+  if not bead.keep_up_with(midrib) { return fall(bead) }
   match bead.motion {
     :rolling if is_past_end => {
       start_pouring(edit bead, surface)

@@ -7,6 +7,7 @@ import ../garden/bead { Bead }
 import ../garden/drop { Drop }
 import ../garden/garden { Garden }
 import ../garden/leaf { Leaf }
+import ../garden/shelter { stopped_by_roof }
 import ./light { Light }
 
 const deep = srgb(0x1f78d8)
@@ -51,8 +52,9 @@ fn bead_blob(bead: Bead, leaf: Leaf) -> Quad {
   along = min(bead.along, midrib.length - radius * spread * 0.75)
   up = midrib.up_at(along)
   place = midrib.point_at(along).mix(midrib.edge_at(along), bead.sag)
+  center = place + up * (radius / spread * mix(0.6, -0.3, bead.sag))
   Quad {
-    center: place + up * (radius / spread * mix(0.6, -0.3, bead.sag)),
+    center: stopped_by_roof(bead.at(midrib), center),
     across: up.perpendicular() * (radius * spread),
     down: up * (radius / spread),
   }
