@@ -1,4 +1,7 @@
+import test_tabs { BrowserTab, css, open_blank_tab, wait }
+import ./chooser { Screen }
 import ./garden/garden { Garden }
+import ./garden/shelter { pot_mouth }
 import ./hand { Hand }
 import ./rules/ledger { LeafId, leaf_count }
 
@@ -18,4 +21,54 @@ test "from any leaf, the keys can get to any other, or to none" {
   }
 
   expect reached.size == leaf_count + 1
+}
+
+// ## On a phone that's held sideways
+
+const garden_buttons: List<Text> = [
+  "Turn", "Trim", "Start a shower", "Slow motion", "Grow a new plant", "Puzzles", "Help",
+]
+
+// The child's help is switched off by a finger, so the plant stays as it is.
+fn open_on(screen: Screen) -> BrowserTab {
+  tab = open_blank_tab()
+  tab.add_touch_screen()
+  tab.resize(screen.width, screen.height)
+  tab.visit("/")
+  tab.set_frame_rate(10)
+  wait(300ms)
+  tab.tap(css(".toolbar label", text: "Child helps"))
+  wait(100ms)
+  expect not tab.is_checked("Child helps")
+  tab
+}
+
+test "on a small phone, the garden's toolbar is one row, and a finger finds the lowest leaves"
+    with test_tabs {
+  set_time_limit(4m)
+  (width, height) = each((568, 320), (640, 300), (640, 360), (667, 375))
+  screen = Screen { width, height }
+  tab = open_on(screen)
+  toolbar = tab.bounding_box(css(".toolbar"))
+  expect toolbar.height < 60 and F64(screen.pixel_at(pot_mouth).y) < toolbar.y
+  for leaf in play.opening_garden().leaves[leaf_count - 4..] {
+    at = screen.pixel_at(leaf.midrib.middle()).to_f64()
+    expect at.y < toolbar.y
+    tab.finger_down(css("canvas"), at.x, at.y)
+    tab.finger_move(css("canvas"), at.x, at.y - 30)
+    wait(100ms)
+    expect tab.has_text(css(".advice"), "This {leaf.blade.surface.name} leaf")
+    tab.finger_up()
+  }
+}
+
+test "at 568 by 320, a tap near the long leaf's tip doesn't replace the plant" with test_tabs {
+  set_time_limit(4m)
+  tab = open_on(Screen { width: 568, height: 320 })
+  tab.finger_down(css("body"), 470, 226)
+  tab.finger_up()
+  for _ in 0..40 {
+    wait(100ms)
+    expect tab.texts(css(".panel dd"))[1].to_int() is some(on_leaves) and on_leaves > 100
+  }
 }
