@@ -72,3 +72,38 @@ test "at 568 by 320, a tap near the long leaf's tip doesn't replace the plant" w
     expect tab.texts(css(".panel dd"))[1].to_int() is some(on_leaves) and on_leaves > 100
   }
 }
+
+test "on any of them, each control is in one row, easy to touch, and below the pot and the leaves"
+    with test_tabs {
+  set_time_limit(8m)
+  tab = open_on(Screen { width: 568, height: 320 })
+  in_puzzle = each(false, true)
+  if in_puzzle { chooser.choose(tab, :wrong_way) }
+  controls = if in_puzzle {
+    [
+      "Turn", "Trim", "Put back", "Undo", "Show my best", "Hint", "Let it rain", "Slow motion",
+      "Puzzles", "Help",
+    ]
+  } else {
+    garden_buttons
+  }
+
+  midribs = play.opening_garden().leaves.flat_map(leaf => leaf.midrib.points)
+  for width in 568..=1000 by 12 {
+    screen = Screen { width, height: [280, 300, 320, 360, 430][width / 12 % 5] }
+    tab.resize(width, screen.height)
+    toolbar = tab.bounding_box(css(".toolbar"))
+    expect toolbar.height < 60 and screen.holds(toolbar)
+    expect (midribs + [pot_mouth]).all(at => F64(screen.pixel_at(at).y) < toolbar.y)
+    expect not tab.overflows_horizontally(css(".toolbar"))
+
+    var boxes = controls.map(label => tab.bounding_box(label))
+    if not in_puzzle {
+      boxes.push(tab.bounding_box(css(".toolbar label", text: "Child helps")))
+    }
+
+    for k, box in boxes {
+      expect box.width >= 38 and box.height >= 38 and not boxes[..k].any(it => it.overlaps(box))
+    }
+  }
+}
