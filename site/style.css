@@ -29,7 +29,7 @@ main > footer > :is(.toolbar, dialog) { pointer-events: auto; }
 
 .toolbar { display: flex; gap: 0.2rem; align-items: center; padding: 0.3rem; }
 .toolbar [aria-pressed="true"] { color: #ffd75e; }
-.toolbar label { margin: 0 0.5rem; white-space: nowrap; }
+.toolbar label { display: flex; align-items: center; align-self: stretch; margin: 0 0.5rem; white-space: nowrap; }
 
 .advice { flex: 0 1 25rem; margin: 0; color: #f3e3c8; font: italic 1.05rem var(--font-heading); }
 .advice .glass { display: inline-block; padding: 0.15rem 0.6rem; }
@@ -127,4 +127,11 @@ header.panel { flex: none; }
   .panel { font-size: 0.7rem; }
   .panel h1 { font-size: 1.1rem; }
   main > footer { bottom: 0.2rem; }
+}
+
+/* On a small one, the garden's toolbar closes up as a puzzle's does, to stay in one row. */
+@media (max-height: 36rem) and (min-width: 32rem) and (max-width: 43rem) {
+  main > footer { inset-inline: 0.25rem; }
+  .toolbar button:not(.icon) { padding-inline: 0.35rem; font-size: 0.9rem; }
+  .toolbar label { margin-inline: 0.2rem; font-size: 0.9rem; }
 }
