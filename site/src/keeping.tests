@@ -186,3 +186,65 @@ test "a higher score that's reached with hints is a new best, and survives a rel
   reload(tab)
   expect listed_scores(tab) == old_scores[..3] + [1191] + old_scores[4..]
 }
+
+// ## Damage
+
+// Returns the result, and whether it's said to be a new best.
+fn rain_after(tab: BrowserTab, puzzle: Puzzle, keys: Str) -> (Text, Bool) {
+  choose(tab, puzzle)
+  press(tab, "{keys} r")
+  wait(31s)
+  (result(tab), tab.is_visible("New best!"))
+}
+
+// The first puzzle's solution, as it's saved, with any part replaced by other JSON.
+fn first_best(score: Str = "1171", facing: Str = "1", tilt: Str = "0.06", kept: Str = "1") -> Text {
+  with_change("\{\"facing\":{facing},\"tilt\":{tilt},\"kept\":{kept}}", score: score)
+}
+
+fn with_change(change: Str, score: Str = "1171") -> Text {
+  "\{\"score\":{score},\"changes\":[{"null,".repeat(12)}{change},null]}"
+}
+
+fn store_bests(tab: BrowserTab, first: Str, others: [Puzzle]) {
+  rest = others.map(puzzle => ",\"{puzzle.name}\":{json.encode(honest(puzzle))}")
+  tab.store(:local, "bests", "\{\"bests\":\{\"wrong_way\":{first}{rest.join("")}}}")
+  reload(tab)
+}
+
+test "a saved tilt that isn't a number doesn't stop other bests from being kept" {
+  set_time_limit(4m)
+  tab = open_page()
+  store_bests(tab, first_best(score: "25", facing: "-1", tilt: `"NaN"`), [])
+  expect listed(tab) == List.filled(8, no_best)
+  expect rain_after(tab, :two_stairs, "h h") == ("Score 1164, 3 of 3 stars", true)
+  expect rain_after(tab, :wrong_way, "h") == ("Score 1171, 3 of 3 stars", true)
+  reload(tab)
+  expect listed(tab)[..3] == ["Best 1171, 3 stars", "Best 1164, 3 stars", no_best]
+}
+
+test "when one of eight bests is damaged, the other seven are listed, and outlast the next save" {
+  set_time_limit(8m)
+  (tab, all_eight) = (open_page(), Puzzle.all.map(solved))
+  store_bests(tab, first_best(), Puzzle.all[1..])
+  expect listed(tab) == all_eight
+
+  var damaged: List<Text> = [
+    first_best(score: `"1171"`),
+    first_best().replace(`"score":1171,`, ""),
+    first_best().replace("[null,", "["),
+    "null",
+  ]
+
+  for odd in [`"NaN"`, `"Infinity"`] {
+    damaged.append([first_best(facing: odd), first_best(tilt: odd), first_best(kept: odd)])
+  }
+
+  for first in damaged {
+    store_bests(tab, first, Puzzle.all[1..])
+    expect listed(tab) == [no_best] + all_eight[1..]
+    expect rain_after(tab, :wrong_way, "h") == ("Score 1171, 3 of 3 stars", true)
+    reload(tab)
+    expect listed(tab) == all_eight
+  }
+}
