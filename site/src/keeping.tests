@@ -248,3 +248,44 @@ test "when one of eight bests is damaged, the other seven are listed, and outlas
     expect listed(tab) == all_eight
   }
 }
+
+// No part of the first puzzle's best is any of these.
+const odd_values: List<Text> = [
+  "null", "true", "-7", "0.5", "1e39", "1e400", "99999999999999999999", `""`, `"1"`, `"NaN"`,
+  `"Infinity"`, `"-Infinity"`, `"\ud800"`, "[]", "[null]", `{"tilt":1,"tilt":2}`,
+  "[".repeat(300) + "]".repeat(300),
+]
+
+type Part = whole | score | changes | change | facing | tilt | kept
+
+fn first_best_with(part: Part, value: Str) -> Text {
+  match part {
+    :whole => "{value}"
+    :score => first_best(score: value)
+    :changes => "\{\"score\":1171,\"changes\":{value}}"
+    :change => with_change(value)
+    :facing => first_best(facing: value)
+    :tilt => first_best(tilt: value)
+    :kept => first_best(kept: value)
+  }
+}
+
+test "whatever is in any part of one best, it alone is dropped, and nothing is left unchecked" {
+  set_time_limit(8m)
+  (tab, part) = (open_page(), each(Part.all))
+  expected = [no_best, solved(:two_stairs)] + List.filled(6, no_best)
+  for value in odd_values {
+    store_bests(tab, first_best_with(part, value), [:two_stairs])
+    expect listed(tab) == expected
+  }
+}
+
+test "what isn't a list of bests at all leaves none, and a new one can be kept" {
+  set_time_limit(4m)
+  tab = open_page()
+  tab.store(:local, "bests", each("null", "[]", `{"bests":7}`, `{"bests":[null]}`, `{"bests":{`))
+  reload(tab)
+  expect listed(tab) == List.filled(8, no_best) and rain_after(tab, :wrong_way, "h").1
+  reload(tab)
+  expect listed(tab)[0] == solved(:wrong_way)
+}
