@@ -2,7 +2,7 @@
 // moment, so that's done in a worker.
 import storage
 import worker
-import ./puzzle/bests { Bests, Saved }
+import ./puzzle/bests { Bests, Saved, read_saved }
 import ./puzzle/puzzle { Puzzle }
 import ./puzzle/shower { Outcome }
 
@@ -12,7 +12,7 @@ pub var bests = Bests()
 // This is about the last shower that ended.
 pub var is_new_best = false
 
-live slot = storage.slot("bests", Saved {}, on.outside_change: load())
+live slot = storage.slot("bests", Saved {}, from_text: read_saved, on.outside_change: load())
 
 // What was saved when it was last looked through.
 var checked = Saved {}

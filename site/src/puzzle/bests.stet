@@ -55,6 +55,30 @@ pub data Saved { bests: Map<Text, SavedBest> = Map() }
 SavedBest is Json
 Saved is Json
 
+// A damaged best is left out, and costs no other.
+pub fn read_saved(text: Str) -> Saved? {
+  // One with a NaN in it would equal nothing, so it would never be known to have been checked.
+  claim if result is some(saved) {
+    every _, best in saved.bests { best == best }
+  }
+
+  var saved = json.decode_saved<Saved>(text) catch _ { try read_one_by_one(text) }
+  saved.bests.retain((_, best) => best == best)
+  saved
+}
+
+data Unread { bests: Map<Text, json.RawJson> = Map() }
+Unread is Json
+
+fn read_one_by_one(text: Str) -> Saved? {
+  var saved = Saved {}
+  for name, raw in (try json.try_decode<Unread>(text)).bests {
+    if json.try_decode<SavedBest>(raw.text()) is some(best) { saved.bests[name] = best }
+  }
+
+  saved
+}
+
 pub fn Bests.saved(self) -> Saved {
   var saved = Saved {}
   for puzzle in Puzzle.all {

@@ -34,7 +34,7 @@ test "whatever the player has done, its best is believed when it's read back" (
   }
 
   bests.offer(outcome_of(attempt.arrangement))
-  saved = json.decode<Saved>(json.encode(bests.saved()))
+  saved = read_saved(json.encode(bests.saved())) else panic("it can be read")
   expect saved.bests.get(puzzle.name)?.replayed(puzzle) == bests.of(puzzle)
 }
 
