@@ -1,0 +1,122 @@
+// What the player can do to the leaves behind the list or the help.
+import shading { Vec2, vec2 }
+import test_tabs { BrowserTab, becomes_true, css, open_blank_tab, wait }
+import ./chooser { Screen, changed, choose, counts, press }
+import ./puzzle/solutions { arranged }
+import ./play
+
+with test_tabs
+
+const screen = Screen { width: 880, height: 550 }
+
+type Pointer = mouse | finger
+
+fn open_for(pointer: Pointer) -> BrowserTab {
+  tab = open_blank_tab()
+  if pointer == :finger { tab.add_touch_screen() }
+  tab.resize(screen.width, screen.height)
+  tab.visit("/")
+  tab.set_frame_rate(10)
+  wait(300ms)
+  tab
+}
+
+fn Pointer.press(self, tab: BrowserTab, place: Vec2) {
+  at = screen.pixel_at(place).to_f64()
+  if self == :finger { return tab.finger_down(css("canvas"), at.x, at.y) }
+  tab.point_at(css("canvas"), at.x, at.y)
+  tab.pointer_down()
+}
+
+// A test can't aim at what's behind a dialog, so then it measures from the dialog's corner.
+fn Pointer.move(self, tab: BrowserTab, place: Vec2) {
+  front = if tab.count(css("dialog")) > 0 { css("dialog") } else { css("canvas") }
+  (at, box) = (screen.pixel_at(place).to_f64(), tab.bounding_box(front))
+  match self {
+    :finger => tab.finger_move(front, at.x - box.x, at.y - box.y)
+    :mouse => tab.point_at(front, at.x - box.x, at.y - box.y)
+  }
+
+  wait(100ms)
+}
+
+fn Pointer.lift(self, tab: BrowserTab) {
+  if self == :finger { tab.finger_up() } else { tab.pointer_up() }
+  wait(100ms)
+}
+
+fn top_leaf() -> Vec2 { arranged(:wrong_way, []).staged(0).leaves[0].midrib.middle() }
+
+test "a leaf that's held as the list or the help opens follows the pointer no more" {
+  set_time_limit(4m)
+  (pointer, key) = (each(Pointer.all), each("p", "?"))
+  tab = open_for(pointer)
+  choose(tab, :wrong_way)
+  pointer.press(tab, top_leaf())
+  press(tab, key)
+  pointer.move(tab, top_leaf() + vec2(0, 8))
+  expect tab.count(css("dialog")) == 1 and changed(tab) == "0 of 1 leaf changed"
+  press(tab, "escape")
+  pointer.move(tab, top_leaf() - vec2(0, 8))
+  expect tab.count(css("dialog")) == 0 and changed(tab) == "0 of 1 leaf changed"
+
+  pointer.lift(tab)
+  pointer.press(tab, top_leaf())
+  pointer.move(tab, top_leaf() + vec2(0, 8))
+  expect changed(tab) == "1 of 1 leaf changed"
+}
+
+// A best is saved with its leaves' poses, to the last digit.
+fn saved_after_rain(tab: BrowserTab) -> Text? {
+  press(tab, "r")
+  wait(31s)
+  expect tab.is_visible("New best!")
+  tab.stored(:local, "bests")
+}
+
+test "in a puzzle, what was dragged before the list opened stays, and is one step to undo" {
+  set_time_limit(4m)
+  var saved = List<Text?>()
+  for is_interrupted in [false, true] {
+    tab = open_for(:mouse)
+    choose(tab, :wrong_way)
+    Pointer.mouse.press(tab, top_leaf())
+    for down in [F32(1), 2] { Pointer.mouse.move(tab, top_leaf() + vec2(0, down)) }
+    if is_interrupted {
+      press(tab, "p")
+      Pointer.mouse.move(tab, top_leaf() - vec2(30, 8))
+    }
+
+    Pointer.mouse.lift(tab)
+    if is_interrupted { tab.click("Back to the puzzle") }
+    saved.push(saved_after_rain(tab))
+    press(tab, "t z")
+    expect changed(tab) == "0 of 1 leaf changed" and tab.is_disabled("Undo")
+    tab.store(:local, "bests", "")
+    tab.close()
+  }
+
+  expect saved[0] == saved[1]
+}
+
+// The garden is deterministic, so any difference in a leaf shows in where the water is.
+test "in the garden, it's as if the leaf had been let go, and the child takes over again" {
+  set_time_limit(8m)
+  (key, leaf) = (each("p", "?"), play.opening_garden().leaves[0].midrib.middle())
+  var seen = List<List<Text>>()
+  for is_still_down in [false, true] {
+    tab = open_for(:mouse)
+    Pointer.mouse.press(tab, leaf)
+    Pointer.mouse.move(tab, leaf + vec2(0, 2))
+    if not is_still_down { tab.pointer_up() }
+    press(tab, key)
+    if is_still_down { Pointer.mouse.move(tab, leaf - vec2(30, 8)) } else { wait(100ms) }
+    press(tab, "escape")
+    wait(30s)
+    seen.push(counts(tab))
+    expect becomes_true(90s, () => tab.is_visible("1 flower"))
+    tab.close()
+  }
+
+  expect seen[0] == seen[1]
+}
