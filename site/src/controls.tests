@@ -5,6 +5,8 @@ import ./garden/shelter { pot_mouth }
 import ./hand { Hand }
 import ./rules/ledger { LeafId, leaf_count }
 
+pub fn all_keys() -> List<Text> { commands.map(command => command.keys) }
+
 // The pointer can be on any leaf, or on none.
 test "from any leaf, the keys can get to any other, or to none" {
   var garden = Garden(1), start = Hand()

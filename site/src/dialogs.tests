@@ -3,6 +3,7 @@ import shading { Vec2, vec2 }
 import test_tabs { BrowserTab, becomes_true, css, open_blank_tab, wait }
 import ./chooser { Screen, changed, choose, counts, press }
 import ./puzzle/solutions { arranged }
+import ./controls { all_keys }
 import ./play
 
 with test_tabs
@@ -119,4 +120,51 @@ test "in the garden, it's as if the leaf had been let go, and the child takes ov
   }
 
   expect seen[0] == seen[1]
+}
+
+type Opening = list_key | help_key | list_button | help_button
+
+// A button is touched by a second finger, since the pointer is busy.
+fn Opening.open(self, tab: BrowserTab) {
+  match self {
+    :list_key => tab.press("p")
+    :help_key => tab.press("?")
+    :list_button | :help_button => {
+      tab.finger_down(if self == :list_button { "Puzzles" } else { "Help" }, 10, 10, finger: 2)
+      tab.finger_up(finger: 2)
+    }
+  }
+
+  wait(100ms)
+}
+
+fn state_of(tab: BrowserTab) -> List<Text> {
+  [changed(tab), "{tab.count(css("dialog"))} open"] + tab.texts(css(".advice"))
+}
+
+test "however a dialog is opened, no key, move or release behind it does anything" {
+  set_time_limit(8m)
+  (tab, opening) = (open_for(:finger), each(Opening.all))
+  leaves = arranged(:two_stairs, []).staged(0).leaves
+
+  // One leaf is changed and another is held, so there's a step to undo and room for one more.
+  choose(tab, :two_stairs)
+  press(tab, "h")
+  Pointer.mouse.press(tab, leaves[0].midrib.middle())
+  opening.open(tab)
+  before = state_of(tab)
+  expect before == ["1 of 2 leaves changed", "1 open", "This waxy leaf is as it began."]
+  for key in all_keys().filter(key => key != "escape") {
+    press(tab, key)
+    expect state_of(tab) == before
+  }
+
+  for leaf in leaves {
+    Pointer.mouse.move(tab, leaf.midrib.middle() + vec2(0, 2))
+    expect state_of(tab) == before
+  }
+
+  Pointer.mouse.lift(tab)
+  press(tab, "escape z")
+  expect changed(tab) == "0 of 2 leaves changed" and tab.is_disabled("Undo")
 }
