@@ -40,7 +40,6 @@ const commands = usual_commands + puzzle_commands
 const child_tip = "She tends the plant when you leave it alone"
 
 var listener = Listener()
-var shows_help = false
 
 pub fn press_key(event: KeyEvent) {
   match @listener.press(event, commands) else return {
@@ -48,7 +47,7 @@ pub fn press_key(event: KeyEvent) {
     :slow_motion => play.toggle_slow_motion()
     :show_best => show_best()
     :puzzles => play.show_puzzles(true)
-    :help => @shows_help = true
+    :help => play.show_help(true)
   }
 }
 
@@ -94,9 +93,9 @@ pub view Toolbar() {
     <button class="ghost" data-tip="Choose one of eight puzzles" on.click={play.show_puzzles(true)}>
       <Icon name={icons.puzzle}/>"Puzzles"
     </button>
-    <IconButton label="Help" on.click={@shows_help = true}><Icon name={icons.info}/></IconButton>
+    <IconButton label="Help" on.click={play.show_help(true)}><Icon name={icons.info}/></IconButton>
   </div>
-  if @shows_help { <Help/> }
+  if play.shows_help { <Help/> }
   if play.shows_puzzles { <Chooser/> }
 }
 
@@ -168,7 +167,7 @@ view IconButton(label: Str, children: view(), ...button) {
 }
 
 view Help() {
-  <Dialog aria-label="How to play" on.close={@shows_help = false}>
+  <Dialog aria-label="How to play" on.close={play.show_help(false)}>
     <div class="stack">
       // The focus would otherwise go to the button, and scroll a short window to the end.
       <h2 tabindex="-1" autofocus>"How to play"</h2>
@@ -184,7 +183,7 @@ view Help() {
       <p>"Each colored trail is a chain of leaves that has brought water to the pot."</p>
       <shortcuts.Sheet commands={usual_commands}/>
       <PuzzleHelp/>
-      <button class="primary" on.click={@shows_help = false}>
+      <button class="primary" on.click={play.show_help(false)}>
         if play.figures.progress is none { "Back to the garden" } else { "Back to the puzzle" }
       </button>
     </div>

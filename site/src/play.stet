@@ -15,18 +15,31 @@ pub var player = Hand()
 pub var figures = Report {}
 pub var is_slow = false
 pub var shows_puzzles = false
+pub var shows_help = false
 
 var screen: HTMLCanvasElement? = none
 var inputs: List<Input> = []
 
 pub fn paint_on(canvas: HTMLCanvasElement) { @screen = canvas }
 pub fn ask(input: Input) { @inputs.push(input) }
-pub fn send(gesture: Gesture) { ask(:gesture(gesture)) }
 pub fn toggle_slow_motion() { @is_slow = not @is_slow }
+
+// A pointer that's down still reports to the canvas behind a dialog, where all it may do is leave.
+pub fn send(gesture: Gesture) {
+  if not (@shows_puzzles or @shows_help) or gesture is :move_away { ask(:gesture(gesture)) }
+}
 
 // Nothing moves behind the list, so the garden is left as it was last seen, and a shower can't end
 // while the player is leaving it.
-pub fn show_puzzles(is_shown: Bool) { @shows_puzzles = is_shown }
+pub fn show_puzzles(is_shown: Bool) {
+  if is_shown { send(:release) }
+  @shows_puzzles = is_shown
+}
+
+pub fn show_help(is_shown: Bool) {
+  if is_shown { send(:release) }
+  @shows_help = is_shown
+}
 
 // A browser may take its GPU away, as after a long sleep, and then have none for a while.
 task find_gpu {
