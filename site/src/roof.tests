@@ -8,24 +8,25 @@ import ./garden/shelter { crosses_a_solid }
 import ./garden/space { between }
 import ./paint/guide
 import ./paint/shapes { center_of }
+import ./paint/water { painted_at }
 import ./puzzle/attempt { Attempt, keys_for }
 import ./puzzle/puzzle { Puzzle }
 import ./puzzle/shower { outcome_of }
 import ./puzzle/solutions { Fix, arranged, solution }
 import ./rules/ledger { leaf_count, speck_count }
 
-pub type Side = over | beneath | beside
+type Side = over | beneath | beside
 
 // How far a place is below the top of the tiles.
 fn depth_of(at: Vec2) -> F32 { at.y - (53 - (at.x - 133) * 0.3) }
 
-pub fn side_of(at: Vec2) -> Side {
+fn side_of(at: Vec2) -> Side {
   if not 133 <= at.x <= 175 { :beside } else if depth_of(at) > 0 { :beneath } else { :over }
 }
 
 fn is_on_tiles(at: Vec2) -> Bool { side_of(at) == :over and depth_of(at) > -0.01 }
 
-pub fn goes_through(from: Side, to: Side) -> Bool { from != to and from != :beside and to != :beside }
+fn goes_through(from: Side, to: Side) -> Bool { from != to and from != :beside and to != :beside }
 
 data Sighting { at: Vec2, is_on_leaf: Bool = false }
 
@@ -150,7 +151,7 @@ test "an arrangement whose water keeps clear of the roof scores what it always h
 // ## However a leaf is set or bent
 
 // Leaves of every kind, over, beneath and beside the eave, under a cloud that rains on the roof.
-pub fn crowded_eave(seed: Int) -> Garden {
+fn crowded_eave(seed: Int) -> Garden {
   var rng = random.new(seed), blades = List<Blade>()
   while blades.size < leaf_count {
     blades.push(Blade {
@@ -212,6 +213,19 @@ test "no leaf's dots go through the roof, or start across it from the leaf's sta
     for drop in forecast.spills(leaf, leaf.aim) {
       sides = [side_of(leaf.blade.base)] + forecast.flight(drop, garden.leaves).path.map(side_of)
       for k in 1..sides.size { expect not goes_through(sides[k - 1], sides[k]) }
+    }
+  }
+}
+
+test "a bead is painted on its own side of the roof" {
+  var garden = crowded_eave(each(0..8))
+  for _ in 0..600 {
+    garden.step()
+    for leaf in garden.leaves {
+      for bead in leaf.beads {
+        at = bead.at(leaf.midrib_under(bead))
+        expect not goes_through(side_of(at), side_of(painted_at(bead, leaf)))
+      }
     }
   }
 }
