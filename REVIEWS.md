@@ -1,5 +1,7 @@
 # Reviews
 
+The three bugs below have since been mended, and the owner has settled the questions. README.md says what holds today.
+
 ## 2027-01-08, after hints (1dd0006)
 
 One bug was found, and it takes damaged storage. None was found in hints, the seedling or the garden.
