@@ -1,13 +1,14 @@
 import shading { Vec2, vec2 }
-import test_tabs {
-  BoundingBox, BrowserTab, becomes_true, css, open_blank_tab, open_tab, role, wait,
-}
-import ./chooser { Screen }
+import test_tabs { BrowserTab, becomes_true, css, open_tab, role, wait }
 import ./garden/forecast
 import ./garden/garden { Garden }
 import ./garden/leaf { Leaf }
 import ./garden/shelter
 import ./garden/trails { Dye }
+import ./page_tests/helpers/page {
+  choose, counts, open_page, pot_reading, result, specks_in_air, specks_in_pot,
+}
+import ./page_tests/helpers/screen { Screen, desktop, sideways_phone, upright_phone }
 import ./paint/flower { seedling_tip }
 import ./paint/ribbons
 import ./paint/visitors
@@ -18,15 +19,6 @@ with test_tabs
 
 // The window has the garden's own shape, with this many pixels to each of its units.
 const scale = 5.0
-
-fn open_garden() -> BrowserTab {
-  tab = open_blank_tab()
-  tab.add_gpu()
-  tab.resize(880, 550)
-  tab.visit("/")
-  wait(50ms)
-  tab
-}
 
 // The garden is deterministic, so this twin says where things should be in the first picture.
 fn first_frame() -> Garden {
@@ -50,7 +42,7 @@ fn Color.is_clay(self) -> Bool { @r > 120 and @r > @g + 35 and @g > @b }
 
 test "the picture has the sky, the soil, the roof, the pot and both kinds of leaf" {
   set_time_limit(12m)
-  tab = open_garden()
+  tab = open_page(has_gpu: true)
   (sky, soil) = (color_at(tab, vec2(105, 3)), color_at(tab, vec2(170, 100)))
   expect sky.b > sky.r + 20 and sky.b > 120
   expect 100 > soil.r > soil.g
@@ -68,7 +60,7 @@ test "the picture has the sky, the soil, the roof, the pot and both kinds of lea
 
 test "water is painted in the cloud, in the air, on the leaves and in the soil" {
   set_time_limit(12m)
-  (tab, twin) = (open_garden(), first_frame())
+  (tab, twin) = (open_page(has_gpu: true), first_frame())
   belly = color_at(tab, twin.weather.cloud_center())
   expect belly.b > belly.g + 25
 
@@ -86,7 +78,7 @@ test "water is painted in the cloud, in the air, on the leaves and in the soil" 
 
 test "a loaded leaf is painted bowed, and a hanging bead is painted under its edge" {
   set_time_limit(12m)
-  (tab, twin) = (open_garden(), first_frame())
+  (tab, twin) = (open_page(has_gpu: true), first_frame())
   waxy = twin.leaves.filter(leaf => leaf.blade.surface == :waxy)
   bowed = waxy.max_by(leaf => leaf.spring.bend) else panic("a plant has waxy leaves")
   near_tip = bowed.midrib.length - 2
@@ -118,7 +110,7 @@ fn lone_leaf() -> Leaf {
 
 test "a leaf that's dragged is painted where it was put" {
   set_time_limit(12m)
-  (tab, leaf) = (open_garden(), lone_leaf())
+  (tab, leaf) = (open_page(has_gpu: true), lone_leaf())
   (from, to) = (leaf.midrib.point_at(10), leaf.blade.base + vec2(-8, -6))
   expect not color_at(tab, to + vec2(-1, 1)).is_sea_green()
   point_at(tab, from)
@@ -132,7 +124,7 @@ test "a leaf that's dragged is painted where it was put" {
 
 test "the shears show where they'll cut, and the tip falls away" {
   set_time_limit(12m)
-  (tab, leaf) = (open_garden(), lone_leaf())
+  (tab, leaf) = (open_page(has_gpu: true), lone_leaf())
   (kept, cut) = (leaf.midrib.point_at(9) + vec2(0, 2), leaf.midrib.point_at(18) + vec2(0, 1.5))
   tab.click("Trim")
   point_at(tab, leaf.midrib.point_at(13))
@@ -148,7 +140,7 @@ test "the shears show where they'll cut, and the tip falls away" {
 
 test "the keys pick a leaf and turn it round" {
   set_time_limit(12m)
-  (tab, leaf) = (open_garden(), first_frame().leaves[0])
+  (tab, leaf) = (open_page(has_gpu: true), first_frame().leaves[0])
   behind = leaf.blade.base + vec2(-leaf.blade.pose.facing * 7, 5)
   expect not color_at(tab, behind).is_sea_green()
   tab.press("right")
@@ -159,7 +151,7 @@ test "the keys pick a leaf and turn it round" {
 
 test "a leaf that's stopped by the roof is painted behind the tiles" {
   set_time_limit(12m)
-  tab = open_garden()
+  tab = open_page(has_gpu: true)
   var twin = first_frame()
   id = lone_leaf().id
   twin.turn(id, 1, -2)
@@ -181,7 +173,7 @@ fn Color.is_yellow(self) -> Bool { @r > 170 and @r > @g > @b + 70 }
 
 test "the child runs to her work, the pot fills, and the flower blooms" {
   set_time_limit(12m)
-  tab = open_garden()
+  tab = open_page(has_gpu: true)
   var twin = first_frame()
   (gauge, petal) = (shelter.pot_mouth + vec2(0, 5), shelter.pot_mouth + vec2(4, -26))
   expect color_at(tab, vec2(twin.child.x - 1, 90)).is_yellow()
@@ -201,15 +193,9 @@ test "the child runs to her work, the pot fills, and the flower blooms" {
   expect color_at(tab, gauge).is_water() and color_at(tab, petal).is_yellow()
 }
 
-fn pot_reading(tab: BrowserTab) -> Text { tab.texts(css(".panel dd"))[3] }
-
-fn specks_in_pot(tab: BrowserTab) -> Int {
-  pot_reading(tab).cut(' ').0.cut(',').0.to_int() else panic("it starts with a number")
-}
-
 test "a plant that's pulled up as its pot fills leaves one open flower in the bed" {
   set_time_limit(12m)
-  tab = open_garden()
+  tab = open_page(has_gpu: true)
   tab.set_gpu_drawing(false)
   tab.set_frame_rate(10)
   expect becomes_true(60s, () => specks_in_pot(tab) >= 600)
@@ -235,7 +221,7 @@ fn Color.is_dyed(self, dye: Dye) -> Bool {
 
 test "a trail marks each leaf of its chain and no other, and runs to the pot" {
   set_time_limit(12m)
-  tab = open_garden()
+  tab = open_page(has_gpu: true)
   var twin = first_frame()
 
   // At this moment the last leaf has sprung up, and doesn't lie across the pot's mouth.
@@ -262,7 +248,7 @@ fn Color.brightness(self) -> Int { @r + @g + @b }
 
 test "after a shower there's a sun, a rainbow, a butterfly and rising mist" {
   set_time_limit(12m)
-  tab = open_garden()
+  tab = open_page(has_gpu: true)
   (sun, red_band) = (vec2(126, 15), vec2(30, 24))
   expect color_at(tab, sun).brightness() < 650
   expect color_at(tab, red_band).r < color_at(tab, red_band).g
@@ -317,7 +303,7 @@ fn Color.is_readable_on(self, ground: Color) -> Bool {
 
 test "the advice is easy to read over the cloud, in rain and in sun" {
   set_time_limit(12m)
-  tab = open_garden()
+  tab = open_page(has_gpu: true)
   if each(true, false) { skip(tab, 19s) }
   box = tab.bounding_box(css(".advice"))
   expect tab.count(css(".advice .glass")) == 1
@@ -329,7 +315,7 @@ test "the advice is easy to read over the cloud, in rain and in sun" {
 
 test "every word over the picture is on dark glass, so the advice can be read even over white" {
   set_time_limit(12m)
-  tab = open_garden()
+  tab = open_page(has_gpu: true)
   words = "main :is(h1, h2, p, dt, dd, span, b, label, button):not(:has(.glass))"
   expect tab.count(css(words)) > 10
   expect tab.texts(css("{words}:not(.glass, .glass *)")) == []
@@ -338,7 +324,7 @@ test "every word over the picture is on dark glass, so the advice can be read ev
 
 test "by night there's a moon, a lantern and fireflies, and the first flower is in its bed" {
   set_time_limit(48m)
-  tab = open_garden()
+  tab = open_page(has_gpu: true)
   (lantern, petal) = (vec2(164, 55.7), vec2(12, 85))
   expect not color_at(tab, lantern).is_yellow() and not color_at(tab, petal).is_lime()
   skip(tab, 150s)
@@ -353,7 +339,7 @@ test "by night there's a moon, a lantern and fireflies, and the first flower is 
 
 test "a dotted guide shows where the chosen leaf's water will go" {
   set_time_limit(12m)
-  (tab, leaf) = (open_garden(), lone_leaf())
+  (tab, leaf) = (open_page(has_gpu: true), lone_leaf())
   path = forecast.flight(forecast.spills(leaf, leaf.aim)[0], first_frame().leaves).path
   stretch = path[10..15]
   expect stretch.all(at => color_at(tab, at).brightness() < 400)
@@ -364,12 +350,12 @@ test "a dotted guide shows where the chosen leaf's water will go" {
 
 test "a puzzle's plant and cloud are painted, with a bow on a leaf while it's changed" {
   set_time_limit(12m)
-  tab = open_garden()
+  tab = open_page(has_gpu: true)
   tab.set_gpu_drawing(false)
-  chooser.choose(tab, :off_the_roof)
+  choose(tab, :off_the_roof)
   leaves = Arrangement.untouched(:off_the_roof).staged(0).leaves
   loops = leaves.map(leaf => leaf.blade.base + vec2(-2.2, -0.6))
-  chooser.press(tab, "right x right x b escape")
+  page.press(tab, "right x right x b escape")
   skip(tab, 3s)
   expect color_at(tab, vec2(160, 12)).brightness() > 600
   expect color_at(tab, vec2(70, 3)).brightness() < 600
@@ -393,10 +379,10 @@ fn Screen.shows_outline(self, tab: BrowserTab, leaf: Leaf) -> Bool {
 
 test "two hints tie two bows, and the second leaf is outlined and has its dots" {
   set_time_limit(12m)
-  (tab, screen) = (open_garden(), Screen { width: 880, height: 550 })
+  (tab, screen) = (open_page(has_gpu: true), desktop)
   tab.set_gpu_drawing(false)
-  chooser.choose(tab, :overgrown)
-  chooser.press(tab, "h h")
+  choose(tab, :overgrown)
+  page.press(tab, "h h")
   skip(tab, 5s)
   leaves = arranged(:overgrown, solution(:overgrown)[..2]).staged(0).leaves
   bowed = leaves.filter(leaf => color_at(tab, leaf.blade.base + vec2(-2.2, -0.6)).is_yellow())
@@ -406,19 +392,15 @@ test "two hints tie two bows, and the second leaf is outlined and has its dots" 
   poured = forecast.spills(leaves[8], leaves[8].aim).filter(drop => drop.velocity.y > -12)
   path = forecast.flight(poured[0], leaves).path
   expect path.any(at => color_at(tab, at).brightness() > 600)
-  chooser.press(tab, "escape")
+  page.press(tab, "escape")
   wait(200ms)
   expect not path.any(at => color_at(tab, at).brightness() > 600)
 }
 
 test "on a phone, touching Hint and Let it rain earns three stars, and revives the seedling" {
   set_time_limit(12m)
-  screen = each(Screen { width: 390, height: 800 }, Screen { width: 800, height: 390 })
-  tab = open_blank_tab()
-  tab.add_gpu()
-  tab.add_touch_screen()
-  tab.resize(screen.width, screen.height)
-  tab.visit("/")
+  screen = each(upright_phone, sideways_phone)
+  tab = open_page(on: screen, has_touch: true, has_gpu: true)
   tab.set_gpu_drawing(false)
   tab.tap("Puzzles")
   tab.tap(css(".chooser li:nth-child(8) button"))
@@ -440,7 +422,7 @@ test "on a phone, touching Hint and Let it rain earns three stars, and revives t
   halfway = screen.color_at(tab, seedling_tip(specks_in_pot(tab)))
   expect specks_in_pot(tab) < 500 and halfway.g > halfway.b + 40 and halfway.g > 110
   skip(tab, 15s)
-  expect chooser.result(tab).ends_with("3 of 3 stars") and screen.seedling_seen(tab) == [800]
+  expect result(tab).ends_with("3 of 3 stars") and screen.seedling_seen(tab) == [800]
   bud = screen.color_at(tab, seedling_tip(800))
   expect bud.g > bud.r + 40 and tab.count(css(".flowers")) == 0
   tab.tap("Try again")
@@ -458,7 +440,7 @@ fn Screen.seedling_seen(self, tab: BrowserTab) -> List<Int> {
 
 test "the figures are the ledger's" {
   set_time_limit(12m)
-  tab = open_garden()
+  tab = open_page(has_gpu: true)
   expect tab.is_visible("None yet")
   var twin = first_frame()
   twin.run_for(22)
@@ -466,8 +448,7 @@ test "the figures are the ledger's" {
 
   tally = twin.ledger.tally()
   expect tab.texts(css(".panel dt")) == ["In the air", "On leaves", "In the soil", "In the pot"]
-  expect tab.texts(css(".panel dd"))
-    == ["{tally.air}", "{tally.leaves}", "{tally.soil}", "{tally.pot} / 600"]
+  expect counts(tab) == ["{tally.air}", "{tally.leaves}", "{tally.soil}", "{tally.pot} / 600"]
 
   busiest = twin.ledger.chains.sorted_by(chain => -chain.deliveries)
   expect tab.texts(css(".chains b")) == busiest[..6].map(chain => "{chain.deliveries}")
@@ -483,21 +464,9 @@ test "the figures are the ledger's" {
   )
 }
 
-// The garden runs without a GPU too, which is quicker when there's no need to see it.
-fn open_unpainted() -> BrowserTab {
-  tab = open_tab("/")
-  tab.set_frame_rate(10)
-  wait(300ms)
-  tab
-}
-
-fn specks_in_air(tab: BrowserTab) -> Int {
-  tab.texts(css(".panel dd"))[0].to_int() else panic("it's a number")
-}
-
 test "from 600 up, the panel says that the pot is full" {
   set_time_limit(4m)
-  tab = open_unpainted()
+  tab = open_page()
   expect becomes_true(60s, () => specks_in_pot(tab) > 500)
   tab.set_frame_rate(60)
   for count in [600, 676] {
@@ -508,21 +477,21 @@ test "from 600 up, the panel says that the pot is full" {
 
 test "as the pot fills, overflows and drains, it reads as whatever the other counts leave" {
   set_time_limit(4m)
-  tab = open_unpainted()
-  var counts = List<Int>()
-  while counts.size < 650 {
+  tab = open_page()
+  var seen = List<Int>()
+  while seen.size < 650 {
     wait(100ms)
-    count = 2400 - tab.texts(css(".panel dd"))[..3].sum(text => text.to_int() else panic("{text}"))
+    count = 2400 - counts(tab)[..3].sum(text => text.to_int() else panic("{text}"))
     expect pot_reading(tab) == if count < 600 { "{count} / 600" } else { "{count}, full" }
-    counts.push(count)
+    seen.push(count)
   }
 
-  expect counts.has(600) and counts.any(count => count > 600) and counts[600..].has(0)
+  expect seen.has(600) and seen.any(count => count > 600) and seen[600..].has(0)
 }
 
 test "the advice suits the tool" {
   set_time_limit(2m)
-  tab = open_unpainted()
+  tab = open_page()
   expect tab.is_visible("Drag the leaves to pass the rain along to the pot.")
   tab.click("Trim")
   wait(200ms)
@@ -531,7 +500,7 @@ test "the advice suits the tool" {
 
 test "the keys can let go of a leaf, which brings back the advice" {
   set_time_limit(2m)
-  tab = open_unpainted()
+  tab = open_page()
   tab.press("right")
   wait(200ms)
   expect tab.is_visible("This waxy leaf has helped 0 specks to the pot.")
@@ -542,7 +511,7 @@ test "the keys can let go of a leaf, which brings back the advice" {
 
 test "the child's switch explains itself when it's reached by Tab" {
   set_time_limit(2m)
-  tab = open_unpainted()
+  tab = open_page()
   for _ in 0..3 { tab.press("tab") }
   wait(500ms)
   expect tab.is_focused("Child helps")
@@ -551,7 +520,7 @@ test "the child's switch explains itself when it's reached by Tab" {
 
 test "every control has a tooltip that Tab shows" {
   set_time_limit(2m)
-  tab = open_unpainted()
+  tab = open_page()
   var tips = Set<Text>()
   control_count = tab.count(css("button, input"))
   for _ in 0..control_count {
@@ -565,7 +534,7 @@ test "every control has a tooltip that Tab shows" {
 
 test "the flower blooms by itself unless the child's help is switched off" {
   set_time_limit(12m)
-  (tab, is_helping) = (open_unpainted(), each(true, false))
+  (tab, is_helping) = (open_page(), each(true, false))
   if not is_helping { tab.click("Child helps") }
   wait(60s)
   expect tab.is_checked("Child helps") == is_helping and tab.is_visible("1 flower") == is_helping
@@ -573,14 +542,13 @@ test "the flower blooms by itself unless the child's help is switched off" {
 
 // Presses the long leaf above the pot, and doesn't move or let go.
 fn hold_long_leaf(tab: BrowserTab) {
-  tab.resize(880, 550)
   point_at(tab, lone_leaf().midrib.point_at(5))
   tab.pointer_down()
 }
 
 test "with a leaf held from the start the flower stays thirsty, and it blooms once that's let go" {
   set_time_limit(12m)
-  tab = open_unpainted()
+  tab = open_page()
   hold_long_leaf(tab)
   wait(60s)
   expect not tab.is_visible("1 flower")
@@ -590,7 +558,7 @@ test "with a leaf held from the start the flower stays thirsty, and it blooms on
 
 test "a held plant stays till N is pressed, and the next blooms though the pointer is still down" {
   set_time_limit(12m)
-  tab = open_unpainted()
+  tab = open_page()
   expect becomes_true(60s, () => tab.is_visible("1 flower"))
   hold_long_leaf(tab)
   wait(30s)
@@ -603,7 +571,7 @@ test "a held plant stays till N is pressed, and the next blooms though the point
 
 test "in slow motion, the rain falls a third as fast" {
   set_time_limit(2m)
-  (normal, slow) = (open_unpainted(), open_unpainted())
+  (normal, slow) = (open_page(), open_page())
   slow.click("Slow motion")
   before = (specks_in_air(normal), specks_in_air(slow))
   wait(6s)
@@ -612,7 +580,7 @@ test "in slow motion, the rain falls a third as fast" {
 
 test "the button brings a shower when the sky is clear" {
   set_time_limit(12m)
-  (called, left_alone) = (open_unpainted(), open_unpainted())
+  (called, left_alone) = (open_page(), open_page())
   wait(17s)
   called.click("Start a shower")
   wait(4s)
@@ -621,7 +589,7 @@ test "the button brings a shower when the sky is clear" {
 
 test "a new plant starts with no deliveries" {
   set_time_limit(12m)
-  tab = open_unpainted()
+  tab = open_page()
   wait(22s)
   expect not tab.is_visible("None yet")
   tab.click("Grow a new plant")
@@ -631,7 +599,7 @@ test "a new plant starts with no deliveries" {
 
 test "the page stops describing a leaf once its plant has gone" {
   set_time_limit(2m)
-  tab = open_unpainted()
+  tab = open_page()
   tab.press("right")
   tab.press("n")
   wait(1s)
@@ -642,12 +610,7 @@ test "the page stops describing a leaf once its plant has gone" {
 
 test "on a phone, a finger finds the leaf that's painted under it" {
   set_time_limit(12m)
-  tab = open_blank_tab()
-  tab.add_gpu()
-  tab.add_touch_screen()
-  tab.resize(352, 720)
-  tab.visit("/")
-  wait(50ms)
+  tab = open_page(on: Screen { width: 352, height: 720 }, has_touch: true, has_gpu: true)
 
   // There are two pixels to a unit, and 72% of the spare 500 are above the garden.
   at = ((lone_leaf().midrib.point_at(9) + vec2(0, 2)) * 2 + vec2(0, 360)).to_f64()
@@ -665,7 +628,7 @@ test "on a phone, a finger finds the leaf that's painted under it" {
 
 test "the help opens and closes" {
   set_time_limit(2m)
-  tab = open_tab("/")
+  tab = open_page()
   tab.click("Help")
   expect tab.is_visible("Snip its tip")
   tab.click("Back to the garden")
@@ -674,52 +637,38 @@ test "the help opens and closes" {
 
 test "on a phone that's held sideways, the help opens at its top" {
   set_time_limit(2m)
-  tab = open_tab("/")
-  tab.resize(720, 352)
+  tab = open_page(on: Screen { width: 720, height: 352 })
   tab.click("Help")
   expect tab.bounding_box(css("dialog h2")).y > 0
 }
 
 test "on a narrow phone, the deliveries don't cover the count of the water" {
   set_time_limit(2m)
-  tab = open_tab("/")
-  tab.resize(320, 640)
+  tab = open_page(on: Screen { width: 320, height: 640 })
   expect not tab.bounding_box(css("header")).overlaps(tab.bounding_box(css(".chains")))
-}
-
-fn is_within(box: BoundingBox, width: Int, height: Int) -> Bool {
-  0 <= box.x <= F64(width) - box.width and 0 <= box.y <= F64(height) - box.height
 }
 
 test "in any window, nothing covers anything else or is cut off, even with long chains" {
   set_time_limit(12m)
-  tab = open_unpainted()
+  tab = open_page()
   expect becomes_true(3m, () => tab.count(css(".chains li svg:nth-child(5)")) > 0)
   phones: List<(Int, Int)> = [(320, 568), (375, 553), (360, 740), (568, 320), (720, 352)]
   for (width, height) in phones + [(880, 550), (1366, 650)] {
+    screen = Screen { width, height }
     tab.resize(width, height)
-    boxes = [
-      tab.bounding_box(css("header")),
-      tab.bounding_box(css(".chains")),
-      tab.bounding_box(css(".advice")),
-      tab.bounding_box(css(".toolbar")),
-    ]
-
-    for k, box in boxes {
-      expect is_within(box, width, height) and not boxes[..k].any(other => other.overlaps(box))
-    }
-
+    boxes = ["header", ".chains", ".advice", ".toolbar"].map(it => tab.bounding_box(css(it)))
+    screen.expect_room_for(boxes)
     expect not tab.overflows_horizontally(css(".chains"))
     expect tab.bounding_box(css(".advice")).width > 150
     tab.click("Help")
-    expect is_within(tab.bounding_box(css("dialog h2")), width, height)
+    expect screen.holds(tab.bounding_box(css("dialog h2")))
     tab.press("escape")
   }
 }
 
 test "the picture comes back after the GPU is lost" {
   set_time_limit(12m)
-  tab = open_garden()
+  tab = open_page(has_gpu: true)
   tab.lose_gpu(missing_for: 1s)
   skip(tab, 3s)
   expect color_at(tab, shelter.pot_mouth + vec2(3, 1)).is_clay()

@@ -1,58 +1,13 @@
 // Puzzles, as they're played on the page.
 import shading { Vec2, vec2 }
-import test_tabs { BoundingBox, BrowserTab, becomes_true, css, open_blank_tab, open_tab, wait }
-import ./paint/light { camera }
-import ./puzzle/solutions { Fix, arranged, solution }
-import ./puzzle/shower { outcome_of }
+import test_tabs { BrowserTab, becomes_true, css, wait }
+import ./page_tests/helpers/page {
+  a_frame, changed, choose, counts, key_in, open_page, press, result, specks_in_pot,
+}
+import ./page_tests/helpers/screen { Screen, sideways_phone, upright_phone }
+import ./puzzle/solutions { arranged, score_of, solution }
 
 with test_tabs
-
-// Gestures take effect in the next frame.
-const a_frame = 100ms
-
-pub fn open_page() -> BrowserTab {
-  tab = open_tab("/")
-  tab.set_frame_rate(10)
-  wait(300ms)
-  tab
-}
-
-pub fn press(tab: BrowserTab, keys: Str) {
-  for key in keys.split(' ') { tab.press(key) }
-  wait(a_frame)
-}
-
-pub fn choose(tab: BrowserTab, puzzle: Puzzle) {
-  tab.click("Puzzles")
-  tab.click(css(".chooser li:nth-child({puzzle.number()}) button"))
-  wait(a_frame)
-}
-
-// The last frame comes after the last key, so the last leaf has had no time to swing.
-pub fn key_in(tab: BrowserTab, fixes: [Fix], then: Str = "escape") {
-  keys = fixes.map(fix => {
-    "escape "
-      + "right ".repeat(fix.leaf + 1)
-      + "f ".repeat(Int(fix.flips))
-      + (if fix.downs < 0 { "up " } else { "down " }).repeat(fix.downs.abs())
-      + "x ".repeat(fix.snips)
-  })
-
-  press(tab, keys.join("") + then)
-}
-
-pub fn counts(tab: BrowserTab) -> List<Text> { tab.texts(css(".panel dd")) }
-pub fn changed(tab: BrowserTab) -> Text { tab.texts(css(".changed")).join("") }
-
-// The score and the stars, or nothing if there's no result.
-pub fn result(tab: BrowserTab) -> Text {
-  if tab.count(css(".result b")) == 0 { return "" }
-  stars = tab.attribute(css(".result .stars"), "aria-label") else panic("they have a label")
-  expect stars.starts_with("{tab.count(css(".result .earned"))} of")
-  "{tab.texts(css(".result b"))[0]}, {stars}"
-}
-
-pub fn score_of(puzzle: Puzzle, fixes: [Fix]) -> Int { outcome_of(arranged(puzzle, fixes)).score }
 
 const all_in_the_cloud: List<Text> = ["2400", "0", "0", "0"]
 
@@ -133,7 +88,7 @@ test "no key affects a shower, which ends at 30 seconds, except T" {
 test "the garden waits behind the list and the puzzle, and a shower waits behind the list" {
   set_time_limit(4m)
   tab = open_page()
-  expect becomes_true(60s, () => (counts(tab)[3].cut(' ').0.to_int() else 0) >= 300)
+  expect becomes_true(60s, () => specks_in_pot(tab) >= 300)
   tab.click("Child helps")
   press(tab, "p")
   left = (counts(tab), tab.texts(css(".chains li")))
@@ -183,22 +138,6 @@ test "the help has the puzzles' rules and keys, and leads back to the puzzle" {
 
 // ## Phones
 
-pub data Screen { width: Int, height: Int }
-
-pub fn Screen.pixel_at(self, at: Vec2) -> Vec2 {
-  shown = camera(F32(@width) / F32(@height))
-  (at - shown.top_left) / shown.size * vec2(F32(@width), F32(@height))
-}
-
-pub fn Screen.box_between(self, top_left: Vec2, bottom_right: Vec2) -> BoundingBox {
-  (from, to) = (@pixel_at(top_left).to_f64(), @pixel_at(bottom_right).to_f64())
-  BoundingBox { x: from.x, y: from.y, width: to.x - from.x, height: to.y - from.y }
-}
-
-pub fn Screen.holds(self, box: BoundingBox) -> Bool {
-  0 <= box.x <= F64(@width) - box.width and 0 <= box.y <= F64(@height) - box.height
-}
-
 // A finger comes down at the first place, and lifts at the last.
 fn Screen.touch(self, tab: BrowserTab, places: [Vec2]) {
   for k, place in places {
@@ -216,12 +155,8 @@ fn Screen.touch(self, tab: BrowserTab, places: [Vec2]) {
 
 test "on a phone either way up, a finger alone can earn three stars" {
   set_time_limit(8m)
-  screen = each(Screen { width: 390, height: 800 }, Screen { width: 800, height: 390 })
-  tab = open_blank_tab()
-  tab.add_touch_screen()
-  tab.resize(screen.width, screen.height)
-  tab.visit("/")
-  tab.set_frame_rate(10)
+  screen = each(upright_phone, sideways_phone)
+  tab = open_page(on: screen, has_touch: true)
   tab.tap("Puzzles")
   for k in 1..=8 {
     expect screen.holds(tab.bounding_box(css(".chooser li:nth-child({k})")))
@@ -281,11 +216,8 @@ test "in any window, a puzzle's words and controls fit, and its result hides no 
       boxes.push(shown)
     }
 
-    for k, box in boxes {
-      expect screen.holds(box) and not boxes[..k].any(other => other.overlaps(box))
-      expect not box.overlaps(pot)
-    }
-
+    screen.expect_room_for(boxes)
+    expect not boxes.any(box => box.overlaps(pot))
     expect not tab.overflows_horizontally(css(".toolbar"))
     tab.click("Puzzles")
     expect screen.holds(tab.bounding_box(css("dialog h2")))

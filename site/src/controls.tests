@@ -1,8 +1,9 @@
-import test_tabs { BrowserTab, css, open_blank_tab, wait }
-import ./chooser { Screen }
+import test_tabs { BrowserTab, css, wait }
 import ./garden/garden { Garden }
 import ./garden/shelter { pot_mouth }
 import ./hand { Hand }
+import ./page_tests/helpers/page { a_frame, choose, counts, open_page }
+import ./page_tests/helpers/screen { Screen }
 import ./rules/ledger { LeafId, leaf_count }
 
 pub fn all_keys() -> List<Text> { commands.map(command => command.keys) }
@@ -31,18 +32,11 @@ const garden_buttons: List<Text> = [
   "Turn", "Trim", "Start a shower", "Slow motion", "Grow a new plant", "Puzzles", "Help",
 ]
 
-// The child's help is switched off by a finger, so the plant stays as it is.
-fn open_on(screen: Screen) -> BrowserTab {
-  tab = open_blank_tab()
-  tab.add_touch_screen()
-  tab.resize(screen.width, screen.height)
-  tab.visit("/")
-  tab.set_frame_rate(10)
-  wait(300ms)
+// The plant then stays as it is.
+fn tap_off_help(tab: BrowserTab) {
   tab.tap(css(".toolbar label", text: "Child helps"))
-  wait(100ms)
+  wait(a_frame)
   expect not tab.is_checked("Child helps")
-  tab
 }
 
 test "on a small phone, the garden's toolbar is one row, and a finger finds the lowest leaves"
@@ -50,7 +44,8 @@ test "on a small phone, the garden's toolbar is one row, and a finger finds the 
   set_time_limit(4m)
   (width, height) = each((568, 320), (640, 300), (640, 360), (667, 375))
   screen = Screen { width, height }
-  tab = open_on(screen)
+  tab = open_page(on: screen, has_touch: true)
+  tap_off_help(tab)
   toolbar = tab.bounding_box(css(".toolbar"))
   expect toolbar.height < 60 and F64(screen.pixel_at(pot_mouth).y) < toolbar.y
   for leaf in play.opening_garden().leaves[leaf_count - 4..] {
@@ -58,7 +53,7 @@ test "on a small phone, the garden's toolbar is one row, and a finger finds the 
     expect at.y < toolbar.y
     tab.finger_down(css("canvas"), at.x, at.y)
     tab.finger_move(css("canvas"), at.x, at.y - 30)
-    wait(100ms)
+    wait(a_frame)
     expect tab.has_text(css(".advice"), "This {leaf.blade.surface.name} leaf")
     tab.finger_up()
   }
@@ -66,21 +61,23 @@ test "on a small phone, the garden's toolbar is one row, and a finger finds the 
 
 test "at 568 by 320, a tap near the long leaf's tip doesn't replace the plant" with test_tabs {
   set_time_limit(4m)
-  tab = open_on(Screen { width: 568, height: 320 })
+  tab = open_page(on: Screen { width: 568, height: 320 }, has_touch: true)
+  tap_off_help(tab)
   tab.finger_down(css("body"), 470, 226)
   tab.finger_up()
   for _ in 0..40 {
-    wait(100ms)
-    expect tab.texts(css(".panel dd"))[1].to_int() is some(on_leaves) and on_leaves > 100
+    wait(a_frame)
+    expect counts(tab)[1].to_int() is some(on_leaves) and on_leaves > 100
   }
 }
 
 test "on any of them, each control is in one row, easy to touch, and below the pot and the leaves"
     with test_tabs {
   set_time_limit(8m)
-  tab = open_on(Screen { width: 568, height: 320 })
+  tab = open_page(on: Screen { width: 568, height: 320 }, has_touch: true)
+  tap_off_help(tab)
   in_puzzle = each(false, true)
-  if in_puzzle { chooser.choose(tab, :wrong_way) }
+  if in_puzzle { choose(tab, :wrong_way) }
   controls = if in_puzzle {
     [
       "Turn", "Trim", "Put back", "Undo", "Show my best", "Hint", "Let it rain", "Slow motion",
@@ -104,8 +101,7 @@ test "on any of them, each control is in one row, easy to touch, and below the p
       boxes.push(tab.bounding_box(css(".toolbar label", text: "Child helps")))
     }
 
-    for k, box in boxes {
-      expect box.width >= 38 and box.height >= 38 and not boxes[..k].any(it => it.overlaps(box))
-    }
+    expect boxes.all(box => box.width >= 38 and box.height >= 38)
+    screen.expect_room_for(boxes)
   }
 }

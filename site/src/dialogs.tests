@@ -1,29 +1,18 @@
 // What the player can do to the leaves behind the list or the help.
 import shading { Vec2, vec2 }
-import test_tabs { BrowserTab, becomes_true, css, open_blank_tab, wait }
-import ./chooser { Screen, changed, choose, counts, press }
+import test_tabs { BrowserTab, becomes_true, css, wait }
+import ./page_tests/helpers/page { a_frame, changed, choose, counts, open_page, press }
+import ./page_tests/helpers/screen { desktop }
 import ./puzzle/solutions { arranged }
 import ./controls { all_keys }
 import ./play
 
 with test_tabs
 
-const screen = Screen { width: 880, height: 550 }
-
 type Pointer = mouse | finger
 
-fn open_for(pointer: Pointer) -> BrowserTab {
-  tab = open_blank_tab()
-  if pointer == :finger { tab.add_touch_screen() }
-  tab.resize(screen.width, screen.height)
-  tab.visit("/")
-  tab.set_frame_rate(10)
-  wait(300ms)
-  tab
-}
-
 fn Pointer.press(self, tab: BrowserTab, place: Vec2) {
-  at = screen.pixel_at(place).to_f64()
+  at = desktop.pixel_at(place).to_f64()
   if self == :finger { return tab.finger_down(css("canvas"), at.x, at.y) }
   tab.point_at(css("canvas"), at.x, at.y)
   tab.pointer_down()
@@ -32,18 +21,18 @@ fn Pointer.press(self, tab: BrowserTab, place: Vec2) {
 // A test can't aim at what's behind a dialog, so then it measures from the dialog's corner.
 fn Pointer.move(self, tab: BrowserTab, place: Vec2) {
   front = if tab.count(css("dialog")) > 0 { css("dialog") } else { css("canvas") }
-  (at, box) = (screen.pixel_at(place).to_f64(), tab.bounding_box(front))
+  (at, box) = (desktop.pixel_at(place).to_f64(), tab.bounding_box(front))
   match self {
     :finger => tab.finger_move(front, at.x - box.x, at.y - box.y)
     :mouse => tab.point_at(front, at.x - box.x, at.y - box.y)
   }
 
-  wait(100ms)
+  wait(a_frame)
 }
 
 fn Pointer.lift(self, tab: BrowserTab) {
   if self == :finger { tab.finger_up() } else { tab.pointer_up() }
-  wait(100ms)
+  wait(a_frame)
 }
 
 fn top_leaf() -> Vec2 { arranged(:wrong_way, []).staged(0).leaves[0].midrib.middle() }
@@ -51,7 +40,7 @@ fn top_leaf() -> Vec2 { arranged(:wrong_way, []).staged(0).leaves[0].midrib.midd
 test "a leaf that's held as the list or the help opens follows the pointer no more" {
   set_time_limit(4m)
   (pointer, key) = (each(Pointer.all), each("p", "?"))
-  tab = open_for(pointer)
+  tab = open_page(has_touch: pointer == :finger)
   choose(tab, :wrong_way)
   pointer.press(tab, top_leaf())
   press(tab, key)
@@ -79,7 +68,7 @@ test "in a puzzle, what was dragged before the list opened stays, and is one ste
   set_time_limit(4m)
   var saved = List<Text?>()
   for is_interrupted in [false, true] {
-    tab = open_for(:mouse)
+    tab = open_page()
     choose(tab, :wrong_way)
     Pointer.mouse.press(tab, top_leaf())
     for down in [F32(1), 2] { Pointer.mouse.move(tab, top_leaf() + vec2(0, down)) }
@@ -106,12 +95,12 @@ test "in the garden, it's as if the leaf had been let go, and the child takes ov
   (key, leaf) = (each("p", "?"), play.opening_garden().leaves[0].midrib.middle())
   var seen = List<List<Text>>()
   for is_still_down in [false, true] {
-    tab = open_for(:mouse)
+    tab = open_page()
     Pointer.mouse.press(tab, leaf)
     Pointer.mouse.move(tab, leaf + vec2(0, 2))
     if not is_still_down { tab.pointer_up() }
     press(tab, key)
-    if is_still_down { Pointer.mouse.move(tab, leaf - vec2(30, 8)) } else { wait(100ms) }
+    if is_still_down { Pointer.mouse.move(tab, leaf - vec2(30, 8)) } else { wait(a_frame) }
     press(tab, "escape")
     wait(30s)
     seen.push(counts(tab))
@@ -135,7 +124,7 @@ fn Opening.open(self, tab: BrowserTab) {
     }
   }
 
-  wait(100ms)
+  wait(a_frame)
 }
 
 fn state_of(tab: BrowserTab) -> List<Text> {
@@ -144,7 +133,7 @@ fn state_of(tab: BrowserTab) -> List<Text> {
 
 test "however a dialog is opened, no key, move or release behind it does anything" {
   set_time_limit(8m)
-  (tab, opening) = (open_for(:finger), each(Opening.all))
+  (tab, opening) = (open_page(has_touch: true), each(Opening.all))
   leaves = arranged(:two_stairs, []).staged(0).leaves
 
   // One leaf is changed and another is held, so there's a step to undo and room for one more.

@@ -1,14 +1,14 @@
 // Hints, as they're asked for on the page.
-import test_tabs { BrowserTab, css, open_blank_tab, role, wait }
-import ./chooser { Screen, changed, choose, open_page, press, result, score_of, screens }
+import test_tabs { css, role, wait }
+import ./chooser { screens }
+import ./page_tests/helpers/page { advice, changed, choose, open_page, press, result }
+import ./page_tests/helpers/screen { Screen }
 import ./puzzle/puzzle { Puzzle }
-import ./puzzle/solutions { solution }
+import ./puzzle/solutions { score_of, solution }
 
 with test_tabs
 
 const nothing_left = "The child has nothing left to set, so let it rain."
-
-fn advice(tab: BrowserTab) -> Text { tab.texts(css(".advice"))[0] }
 
 test "in each puzzle, H changes one more leaf until it's time to rain, for three stars" {
   set_time_limit(8m)
@@ -70,8 +70,7 @@ test "there's no hint from the start of a shower until Try again, or in the gard
 
 test "a hint can still be read as the mouse rests on its button, or strays over the soil and back" {
   set_time_limit(2m)
-  tab = open_page()
-  tab.resize(1000, 600)
+  tab = open_page(on: Screen { width: 1000, height: 600 })
   choose(tab, :wrong_way)
   tab.hover("Hint")
   wait(1s)
@@ -89,10 +88,7 @@ test "a hint can still be read as the mouse rests on its button, or strays over 
 
 test "on any touch screen, every control is in reach and the longest hint can be read" {
   set_time_limit(4m)
-  tab = open_blank_tab()
-  tab.add_touch_screen()
-  tab.visit("/")
-  tab.set_frame_rate(10)
+  tab = open_page(has_touch: true)
   choose(tab, :wrong_way)
   press(tab, "h f up x h")
   expect advice(tab) == "The child turned this leaf round, tilted it down and lengthened it."
@@ -109,8 +105,6 @@ test "on any touch screen, every control is in reach and the longest hint can be
     expect not controls.any(label => tab.overflows_horizontally(label))
     expect tab.bounding_box(css(".toolbar")).height < if width > height { 60 } else { 110 }
     boxes = buttons + ["header", ".chains", ".advice .glass"].map(it => tab.bounding_box(css(it)))
-    for k, box in boxes {
-      expect screen.holds(box) and not boxes[..k].any(other => other.overlaps(box))
-    }
+    screen.expect_room_for(boxes)
   }
 }

@@ -1,17 +1,11 @@
 import json
 import test_tabs { BrowserTab, becomes_true, css, wait }
-import ./chooser { changed, choose, key_in, open_page, press, result, score_of }
 import ./garden/blade { Pose }
+import ./page_tests/helpers/page { changed, choose, key_in, open_page, press, reload, result }
 import ./puzzle/bests { SavedBest }
-import ./puzzle/solutions { Fix, arranged, solution }
+import ./puzzle/solutions { Fix, arranged, score_of, solution }
 
 with test_tabs
-
-fn reload(tab: BrowserTab) {
-  tab.reload()
-  tab.set_frame_rate(10)
-  wait(300ms)
-}
 
 // What the list says of each puzzle.
 fn listed(tab: BrowserTab) -> List<Text> {
@@ -26,10 +20,10 @@ fn listed(tab: BrowserTab) -> List<Text> {
   rows
 }
 
-// Returns whether it's said to be a new best.
-fn earn(tab: BrowserTab, puzzle: Puzzle, fixes: [Fix]) -> Bool {
+// Plays a puzzle to its score, and returns whether that's said to be a new best.
+fn earn(tab: BrowserTab, puzzle: Puzzle, fixes: [Fix], hints: Size = 0) -> Bool {
   choose(tab, puzzle)
-  key_in(tab, fixes, then: "r")
+  key_in(tab, fixes, then: "h ".repeat(hints) + "r")
   wait(31s)
   expect result(tab) != ""
   tab.is_visible("New best!")
@@ -189,14 +183,6 @@ test "a higher score that's reached with hints is a new best, and survives a rel
 
 // ## Damage
 
-// Returns the result, and whether it's said to be a new best.
-fn rain_after(tab: BrowserTab, puzzle: Puzzle, keys: Str) -> (Text, Bool) {
-  choose(tab, puzzle)
-  press(tab, "{keys} r")
-  wait(31s)
-  (result(tab), tab.is_visible("New best!"))
-}
-
 // The first puzzle's solution, as it's saved, with any part replaced by other JSON.
 fn first_best(score: Str = "1171", facing: Str = "1", tilt: Str = "0.06", kept: Str = "1") -> Text {
   with_change("\{\"facing\":{facing},\"tilt\":{tilt},\"kept\":{kept}}", score: score)
@@ -217,8 +203,8 @@ test "a saved tilt that isn't a number doesn't stop other bests from being kept"
   tab = open_page()
   store_bests(tab, first_best(score: "25", facing: "-1", tilt: `"NaN"`), [])
   expect listed(tab) == List.filled(8, no_best)
-  expect rain_after(tab, :two_stairs, "h h") == ("Score 1164, 3 of 3 stars", true)
-  expect rain_after(tab, :wrong_way, "h") == ("Score 1171, 3 of 3 stars", true)
+  expect earn(tab, :two_stairs, [], hints: 2) and result(tab) == "Score 1164, 3 of 3 stars"
+  expect earn(tab, :wrong_way, [], hints: 1) and result(tab) == "Score 1171, 3 of 3 stars"
   reload(tab)
   expect listed(tab)[..3] == ["Best 1171, 3 stars", "Best 1164, 3 stars", no_best]
 }
@@ -243,7 +229,7 @@ test "when one of eight bests is damaged, the other seven are listed, and outlas
   for first in damaged {
     store_bests(tab, first, Puzzle.all[1..])
     expect listed(tab) == [no_best] + all_eight[1..]
-    expect rain_after(tab, :wrong_way, "h") == ("Score 1171, 3 of 3 stars", true)
+    expect earn(tab, :wrong_way, [], hints: 1) and result(tab) == "Score 1171, 3 of 3 stars"
     reload(tab)
     expect listed(tab) == all_eight
   }
@@ -285,7 +271,7 @@ test "what isn't a list of bests at all leaves none, and a new one can be kept" 
   tab = open_page()
   tab.store(:local, "bests", each("null", "[]", `{"bests":7}`, `{"bests":[null]}`, `{"bests":{`))
   reload(tab)
-  expect listed(tab) == List.filled(8, no_best) and rain_after(tab, :wrong_way, "h").1
+  expect listed(tab) == List.filled(8, no_best) and earn(tab, :wrong_way, [], hints: 1)
   reload(tab)
   expect listed(tab)[0] == solved(:wrong_way)
 }

@@ -1,10 +1,7 @@
 import ../garden/shelter { crosses_a_solid }
 import ../rules/ledger { LeafId }
 import ./arrangement { Arrangement }
-import ./shower { outcome_of }
-import ./solutions { Fix, arranged, solution }
-
-fn score(puzzle: Puzzle, fixes: [Fix]) -> Int { outcome_of(arranged(puzzle, fixes)).score }
+import ./solutions { Fix, score_of, solution }
 
 test "the puzzles allow 1, 2, 2, 3, 3, 4, 4 and 5 leaves, and each has its own cloud" {
   expect Puzzle.all.map(puzzle => puzzle.allowance) == [1, 2, 2, 3, 3, 4, 4, 5]
@@ -26,9 +23,9 @@ test "each puzzle's solution earns three stars, and needs every leaf that it's a
   set_time_limit(3m)
   puzzle = each(Puzzle.all)
   fixes = solution(puzzle)
-  expect fixes.size == puzzle.allowance and score(puzzle, fixes) >= 800
+  expect fixes.size == puzzle.allowance and score_of(puzzle, fixes) >= 800
   for left_out in fixes {
-    expect score(puzzle, fixes.filter(fix => fix != left_out)) < 800
+    expect score_of(puzzle, fixes.filter(fix => fix != left_out)) < 800
   }
 }
 
@@ -38,14 +35,14 @@ test "two solutions rely on a cut, and no tilt of that leaf will do instead" {
   cut = solution(puzzle).first_where(fix => fix.snips > 0) else panic("it has a cut")
   others = solution(puzzle).filter(fix => fix != cut)
   for downs in -12..=4 by 2 {
-    expect score(puzzle, others + [Fix { leaf: cut.leaf, downs }]) < 400
+    expect score_of(puzzle, others + [Fix { leaf: cut.leaf, downs }]) < 400
   }
 }
 
 test "from the fourth on, no one leaf of a solution earns a star" {
   set_time_limit(3m)
   puzzle = each(Puzzle.all[3..])
-  for fix in solution(puzzle) { expect score(puzzle, [fix]) < 400 }
+  for fix in solution(puzzle) { expect score_of(puzzle, [fix]) < 400 }
 }
 
 type Downs = Int where -25 <= it <= 25
@@ -59,6 +56,6 @@ test "nor does any other change to one leaf" (
 ) {
   set_time_limit(3m)
   for puzzle in Puzzle.all[3..] {
-    expect score(puzzle, [Fix { leaf, flips, downs, snips }]) < 400
+    expect score_of(puzzle, [Fix { leaf, flips, downs, snips }]) < 400
   }
 }

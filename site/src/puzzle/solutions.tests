@@ -1,6 +1,8 @@
 import ../rules/ledger { leaf_count }
 import ./shower { outcome_of }
 
+pub fn score_of(puzzle: Puzzle, fixes: [Fix]) -> Int { outcome_of(arranged(puzzle, fixes)).score }
+
 // The leaves that the hints set, in order, until there's none left.
 fn take_all_hints(edit arrangement: Arrangement) -> List<LeafId> {
   var leaves = List<LeafId>()
