@@ -1,14 +1,15 @@
-import shading { Vec2, vec2 }
+import shading { vec2 }
 import test_tabs { BrowserTab, becomes_true, css, open_tab, role, wait }
 import ./garden/forecast
-import ./garden/garden { Garden }
 import ./garden/leaf { Leaf }
 import ./garden/shelter
-import ./garden/trails { Dye }
+import ./page_tests/helpers/colors { Color, color_at, color_of_pixel, skip }
 import ./page_tests/helpers/page {
   choose, counts, open_page, pot_reading, result, specks_in_air, specks_in_pot,
 }
+import ./page_tests/helpers/pointer { point_at }
 import ./page_tests/helpers/screen { Screen, desktop, sideways_phone, upright_phone }
+import ./page_tests/helpers/twin { first_frame, lone_leaf }
 import ./paint/flower { seedling_tip }
 import ./paint/ribbons
 import ./paint/visitors
@@ -16,29 +17,6 @@ import ./puzzle/arrangement { Arrangement }
 import ./puzzle/solutions { arranged, solution }
 
 with test_tabs
-
-// The window has the garden's own shape, with this many pixels to each of its units.
-const scale = 5.0
-
-// The garden is deterministic, so this twin says where things should be in the first picture.
-fn first_frame() -> Garden {
-  var twin = play.opening_garden()
-  for _ in 0..3 { twin.step() }
-  twin
-}
-
-data Color { r: Int, g: Int, b: Int }
-
-fn color_at(tab: BrowserTab, at: Vec2) -> Color {
-  seen = tab.color_at(css("canvas"), F64(at.x) * scale, F64(at.y) * scale)
-  Color { r: seen.r, g: seen.g, b: seen.b }
-}
-
-fn Color.is_sea_green(self) -> Bool { @g > 110 and @g - 12 > @b > @r + 15 }
-fn Color.is_lime(self) -> Bool { @g > 110 and @g > @r > @b + 30 }
-fn Color.is_glint(self) -> Bool { @b >= @r > 220 }
-fn Color.is_water(self) -> Bool { (@b > 150 and @b > @g > @r) or @is_glint() }
-fn Color.is_clay(self) -> Bool { @r > 120 and @r > @g + 35 and @g > @b }
 
 test "the picture has the sky, the soil, the roof, the pot and both kinds of leaf" {
   set_time_limit(12m)
@@ -88,24 +66,6 @@ test "a loaded leaf is painted bowed, and a hanging bead is painted under its ed
   hanging =
     twin.leaves.filter_map(leaf => leaf.beads.last_where(bead => bead.sag == 1)?.at(leaf.midrib))
   expect not hanging.is_empty() and hanging.all(at => color_at(tab, at).is_water())
-}
-
-fn point_at(tab: BrowserTab, at: Vec2) {
-  tab.point_at(css("canvas"), F64(at.x) * scale, F64(at.y) * scale)
-}
-
-// Painting is slow in a test, so only the last frames are painted.
-fn skip(tab: BrowserTab, time: Duration) {
-  tab.set_gpu_drawing(false)
-  tab.set_frame_rate(10)
-  wait(time - 200ms)
-  tab.set_gpu_drawing(true)
-  wait(200ms)
-}
-
-// This leaf has only dark trees behind it, and has nothing on its other side.
-fn lone_leaf() -> Leaf {
-  first_frame().leaves.max_by(leaf => leaf.blade.base.x) else panic("a plant has leaves")
 }
 
 test "a leaf that's dragged is painted where it was put" {
@@ -169,8 +129,6 @@ test "a leaf that's stopped by the roof is painted behind the tiles" {
   }
 }
 
-fn Color.is_yellow(self) -> Bool { @r > 170 and @r > @g > @b + 70 }
-
 test "the child runs to her work, the pot fills, and the flower blooms" {
   set_time_limit(12m)
   tab = open_page(has_gpu: true)
@@ -212,13 +170,6 @@ test "a plant that's pulled up as its pot fills leaves one open flower in the be
   expect first.is_yellow() and second.r < 130
 }
 
-// Compares hues, since a trail's brightness pulses.
-fn Color.is_dyed(self, dye: Dye) -> Bool {
-  seen = shading.vec3(F32(@r), F32(@g), F32(@b))
-  wanted = shading.vec3(F32(dye.hex >> 16), F32((dye.hex >> 8) & 255), F32(dye.hex & 255))
-  seen.length() > 220 and seen.normalize_or_zero().dot(wanted.normalize_or_zero()) > 0.985
-}
-
 test "a trail marks each leaf of its chain and no other, and runs to the pot" {
   set_time_limit(12m)
   tab = open_page(has_gpu: true)
@@ -243,8 +194,6 @@ test "a trail marks each leaf of its chain and no other, and runs to the pot" {
     uncovered.last_where(at => at.y < shelter.pot_mouth.y - 2) else panic("it starts high up")
   expect (near_pot - shelter.pot_mouth).length() < 8 and color_at(tab, near_pot).is_dyed(trail.dye)
 }
-
-fn Color.brightness(self) -> Int { @r + @g + @b }
 
 test "after a shower there's a sun, a rainbow, a butterfly and rising mist" {
   set_time_limit(12m)
@@ -308,7 +257,7 @@ test "the advice is easy to read over the cloud, in rain and in sun" {
   box = tab.bounding_box(css(".advice"))
   expect tab.count(css(".advice .glass")) == 1
   for x in 300..580 by 40 {
-    sky = color_at(tab, vec2(F32(x), F32(box.y + box.height - 4)) / F32(scale))
+    sky = color_of_pixel(tab, vec2(F32(x), F32(box.y + box.height - 4)))
     expect advice_color().is_readable_on(sky.under_glass())
   }
 }
@@ -363,16 +312,10 @@ test "a puzzle's plant and cloud are painted, with a bow on a leaf while it's ch
   expect loops.map(at => color_at(tab, at).is_yellow()) == leaves.map(leaf => leaf.id == 0)
 }
 
-fn Screen.color_at(self, tab: BrowserTab, at: Vec2) -> Color {
-  pixel = @pixel_at(at).to_f64()
-  seen = tab.color_at(css("canvas"), pixel.x, pixel.y)
-  Color { r: seen.r, g: seen.g, b: seen.b }
-}
-
 // Waxy or wettable, a leaf's own edge has much more green than red or blue.
-fn Screen.shows_outline(self, tab: BrowserTab, leaf: Leaf) -> Bool {
+fn shows_outline(tab: BrowserTab, screen: Screen, leaf: Leaf) -> Bool {
   [F32(6), 7, 8, 9].any(along => {
-    seen = @color_at(tab, leaf.midrib.edge_at(along) - vec2(0, 0.2))
+    seen = color_at(tab, leaf.midrib.edge_at(along) - vec2(0, 0.2), on: screen)
     min(seen.r, seen.b) > 180
   })
 }
@@ -387,7 +330,7 @@ test "two hints tie two bows, and the second leaf is outlined and has its dots" 
   leaves = arranged(:overgrown, solution(:overgrown)[..2]).staged(0).leaves
   bowed = leaves.filter(leaf => color_at(tab, leaf.blade.base + vec2(-2.2, -0.6)).is_yellow())
   expect bowed.map(leaf => leaf.id) == [0, 8]
-  expect bowed.map(leaf => screen.shows_outline(tab, leaf)) == [false, true]
+  expect bowed.map(leaf => shows_outline(tab, screen, leaf)) == [false, true]
 
   poured = forecast.spills(leaves[8], leaves[8].aim).filter(drop => drop.velocity.y > -12)
   path = forecast.flight(poured[0], leaves).path
@@ -410,30 +353,30 @@ test "on a phone, touching Hint and Let it rain earns three stars, and revives t
     tab.tap("Hint")
     skip(tab, 1s)
     advice = tab.bounding_box(css(".advice .glass"))
-    expect screen.shows_outline(tab, leaves[id]) and tab.has_text(css(".advice"), "The child")
+    expect shows_outline(tab, screen, leaves[id]) and tab.has_text(css(".advice"), "The child")
     expect screen.holds(advice) and not advice.overlaps(tab.bounding_box(css(".toolbar")))
   }
 
-  expect screen.seedling_seen(tab) == [0]
+  expect seedling_seen(tab, screen) == [0]
   tab.tap("Let it rain")
   tab.set_gpu_drawing(false)
   expect becomes_true(30s, () => specks_in_pot(tab) >= 400)
   skip(tab, 200ms)
-  halfway = screen.color_at(tab, seedling_tip(specks_in_pot(tab)))
+  halfway = color_at(tab, seedling_tip(specks_in_pot(tab)), on: screen)
   expect specks_in_pot(tab) < 500 and halfway.g > halfway.b + 40 and halfway.g > 110
   skip(tab, 15s)
-  expect result(tab).ends_with("3 of 3 stars") and screen.seedling_seen(tab) == [800]
-  bud = screen.color_at(tab, seedling_tip(800))
+  expect result(tab).ends_with("3 of 3 stars") and seedling_seen(tab, screen) == [800]
+  bud = color_at(tab, seedling_tip(800), on: screen)
   expect bud.g > bud.r + 40 and tab.count(css(".flowers")) == 0
   tab.tap("Try again")
   skip(tab, 300ms)
-  expect screen.seedling_seen(tab) == [0]
+  expect seedling_seen(tab, screen) == [0]
 }
 
 // The counts at which its tip is painted, of those that make it wilted and upright.
-fn Screen.seedling_seen(self, tab: BrowserTab) -> List<Int> {
+fn seedling_seen(tab: BrowserTab, screen: Screen) -> List<Int> {
   [0, 800].filter(specks => {
-    seen = @color_at(tab, seedling_tip(specks))
+    seen = color_at(tab, seedling_tip(specks), on: screen)
     seen.g > 110 and seen.g > seen.b + 30
   })
 }
@@ -613,10 +556,9 @@ test "on a phone, a finger finds the leaf that's painted under it" {
   tab = open_page(on: Screen { width: 352, height: 720 }, has_touch: true, has_gpu: true)
 
   // There are two pixels to a unit, and 72% of the spare 500 are above the garden.
-  at = ((lone_leaf().midrib.point_at(9) + vec2(0, 2)) * 2 + vec2(0, 360)).to_f64()
-  seen = tab.color_at(css("canvas"), at.x, at.y)
-  expect Color { r: seen.r, g: seen.g, b: seen.b }.is_sea_green()
-  tab.finger_down(css("canvas"), at.x, at.y)
+  at = (lone_leaf().midrib.point_at(9) + vec2(0, 2)) * 2 + vec2(0, 360)
+  expect color_of_pixel(tab, at).is_sea_green()
+  tab.finger_down(css("canvas"), F64(at.x), F64(at.y))
   wait(34ms)
   expect tab.is_visible("This waxy leaf has helped 0 specks to the pot.")
 

@@ -1,9 +1,10 @@
 // Puzzles, as they're played on the page.
-import shading { Vec2, vec2 }
-import test_tabs { BrowserTab, becomes_true, css, wait }
+import shading { vec2 }
+import test_tabs { becomes_true, css, wait }
 import ./page_tests/helpers/page {
   a_frame, changed, choose, counts, key_in, open_page, press, result, specks_in_pot,
 }
+import ./page_tests/helpers/pointer { touch }
 import ./page_tests/helpers/screen { Screen, sideways_phone, upright_phone }
 import ./puzzle/solutions { arranged, score_of, solution }
 
@@ -138,21 +139,6 @@ test "the help has the puzzles' rules and keys, and leads back to the puzzle" {
 
 // ## Phones
 
-// A finger comes down at the first place, and lifts at the last.
-fn Screen.touch(self, tab: BrowserTab, places: [Vec2]) {
-  for k, place in places {
-    at = @pixel_at(place).to_f64()
-    if k == 0 {
-      tab.finger_down(css("canvas"), at.x, at.y)
-    } else {
-      tab.finger_move(css("canvas"), at.x, at.y)
-    }
-  }
-
-  tab.finger_up()
-  wait(1s)
-}
-
 test "on a phone either way up, a finger alone can earn three stars" {
   set_time_limit(8m)
   screen = each(upright_phone, sideways_phone)
@@ -169,19 +155,19 @@ test "on a phone either way up, a finger alone can earn three stars" {
   leaves = arranged(:wrong_way, []).staged(0).leaves
   (idle, backward) = (leaves[13].midrib.middle(), leaves[12].midrib.middle())
   turn_round = [backward, vec2(leaves[12].blade.base.x * 2 - backward.x, backward.y)]
-  screen.touch(tab, [idle])
+  touch(tab, [idle], on: screen)
   expect changed(tab) == "0 of 1 leaf changed"
   tab.tap("Trim")
-  screen.touch(tab, [idle])
+  touch(tab, [idle], on: screen)
   tab.tap("Turn")
-  screen.touch(tab, turn_round)
+  touch(tab, turn_round, on: screen)
   expect tab.has_text(css(".advice"), "Only 1 leaf may be changed.")
   tab.tap("Put back")
-  screen.touch(tab, [idle])
+  touch(tab, [idle], on: screen)
   expect changed(tab) == "0 of 1 leaf changed"
   tab.tap("Turn")
-  screen.touch(tab, turn_round)
-  screen.touch(tab, [vec2(Puzzle.wrong_way.cloud_x, 16)])
+  touch(tab, turn_round, on: screen)
+  touch(tab, [vec2(Puzzle.wrong_way.cloud_x, 16)], on: screen)
   wait(30s)
   expect result(tab).ends_with("3 of 3 stars")
 }

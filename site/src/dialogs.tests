@@ -2,38 +2,12 @@
 import shading { Vec2, vec2 }
 import test_tabs { BrowserTab, becomes_true, css, wait }
 import ./page_tests/helpers/page { a_frame, changed, choose, counts, open_page, press }
-import ./page_tests/helpers/screen { desktop }
+import ./page_tests/helpers/pointer { Pointer }
 import ./puzzle/solutions { arranged }
 import ./controls { all_keys }
 import ./play
 
 with test_tabs
-
-type Pointer = mouse | finger
-
-fn Pointer.press(self, tab: BrowserTab, place: Vec2) {
-  at = desktop.pixel_at(place).to_f64()
-  if self == :finger { return tab.finger_down(css("canvas"), at.x, at.y) }
-  tab.point_at(css("canvas"), at.x, at.y)
-  tab.pointer_down()
-}
-
-// A test can't aim at what's behind a dialog, so then it measures from the dialog's corner.
-fn Pointer.move(self, tab: BrowserTab, place: Vec2) {
-  front = if tab.count(css("dialog")) > 0 { css("dialog") } else { css("canvas") }
-  (at, box) = (desktop.pixel_at(place).to_f64(), tab.bounding_box(front))
-  match self {
-    :finger => tab.finger_move(front, at.x - box.x, at.y - box.y)
-    :mouse => tab.point_at(front, at.x - box.x, at.y - box.y)
-  }
-
-  wait(a_frame)
-}
-
-fn Pointer.lift(self, tab: BrowserTab) {
-  if self == :finger { tab.finger_up() } else { tab.pointer_up() }
-  wait(a_frame)
-}
 
 fn top_leaf() -> Vec2 { arranged(:wrong_way, []).staged(0).leaves[0].midrib.middle() }
 
