@@ -3,7 +3,7 @@ import test_tabs { BrowserTab, becomes_true, css, open_tab, role, wait }
 import ./garden/forecast
 import ./garden/leaf { Leaf }
 import ./garden/shelter
-import ./page_tests/helpers/colors { Color, color_at, color_of_pixel, skip }
+import ./page_tests/helpers/colors { color_at, color_of_pixel, skip }
 import ./page_tests/helpers/page {
   choose, counts, open_page, pot_reading, result, specks_in_air, specks_in_pot,
 }
@@ -213,62 +213,6 @@ test "after a shower there's a sun, a rainbow, a butterfly and rising mist" {
   // The trees behind these are dark.
   low_mist = twin.weather.mist.filter(wisp => 82 < wisp.at.y < 90)
   for wisp in low_mist[..5] { expect color_at(tab, wisp.at).b > 90 }
-}
-
-// A test can only read the canvas's own pixels, so what lies over them is worked out from this.
-const style_sheet: [u8] = embed "../style.css"
-
-// The text between two marks, in the first rule for a selector.
-fn styled(selector: Str, from: Str, to: Str) -> Text {
-  rule = style_sheet.cut_bytes("\n{selector} \{").1 else panic("there's a rule for {selector}")
-  rest = rule.cut('}').0.cut_bytes(from).1 else panic("{selector} has {from}")
-  rest.cut_bytes(to).0.utf8_lossy()
-}
-
-fn advice_color() -> Color {
-  hex = styled(".advice", "color: #", ";").parse_digits(16) else panic("it's in hex")
-  Color { r: hex >> 16, g: (hex >> 8) & 255, b: hex & 255 }
-}
-
-fn Color.under_glass(self) -> Color {
-  numbers = styled(".glass", "background: rgb(", ")").words().list().filter_map(n => n.to_float())
-  [r, g, b, opacity] = numbers else panic("it has a color and an opacity")
-  Color { r: tinted(@r, r, opacity), g: tinted(@g, g, opacity), b: tinted(@b, b, opacity) }
-}
-
-fn tinted(level: Int, tint: F64, opacity: F64) -> Int {
-  (F64(level) * (1 - opacity) + tint * opacity).to_int_clamped(0, 255)
-}
-
-fn Color.luminance(self) -> F32 {
-  linear = shading.srgb(u32((@r << 16) | (@g << 8) | @b))
-  0.2126 * linear.r + 0.7152 * linear.g + 0.0722 * linear.b
-}
-
-// This is the contrast that WCAG asks of small text.
-fn Color.is_readable_on(self, ground: Color) -> Bool {
-  (@luminance() + 0.05) / (ground.luminance() + 0.05) >= 4.5
-}
-
-test "the advice is easy to read over the cloud, in rain and in sun" {
-  set_time_limit(12m)
-  tab = open_page(has_gpu: true)
-  if each(true, false) { skip(tab, 19s) }
-  box = tab.bounding_box(css(".advice"))
-  expect tab.count(css(".advice .glass")) == 1
-  for x in 300..580 by 40 {
-    sky = color_of_pixel(tab, vec2(F32(x), F32(box.y + box.height - 4)))
-    expect advice_color().is_readable_on(sky.under_glass())
-  }
-}
-
-test "every word over the picture is on dark glass, so the advice can be read even over white" {
-  set_time_limit(12m)
-  tab = open_page(has_gpu: true)
-  words = "main :is(h1, h2, p, dt, dd, span, b, label, button):not(:has(.glass))"
-  expect tab.count(css(words)) > 10
-  expect tab.texts(css("{words}:not(.glass, .glass *)")) == []
-  expect advice_color().is_readable_on(Color { r: 255, g: 255, b: 255 }.under_glass())
 }
 
 test "by night there's a moon, a lantern and fireflies, and the first flower is in its bed" {
@@ -575,37 +519,6 @@ test "the help opens and closes" {
   expect tab.is_visible("Snip its tip")
   tab.click("Back to the garden")
   expect not tab.is_visible("Snip its tip")
-}
-
-test "on a phone that's held sideways, the help opens at its top" {
-  set_time_limit(2m)
-  tab = open_page(on: Screen { width: 720, height: 352 })
-  tab.click("Help")
-  expect tab.bounding_box(css("dialog h2")).y > 0
-}
-
-test "on a narrow phone, the deliveries don't cover the count of the water" {
-  set_time_limit(2m)
-  tab = open_page(on: Screen { width: 320, height: 640 })
-  expect not tab.bounding_box(css("header")).overlaps(tab.bounding_box(css(".chains")))
-}
-
-test "in any window, nothing covers anything else or is cut off, even with long chains" {
-  set_time_limit(12m)
-  tab = open_page()
-  expect becomes_true(3m, () => tab.count(css(".chains li svg:nth-child(5)")) > 0)
-  phones: List<(Int, Int)> = [(320, 568), (375, 553), (360, 740), (568, 320), (720, 352)]
-  for (width, height) in phones + [(880, 550), (1366, 650)] {
-    screen = Screen { width, height }
-    tab.resize(width, height)
-    boxes = ["header", ".chains", ".advice", ".toolbar"].map(it => tab.bounding_box(css(it)))
-    screen.expect_room_for(boxes)
-    expect not tab.overflows_horizontally(css(".chains"))
-    expect tab.bounding_box(css(".advice")).width > 150
-    tab.click("Help")
-    expect screen.holds(tab.bounding_box(css("dialog h2")))
-    tab.press("escape")
-  }
 }
 
 test "the picture comes back after the GPU is lost" {

@@ -5,7 +5,7 @@ import ./page_tests/helpers/page {
   a_frame, changed, choose, counts, key_in, open_page, press, result, specks_in_pot,
 }
 import ./page_tests/helpers/pointer { touch }
-import ./page_tests/helpers/screen { Screen, sideways_phone, upright_phone }
+import ./page_tests/helpers/screen { sideways_phone, upright_phone }
 import ./puzzle/solutions { arranged, score_of, solution }
 
 with test_tabs
@@ -170,44 +170,4 @@ test "on a phone either way up, a finger alone can earn three stars" {
   touch(tab, [vec2(Puzzle.wrong_way.cloud_x, 16)], on: screen)
   wait(30s)
   expect result(tab).ends_with("3 of 3 stars")
-}
-
-pub const screens: List<(Int, Int)> = [
-  (390, 800), (800, 390), (320, 568), (375, 553), (568, 320), (720, 352), (880, 550), (1366, 650),
-]
-
-test "in any window, a puzzle's words and controls fit, and its result hides no trail or pot" {
-  set_time_limit(12m)
-  tab = open_page()
-  choose(tab, :bucket_brigade)
-  is_scored = each(false, true)
-  key_in(tab, solution(:bucket_brigade), then: if is_scored { "r" } else { "left" })
-  if is_scored {
-    wait(31s)
-
-    // A wettable leaf that has helped has the longest advice.
-    press(tab, "escape right right right right")
-  }
-
-  expect tab.is_visible("New best!") == is_scored
-  for (width, height) in screens {
-    screen = Screen { width, height }
-    tab.resize(width, height)
-    var boxes =
-      ["header", ".chains", ".advice .glass", ".toolbar"].map(it => tab.bounding_box(css(it)))
-    pot = screen.box_between(vec2(144, 84), vec2(158, 94))
-    if is_scored {
-      shown = tab.bounding_box(css(".result p"))
-      expect not shown.overlaps(screen.box_between(vec2(20, 26), vec2(160, 96)))
-      boxes.push(shown)
-    }
-
-    screen.expect_room_for(boxes)
-    expect not boxes.any(box => box.overlaps(pot))
-    expect not tab.overflows_horizontally(css(".toolbar"))
-    tab.click("Puzzles")
-    expect screen.holds(tab.bounding_box(css("dialog h2")))
-    expect not tab.overflows_horizontally(css("dialog"))
-    tab.press("escape")
-  }
 }

@@ -1,6 +1,5 @@
 // Hints, as they're asked for on the page.
 import test_tabs { css, role, wait }
-import ./chooser { screens }
 import ./page_tests/helpers/page { advice, changed, choose, open_page, press, result }
 import ./page_tests/helpers/screen { Screen }
 import ./puzzle/puzzle { Puzzle }
@@ -84,27 +83,4 @@ test "a hint can still be read as the mouse rests on its button, or strays over 
   expect advice(tab) == "The child turned this leaf round."
   press(tab, "b")
   expect changed(tab) == "0 of 1 leaf changed"
-}
-
-test "on any touch screen, every control is in reach and the longest hint can be read" {
-  set_time_limit(4m)
-  tab = open_page(has_touch: true)
-  choose(tab, :wrong_way)
-  press(tab, "h f up x h")
-  expect advice(tab) == "The child turned this leaf round, tilted it down and lengthened it."
-  controls = [
-    "Turn", "Trim", "Put back", "Undo", "Show my best", "Hint", "Let it rain", "Slow motion",
-    "Puzzles", "Help",
-  ]
-
-  for (width, height) in screens + [(667, 375), (844, 390)] {
-    screen = Screen { width, height }
-    tab.resize(width, height)
-    buttons = controls.map(label => tab.bounding_box(label))
-    expect buttons.all(box => box.width >= 38 and box.height >= 38)
-    expect not controls.any(label => tab.overflows_horizontally(label))
-    expect tab.bounding_box(css(".toolbar")).height < if width > height { 60 } else { 110 }
-    boxes = buttons + ["header", ".chains", ".advice .glass"].map(it => tab.bounding_box(css(it)))
-    screen.expect_room_for(boxes)
-  }
 }

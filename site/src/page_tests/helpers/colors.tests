@@ -38,3 +38,13 @@ pub fn Color.is_dyed(self, dye: Dye) -> Bool {
   wanted = shading.vec3(F32(dye.hex >> 16), F32((dye.hex >> 8) & 255), F32(dye.hex & 255))
   seen.length() > 220 and seen.normalize_or_zero().dot(wanted.normalize_or_zero()) > 0.985
 }
+
+fn Color.luminance(self) -> F32 {
+  linear = shading.srgb(u32((@r << 16) | (@g << 8) | @b))
+  0.2126 * linear.r + 0.7152 * linear.g + 0.0722 * linear.b
+}
+
+// This is the contrast that WCAG asks of small text.
+pub fn Color.is_readable_on(self, ground: Color) -> Bool {
+  (@luminance() + 0.05) / (ground.luminance() + 0.05) >= 4.5
+}
