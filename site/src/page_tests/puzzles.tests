@@ -1,12 +1,13 @@
 // Puzzles, as they're played on the page.
 import shading { vec2 }
 import test_tabs { becomes_true, css, wait }
-import ./page_tests/helpers/page {
+import ../puzzle/puzzle { Puzzle }
+import ../puzzle/solutions { arranged, score_of, solution }
+import ./helpers/page {
   a_frame, changed, choose, counts, key_in, open_page, press, result, specks_in_pot,
 }
-import ./page_tests/helpers/pointer { touch }
-import ./page_tests/helpers/screen { sideways_phone, upright_phone }
-import ./puzzle/solutions { arranged, score_of, solution }
+import ./helpers/pointer { touch }
+import ./helpers/screen { sideways_phone, upright_phone }
 
 with test_tabs
 
@@ -113,31 +114,6 @@ test "the garden waits behind the list and the puzzle, and a shower waits behind
   wait(1s)
   expect counts(tab) != left.0 and not tab.is_checked("Child helps")
 }
-
-test "the help has the puzzles' rules and keys, and leads back to the puzzle" {
-  set_time_limit(2m)
-  tab = open_page()
-  choose(tab, :wrong_way)
-  press(tab, "?")
-  expect tab.has_text(css("dialog"), "one star from 400, two from 600 and three from 800")
-  expect tab.has_text(css("dialog"), "Hint has the child set one leaf")
-  for key in [
-    "Puzzles",
-    "Put the picked leaf back",
-    "Undo",
-    "Hint",
-    "Show my best",
-    "Let it rain",
-    "Try again",
-  ] {
-    expect tab.texts(css("dialog dt")).has(key)
-  }
-
-  tab.click("Back to the puzzle")
-  expect tab.count(css("dialog")) == 0 and changed(tab) == "0 of 1 leaf changed"
-}
-
-// ## Phones
 
 test "on a phone either way up, a finger alone can earn three stars" {
   set_time_limit(8m)

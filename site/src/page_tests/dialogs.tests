@@ -1,11 +1,11 @@
 // What the player can do to the leaves behind the list or the help.
 import shading { Vec2, vec2 }
 import test_tabs { BrowserTab, becomes_true, css, wait }
-import ./page_tests/helpers/page { a_frame, changed, choose, counts, open_page, press }
-import ./page_tests/helpers/pointer { Pointer }
-import ./puzzle/solutions { arranged }
-import ./controls { all_keys }
-import ./play
+import ../controls { all_keys }
+import ../play
+import ../puzzle/solutions { arranged }
+import ./helpers/page { a_frame, changed, choose, counts, open_page, press }
+import ./helpers/pointer { Pointer }
 
 with test_tabs
 

@@ -1,9 +1,11 @@
+// How the page keeps the best scores, through reloads, other tabs and damage.
 import json
 import test_tabs { BrowserTab, becomes_true, css, wait }
-import ./garden/blade { Pose }
-import ./page_tests/helpers/page { changed, choose, key_in, open_page, press, reload, result }
-import ./puzzle/bests { SavedBest }
-import ./puzzle/solutions { Fix, arranged, score_of, solution }
+import ../garden/blade { Pose }
+import ../puzzle/bests { Saved, SavedBest }
+import ../puzzle/puzzle { Puzzle }
+import ../puzzle/solutions { Fix, arranged, score_of, solution }
+import ./helpers/page { changed, choose, key_in, open_page, press, reload, result }
 
 with test_tabs
 

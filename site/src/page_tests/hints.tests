@@ -1,9 +1,9 @@
 // Hints, as they're asked for on the page.
 import test_tabs { css, role, wait }
-import ./page_tests/helpers/page { advice, changed, choose, open_page, press, result }
-import ./page_tests/helpers/screen { Screen }
-import ./puzzle/puzzle { Puzzle }
-import ./puzzle/solutions { score_of, solution }
+import ../puzzle/puzzle { Puzzle }
+import ../puzzle/solutions { score_of, solution }
+import ./helpers/page { advice, changed, choose, open_page, press, result }
+import ./helpers/screen { Screen }
 
 with test_tabs
 
