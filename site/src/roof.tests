@@ -148,6 +148,18 @@ test "an arrangement whose water keeps clear of the roof scores what it always h
   expect outcome_of(by_the_eave).score == 152
 }
 
+fn score_after(puzzle: Puzzle, fix: Fix) -> Int {
+  outcome_of(keyed_in(puzzle, fix).arrangement).score
+}
+
+test "one whose water meets the roof, from above or below, keeps its score too" {
+  set_time_limit(2m)
+  expect [3, 4, 5, 6].map(downs => outcome_of(above_the_eave(downs).arrangement).score)
+    == [21, 66, 55, 49]
+  expect score_after(:wrong_way, Fix { leaf: 12, flips: true, downs: -20 }) == 22
+  expect score_after(:drip_by_drip, Fix { leaf: 6, downs: -30 }) == 115
+}
+
 // ## However a leaf is set or bent
 
 // Leaves of every kind, over, beneath and beside the eave, under a cloud that rains on the roof.

@@ -1,4 +1,4 @@
-import ../rules/ledger { Place, speck_count }
+import ../rules/ledger { Place, Tally, speck_count }
 import ./blade { Blade, Pose }
 import ./shelter { crosses_a_solid, is_near_a_solid }
 
@@ -53,6 +53,19 @@ test "left alone, the child brings the flower into bloom" {
   set_time_limit(2m)
   var garden = Garden(each(1..=12))
   expect blooms_within(edit garden, 120) and agrees_with_ledger(garden)
+}
+
+test "left to her, the first garden always runs the same course" {
+  var garden = Garden(1)
+  for (tally, flowers) in [
+    (Tally { air: 1711, leaves: 221, soil: 46, pot: 422 }, 0),
+    (Tally { air: 1434, leaves: 270, soil: 93, pot: 603 }, 0),
+    (Tally { air: 1660, leaves: 303, soil: 55, pot: 382 }, 1),
+    (Tally { air: 2162, leaves: 94, soil: 144, pot: 0 }, 2),
+  ] {
+    garden.run_for(30)
+    expect garden.ledger.tally() == tally and garden.pot.planted_out == flowers
+  }
 }
 
 test "if nobody tends the plant, the flower stays thirsty" {

@@ -84,3 +84,16 @@ test "a hint can still be read as the mouse rests on its button, or strays over 
   press(tab, "b")
   expect changed(tab) == "0 of 1 leaf changed"
 }
+
+test "slow motion, the help and the list leave a hint's advice and its picked leaf alone" {
+  set_time_limit(2m)
+  tab = open_page()
+  choose(tab, :wrong_way)
+  for key in ["h", "s", "?", "escape", "p", "escape"] {
+    press(tab, key)
+    expect advice(tab) == "The child turned this leaf round."
+  }
+
+  press(tab, "b")
+  expect changed(tab) == "0 of 1 leaf changed"
+}

@@ -5,7 +5,7 @@ import ../garden/blade { Pose }
 import ../puzzle/bests { Saved, SavedBest }
 import ../puzzle/puzzle { Puzzle }
 import ../puzzle/solutions { Fix, arranged, score_of, solution }
-import ./helpers/page { changed, choose, key_in, open_page, press, reload, result }
+import ./helpers/page { advice, changed, choose, key_in, open_page, press, reload, result }
 
 with test_tabs
 
@@ -87,6 +87,25 @@ test "after a reload, Show my best is one step, and scores the same, in slow mot
   expect result(tab) == ""
   wait(2s)
   expect (result(tab), tab.texts(css(".chains li"))) == first and not tab.is_visible("New best!")
+}
+
+test "a hint undoes an arrangement that beats the solution, but that one stays the best" {
+  set_time_limit(4m)
+  tab = open_page()
+  choose(tab, :wrong_way)
+  press(tab, "h down r")
+  wait(31s)
+  expect result(tab) == "Score 1179, 3 of 3 stars" and tab.is_visible("New best!")
+
+  press(tab, "t h")
+  expect advice(tab) == "The child tilted this leaf up."
+  press(tab, "r")
+  wait(31s)
+  expect result(tab) == "Score 1171, 3 of 3 stars" and not tab.is_visible("New best!")
+
+  press(tab, "t m r")
+  wait(31s)
+  expect result(tab) == "Score 1179, 3 of 3 stars" and not tab.is_visible("New best!")
 }
 
 test "a tie keeps the earlier arrangement, and a shower that's abandoned or left saves nothing" {

@@ -87,6 +87,20 @@ test "no key affects a shower, which ends at 30 seconds, except T" {
   expect changed(tab) == "1 of 1 leaf changed"
 }
 
+test "a double click on Let it rain starts a shower and cancels it" {
+  set_time_limit(4m)
+  tab = open_page()
+  choose(tab, :wrong_way)
+  press(tab, "h")
+  tab.click("Let it rain")
+  wait(150ms)
+  tab.click(css(".toolbar .primary"))
+  wait(35s)
+  expect tab.is_visible("Let it rain") and counts(tab) == all_in_the_cloud
+  expect changed(tab) == "1 of 1 leaf changed"
+  expect result(tab) == "" and tab.stored(:local, "bests") is none
+}
+
 test "the garden waits behind the list and the puzzle, and a shower waits behind the list" {
   set_time_limit(4m)
   tab = open_page()

@@ -145,6 +145,22 @@ test "the steps go all the way back to the start, however many there are" {
   expect attempt.changed() == 1 and attempt.steps_undone() == 1500 and attempt.changed() == 0
 }
 
+test "a snip during a drag is a step of its own, and splits the drag in two" {
+  var attempt = Attempt(:wrong_way)
+  from = attempt.middle_of(0)
+  attempt.play([:press(from), :move(from + vec2(0, 2))])
+  dragged = attempt.arrangement.pose(0)
+  attempt.play([:snip, :move(from + vec2(0, 4)), :move(from + vec2(0, 6)), :release])
+  expect attempt.arrangement.pose(0).tilt > dragged.tilt > first_poses(:wrong_way)[0].tilt
+
+  attempt.apply(:undo)
+  expect attempt.arrangement.pose(0) == Pose { ..dragged, kept: 0.85 }
+  attempt.apply(:undo)
+  expect attempt.arrangement.pose(0) == Pose { ..dragged, kept: 1 }
+  attempt.apply(:undo)
+  expect attempt.changed() == 0 and not attempt.can_undo()
+}
+
 test "undoing in the middle of a drag takes back that drag, and ends it" {
   var attempt = Attempt(:overgrown)
   from = attempt.middle_of(0)

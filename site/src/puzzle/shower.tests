@@ -1,6 +1,6 @@
 import ../garden/garden { agrees_with_ledger }
 import ./puzzle { Puzzle }
-import ./solutions { arranged, solution }
+import ./solutions { arranged, solution, take_hint }
 
 test "a shower drops 1,200 specks in 20 seconds and ends at 30, and untouched it earns no star" {
   set_time_limit(2m)
@@ -19,6 +19,22 @@ test "a shower drops 1,200 specks in 20 seconds and ends at 30, and untouched it
   expect tally.leaves + tally.soil + tally.pot + garden.drops.size == 1200
   expect garden.weather.cloud.size == 1200 and agrees_with_ledger(garden)
   expect garden.pot.growth == 0 and garden.pot.planted_out == 0
+}
+
+test "one hint short of its solution, no puzzle earns a star" {
+  set_time_limit(2m)
+  var scores = List<Int>(), soaked = List<Int>()
+  for puzzle in Puzzle.all {
+    var arrangement = Arrangement.untouched(puzzle)
+    for _ in 1..puzzle.allowance { _ = take_hint(edit arrangement) }
+    var shower = Shower(arrangement)
+    while shower.step() is none {}
+    scores.push(shower.score())
+    soaked.push(shower.garden.ledger.tally().soil)
+  }
+
+  expect scores == [25, 18, 386, 3, 0, 4, 10, 5]
+  expect soaked == [1170, 1100, 791, 1172, 1131, 886, 1155, 1084]
 }
 
 test "once it's over the water holds still, and the trails finish unrolling" {
