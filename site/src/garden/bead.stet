@@ -2,7 +2,7 @@
 import shading { Vec2, abs, sqrt }
 import ../rules/ledger { SpeckId, speck_count }
 import ./blade { Midrib, Surface }
-import ./shelter { is_roof_between, stopped_by_roof }
+import ./roof
 import ./space { approach, gravity, step_seconds }
 
 // A bead rolls on a leaf's face until it reaches an end, and there it pours until only its `dregs`
@@ -28,19 +28,12 @@ pub spec fn times_in_beads(beads: [Bead], speck: SpeckId) -> Int {
 
 pub fn Bead.radius(self) -> F32 { 0.42 * sqrt(F32(@specks.size)) }
 
-pub fn Bead.at(self, midrib: Midrib) -> Vec2 { stopped_by_roof(@last_at, @place_on(midrib)) }
+pub fn Bead.at(self, midrib: Midrib) -> Vec2 { roof.stop(@last_at, @place_on(midrib)) }
 
-fn Bead.place_on(self, midrib: Midrib) -> Vec2 {
+// Where its leaf would have it, if there were no roof.
+pub fn Bead.place_on(self, midrib: Midrib) -> Vec2 {
   on_midrib = midrib.point_at(@along)
   if @sag == 0 { on_midrib } else { on_midrib.mix(midrib.edge_at(@along), @sag) }
-}
-
-// Returns false if the roof is in the way.
-pub fn Bead.keep_up_with(edit self, midrib: Midrib) -> Bool {
-  place = @place_on(midrib)
-  if is_roof_between(@last_at, place) { return false }
-  @last_at = place
-  true
 }
 
 pub fn Bead.slide(edit self, midrib: Midrib, surface: Surface) {
@@ -96,7 +89,7 @@ fn Bead.touches(self, other: Bead) -> Bool {
   @motion == other.motion
     and abs(@sag - other.sag) < 0.3
     and abs(@along - other.along) < @radius() + other.radius()
-    and not is_roof_between(@last_at, other.last_at)
+    and not roof.is_between(@last_at, other.last_at)
 }
 
 fn Bead.absorb(edit self, other: Bead) {

@@ -1,7 +1,8 @@
 // A speck that's flying through the air.
 import shading { Vec2, abs, sign, vec2 }
 import ../rules/ledger { LeafId, SpeckId }
-import ./shelter { is_roof_between, pot_mouth, pot_radius, roof_height, roof_slope }
+import ./roof
+import ./shelter { pot_mouth, pot_radius }
 import ./space { crossing, gravity, ground, step_seconds }
 
 // A drop falls no faster than this, though it may be thrown sideways at any speed.
@@ -42,19 +43,9 @@ pub fn Drop.fly(edit self) {
 }
 
 fn Drop.meet_roof(edit self, from: Vec2) {
-  if not is_roof_between(from, @at) { return }
-  if from.y <= roof_height(from.x) { @slide_down_roof() } else { @drop_from_rafters() }
-}
-
-fn Drop.slide_down_roof(edit self) {
-  downhill = -vec2(1, roof_slope).normalize_or_zero()
-  @velocity = downhill * @velocity.dot(downhill) * 0.95
-  @at.y = roof_height(@at.x)
-}
-
-fn Drop.drop_from_rafters(edit self) {
-  @at.y = roof_height(@at.x) + 0.1
-  @velocity = Vec2.zero()
+  if not roof.is_between(from, @at) { return }
+  @at = roof.against(@at.x, from)
+  @velocity = roof.deflected(@velocity, from)
 }
 
 fn Drop.meet_pot(edit self, from: Vec2) {

@@ -1,5 +1,5 @@
 import math { tau }
-import ./shelter { eave, roof_end }
+import ./shelter { eave, roof_end, roof_height }
 
 fn thrown(at: Vec2, velocity: Vec2) -> Drop {
   var drop = Drop { speck: 0, at, velocity }

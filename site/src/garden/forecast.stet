@@ -7,6 +7,7 @@ import ./blade { Pose }
 import ./drop { Drop }
 import ./landing { Landing }
 import ./leaf { Leaf }
+import ./roof
 
 // A rehearsal goes on past its usual length if the leaf is slow to spill.
 const usual_steps = 450
@@ -30,7 +31,9 @@ pub fn spills(leaf: Leaf, pose: Pose) -> List<Drop> {
     // The water comes in bursts, as it would from the leaf above.
     if step % 90 < 30 {
       raindrop = Drop { speck: step, at: dry_landing, velocity: Vec2.zero() }
-      model.receive(raindrop, leaf.usual_landing, edit ledger, edit rng)
+      place = model.landing_place(leaf.usual_landing)
+      reached = if roof.bars_catch(dry_landing, place) { dry_landing } else { place }
+      model.receive(raindrop, leaf.usual_landing, reached, edit ledger, edit rng)
     }
 
     spilled.append(model.step(edit ledger, edit rng))

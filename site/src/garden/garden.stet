@@ -338,7 +338,7 @@ fn Garden.step_leaves(edit self) {
 fn Garden.move_drops(edit self) {
   // A speck only lands on the leaf that stopped its drop, and is only delivered or soaked up if
   // that's in the pot or the soil.
-  claim before Leaf.receive(leaf, drop, _, _, _) { leaf.intercept(drop) is not none }
+  claim before Leaf.receive(leaf, drop, _, _, _, _) { leaf.intercept(drop) is not none }
   claim never uses Ledger.land except [Leaf.receive]
   claim before Ledger.deliver(_, speck) {
     any landing.find(drop, _) returned _ { drop.speck == speck and drop.is_in_pot() }
@@ -371,7 +371,10 @@ fn Garden.move_drops(edit self) {
       and @pot_agrees([])
 
     match landing.find(drop, @leaves) {
-      some(:leaf(id, along)) => @leaves[id].receive(drop, along, edit @ledger, edit @rng)
+      some(:leaf(id, along)) => {
+        place = @leaves[id].landing_place(along)
+        @leaves[id].receive(drop, along, place, edit @ledger, edit @rng)
+      }
       some(:pot) => {
         chain = @ledger.deliver(drop.speck)
         @trails.note_delivery(chain, @ledger.chains)

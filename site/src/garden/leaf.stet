@@ -1,6 +1,6 @@
 // A living leaf: its shape, its spring and the water on it.
 import random { Rng }
-import shading { mix }
+import shading { Vec2, mix }
 import ../rules/ledger { LeafId, Ledger, leaf_count, speck_count }
 import ../rules/spring { Leverage, Spring, most_leverage, push_of }
 import ./bead { Bead, merged, times_in_beads }
@@ -8,7 +8,7 @@ import ./blade { Blade, Midrib, Pose, shortest_trim }
 import ./clipping { Clipping }
 import ./drop { Drop, times_in_drops }
 import ./plant { crown }
-import ./shelter { is_screened }
+import ./roof
 import ./space { approach, step_seconds }
 import ./spill { Spill }
 import ./sweep { Sweep }
@@ -203,12 +203,14 @@ pub fn Leaf.intercept(self, drop: Drop) -> F32? {
     try @intercept_midway(drop, closing)
   }
 
-  place = @midrib.point_at(@inside_ends(along))
-  if is_screened(place, drop.at) or is_screened(place, drop.at - drop.stride) { return none }
+  (was_at, place) = (drop.at - drop.stride, @landing_place(along))
+  if roof.bars_catch(drop.at, place) or roof.bars_catch(was_at, place) { return none }
   along
 }
 
 // Where a new bead forms, for a drop that lands this far along.
+pub fn Leaf.landing_place(self, along: F32) -> Vec2 { @midrib.point_at(@inside_ends(along)) }
+
 fn Leaf.inside_ends(self, along: F32) -> F32 {
   along.clamp(@midrib.length * 0.02, @midrib.length * 0.98)
 }
@@ -226,7 +228,15 @@ fn Leaf.intercept_midway(self, drop: Drop, closing: F32) -> F32? {
   none
 }
 
-pub fn Leaf.receive(edit self, drop: Drop, along: F32, edit ledger: Ledger, edit rng: Rng) {
+// The drop becomes a bead this far along the leaf, which sets out from `at`.
+pub fn Leaf.receive(
+  edit self,
+  drop: Drop,
+  along: F32,
+  at: Vec2,
+  edit ledger: Ledger,
+  edit rng: Rng,
+) {
   proved require @agrees_with(ledger) and ledger.specks[drop.speck].place == :air
   claim @id == old @id and @agrees_with(ledger) and ledger.chains == old ledger.chains
   claim every speck in 0..speck_count {
@@ -237,13 +247,10 @@ pub fn Leaf.receive(edit self, drop: Drop, along: F32, edit ledger: Ledger, edit
   ledger.land(drop.speck, @id)
   @usual_landing = mix(@usual_landing, along, 0.02)
   strays = @blade.surface == :wettable and rng.chance(0.12)
-
-  // A forecast's water isn't intercepted, so it may be across the roof from a leaf that has bowed.
-  place = @midrib.point_at(@inside_ends(along))
   @beads.push(Bead {
     specks: [drop.speck],
     along: @inside_ends(along),
-    last_at: if is_screened(place, drop.at) { drop.at } else { place },
+    last_at: at,
     speed: drop.velocity.dot(@midrib.heading_at(along)) * 0.3,
     motion: if strays { :hanging } else { :rolling },
   })

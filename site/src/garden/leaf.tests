@@ -18,7 +18,7 @@ fn Bench.new(surface: Surface, pose: Pose = Pose {}, full_length: F32 = 25) -> B
 fn Bench.add(edit self, along: F32, count: Int = 1) {
   for _ in 0..count {
     drop = Drop { speck: @given, at: Vec2.zero(), velocity: Vec2.zero() }
-    @leaf.receive(drop, along, edit @ledger, edit @rng)
+    @leaf.receive(drop, along, @leaf.landing_place(along), edit @ledger, edit @rng)
     @given += 1
   }
 }

@@ -1,3 +1,4 @@
+import shading { Vec2 }
 import ./blade { Midrib }
 
 // Measures a midrib against the solid things, without the help of the code that stops a leaf.

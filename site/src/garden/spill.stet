@@ -7,7 +7,7 @@ import ../rules/ledger { LeafId, SpeckId }
 import ./bead { Bead }
 import ./blade { Midrib, Surface }
 import ./drop { Drop }
-import ./shelter { stopped_by_roof }
+import ./roof
 import ./space { between }
 
 // These are counts of specks.
@@ -23,7 +23,7 @@ pub data Spill { count: Int, velocity: Vec2, scatter: F32 }
 
 pub fn Spill.drop(self, speck: SpeckId, source: LeafId, at: Vec2, edit rng: Rng) -> Drop {
   stray = direction(between(edit rng, 0, tau)) * between(edit rng, 0, 1).sqrt()
-  start = stopped_by_roof(at, at + stray * 0.6)
+  start = roof.stop(at, at + stray * 0.6)
   Drop { speck, at: start, velocity: @velocity + stray * @scatter, source }
 }
 
@@ -44,7 +44,12 @@ pub fn next(edit bead: Bead, midrib: Midrib, surface: Surface, leaf_velocity: Ve
 
   is_past_end = not 0 <= bead.along <= midrib.length
   bead.along = bead.along.clamp(0, midrib.length)
-  if not bead.keep_up_with(midrib) { return fall(bead) }
+
+  // The bead goes with its leaf, unless the roof wipes it off.
+  place = bead.place_on(midrib)
+  if roof.is_between(bead.last_at, place) { return fall(bead) }
+  bead.last_at = place
+
   match bead.motion {
     :rolling if is_past_end => {
       start_pouring(edit bead, surface)

@@ -7,7 +7,7 @@ import ../garden/bead { Bead }
 import ../garden/drop { Drop }
 import ../garden/garden { Garden }
 import ../garden/leaf { Leaf }
-import ../garden/shelter { stopped_by_roof }
+import ../garden/roof
 import ./light { Light }
 
 const deep = srgb(0x1f78d8)
@@ -54,7 +54,7 @@ fn bead_blob(bead: Bead, leaf: Leaf) -> Quad {
   place = midrib.point_at(along).mix(midrib.edge_at(along), bead.sag)
   center = place + up * (radius / spread * mix(0.6, -0.3, bead.sag))
   Quad {
-    center: stopped_by_roof(bead.at(midrib), center),
+    center: roof.stop(bead.at(midrib), center),
     across: up.perpendicular() * (radius * spread),
     down: up * (radius / spread),
   }

@@ -1,19 +1,19 @@
 // Watches for water that gets through the roof, without the help of the code that stops it.
 import random
 import shading { Vec2, vec2 }
-import ./garden/blade { Blade, Pose, Surface }
-import ./garden/forecast
-import ./garden/garden { Garden, Meddlings, meddle }
-import ./garden/shelter { crosses_a_solid }
-import ./garden/space { between }
-import ./paint/guide
-import ./paint/shapes { center_of }
-import ./paint/water { painted_at }
-import ./puzzle/attempt { Attempt, keys_for }
-import ./puzzle/puzzle { Puzzle }
-import ./puzzle/shower { outcome_of }
-import ./puzzle/solutions { Fix, arranged, solution }
-import ./rules/ledger { leaf_count, speck_count }
+import ../paint/guide
+import ../paint/shapes { center_of }
+import ../paint/water { painted_at }
+import ../puzzle/attempt { Attempt, keys_for }
+import ../puzzle/puzzle { Puzzle }
+import ../puzzle/shower { outcome_of }
+import ../puzzle/solutions { Fix, arranged, solution }
+import ../rules/ledger { leaf_count, speck_count }
+import ./blade { Blade, Pose, Surface }
+import ./forecast
+import ./garden { Garden, Meddlings, meddle }
+import ./shelter { crosses_a_solid }
+import ./space { between }
 
 type Side = over | beneath | beside
 
