@@ -4,7 +4,8 @@ import ./garden/blade { Pose }
 import ./garden/garden { Garden }
 import ./garden/trails { Dye }
 import ./hand { Tool }
-import ./puzzle/attempt { Attempt, Hint }
+import ./puzzle/attempt { Attempt }
+import ./puzzle/hint { Hint }
 import ./puzzle/puzzle { Puzzle }
 import ./rules/ledger { LeafId, Tally }
 

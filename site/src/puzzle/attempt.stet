@@ -4,6 +4,7 @@ import ../garden/garden { Garden }
 import ../hand { Gesture, Hand, Request }
 import ../rules/ledger { LeafId, leaf_count }
 import ./arrangement { Arrangement }
+import ./hint { Hint }
 import ./puzzle { Puzzle }
 import ./shower { Outcome, Shower }
 import ./solutions { hints_left, take_hint }
@@ -12,11 +13,8 @@ import ./undo_steps { UndoSteps }
 // Cutting a leaf where it already ends can take off this share of it, which nobody could see.
 const sliver: F32 = 0.005
 
-// What the child did when she was asked for a hint.
-pub type Hint = set(from: Pose, to: Pose) | put_back | nothing_left
-
 // It never rains on `dry`, where the leaves swing to their poses and the child follows the hand.
-// `last_hint` is there until the player next does something.
+// `last_hint` is there for as long as hint.stet says that it lasts.
 pub type Attempt {
   pub readonly arrangement: Arrangement,
   pub readonly dry: Garden,
@@ -101,16 +99,12 @@ pub fn Attempt.restore(edit self, arrangement: Arrangement) {
   @move_leaves()
 }
 
+// Moves the hand, and returns what the gesture asks for.
 fn Attempt.follow(edit self, gesture: Gesture) -> Request? {
   var hand = @hand
   request = hand.follow(gesture, @garden())
-
-  // A hint and its picked leaf outlast a pointer that wanders, until that finds another leaf.
-  is_wandering = gesture is :move(_) | :release | :move_away
-    and request is none
-    and (hand.leaf is none or hand.leaf == @hand.leaf)
-  if not is_wandering { @last_hint = none }
-  if @last_hint is not none and hand.leaf is none and @hand.leaf is some(id) { hand.pick(id) }
+  if not hint.outlasts(gesture, request, @hand.leaf, hand) { @last_hint = none }
+  if @last_hint is not none { hint.keep_picked(@hand.leaf, edit hand) }
   @hand = hand
   request
 }
@@ -126,7 +120,7 @@ fn Attempt.grant(edit self, request: Request) {
       @hand.release()
       @undo_steps.undo(edit @arrangement)
     }
-    :hint => @hint()
+    :hint => @give_hint()
     :rain => @shower = Shower(@arrangement)
     :replant | :toggle_help | :try_again => {}
   }
@@ -134,7 +128,7 @@ fn Attempt.grant(edit self, request: Request) {
   @move_leaves()
 }
 
-fn Attempt.hint(edit self) {
+fn Attempt.give_hint(edit self) {
   proved require @shower is none
 
   before = copy @arrangement
