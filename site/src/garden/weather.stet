@@ -17,9 +17,10 @@ const drizzle_height: F32 = -40
 // A speck that's rising to the cloud.
 pub data Wisp { speck: SpeckId, at: Vec2, age: F32 = 0 }
 
-// A puzzle's cloud stands still at `x`. It drops the specks that are `due`, one in each step, and
-// never rains again.
-data Stand { x: F32, due: Size }
+// The garden's cloud wanders over the plant, so that different leaves get their turn, and changes
+// between shower and sun when no seconds are left. A puzzle's stands still at `x`. It drops the
+// specks that are `due`, one in each step, and never rains again.
+type Climate = wandering(seconds: F64, seconds_left: F32) | standing(x: F32, due: Size)
 
 // `sun` eases between 0 in a shower and 1 after it.
 pub type Weather {
@@ -27,9 +28,7 @@ pub type Weather {
   pub readonly mist: List<Wisp> = [],
   pub readonly is_raining: Bool = true,
   pub readonly sun: F32 = 0,
-  seconds_left: F32 = shower_seconds,
-  seconds: F64 = 0,
-  stand: Stand? = none,
+  climate: Climate = :wandering(0, shower_seconds),
 }
 
 spec fn times_in_mist(mist: [Wisp], speck: SpeckId) -> Int {
@@ -49,16 +48,20 @@ pub fn Weather.new() -> Weather {
 pub fn Weather.standing(x: F32, due: Size) -> Weather {
   claim every speck in 0..speck_count { result.times_held(speck) == 1 }
 
-  Weather { ..Weather(), is_raining: false, sun: 1, stand: Stand { x, due } }
+  Weather { ..Weather(), is_raining: false, sun: 1, climate: :standing(x, due) }
 }
 
-// The garden's cloud wanders over the plant, so that different leaves get their turn.
 pub fn Weather.cloud_center(self) -> Vec2 {
-  if @stand is some(stand) { return vec2(stand.x, cloud_height) }
-  vec2(70 + F32((@seconds * 0.11).sin()) * 14, cloud_height)
+  match @climate {
+    :wandering(seconds, _) => vec2(70 + F32((seconds * 0.11).sin()) * 14, cloud_height)
+    :standing(x, _) => vec2(x, cloud_height)
+  }
 }
 
-pub fn Weather.start_shower(edit self) { (@is_raining, @seconds_left) = (true, shower_seconds) }
+pub fn Weather.start_shower(edit self) {
+  :wandering(seconds, _) = @climate else return
+  (@is_raining, @climate) = (true, :wandering(seconds, shower_seconds))
+}
 
 pub fn Weather.lift(edit self, speck: SpeckId, at: Vec2) { @mist.push(Wisp { speck, at }) }
 
@@ -68,19 +71,28 @@ pub fn Weather.step(edit self, edit rng: Rng) -> Drop? {
     @times_held(speck) + Int(result?.speck == speck) == (old self).times_held(speck)
   }
 
-  @seconds += step_seconds
-  @seconds_left -= step_seconds
-  if edit @stand is some(stand) {
-    @is_raining = stand.due > 0
-    if @is_raining { stand.due -= 1 }
-  } else if @seconds_left <= 0 {
-    @is_raining = not @is_raining
-    @seconds_left = if @is_raining { shower_seconds } else { sunny_seconds }
-  }
-
+  @follow_climate()
   @sun = approach(@sun, if @is_raining { 0 } else { 1 }, 0.5)
   @gather_mist()
   if @is_raining { @shed_drop(edit rng) } else { none }
+}
+
+// Decides whether it rains in this step.
+fn Weather.follow_climate(edit self) {
+  match edit @climate {
+    :wandering(seconds, seconds_left) => {
+      seconds += step_seconds
+      seconds_left -= step_seconds
+      if seconds_left <= 0 {
+        @is_raining = not @is_raining
+        seconds_left = if @is_raining { shower_seconds } else { sunny_seconds }
+      }
+    }
+    :standing(_, due) => {
+      @is_raining = due > 0
+      if @is_raining { due -= 1 }
+    }
+  }
 }
 
 fn Weather.gather_mist(edit self) {
@@ -101,7 +113,7 @@ fn Weather.gather_mist(edit self) {
 
 fn Weather.shed_drop(edit self, edit rng: Rng) -> Drop? {
   speck = try @cloud.pop()
-  at = if @stand is none and rng.chance(drizzle) {
+  at = if @climate is :wandering(_, _) and rng.chance(drizzle) {
     vec2(between(edit rng, 0, space.width), drizzle_height)
   } else {
     @cloud_center() + vec2(between(edit rng, -cloud_radius, cloud_radius), 0)
