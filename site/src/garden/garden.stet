@@ -22,8 +22,8 @@ import ./weather { Weather }
 const admiring_seconds: F32 = 14
 
 // `stature` falls from 1 to 0 as a plant withers, and rises again as the next one grows. The next
-// one's leaves take over the old ones' ids, so `plant_number` tells them apart. In a puzzle,
-// nothing evaporates and no flower grows.
+// one's leaves take over the old ones' ids, so `plant_number` tells them apart. `Garden.staged`
+// lists what's different in a puzzle.
 pub type Garden {
   pub readonly ledger: Ledger = Ledger(),
   pub readonly leaves: List<Leaf>,
@@ -140,11 +140,16 @@ pub fn Garden.new(seed: Int) -> Garden {
 }
 
 // A puzzle's plant, dry and at rest in these poses, under a cloud that will drop `rainfall` specks.
+// This is the only way to make a puzzle's garden, and these are all the ways in which it differs:
+// - Its cloud stands still and rains once, with no drizzle.
+// - The child doesn't work by herself.
+// - Cuts don't grow back, as `is_puzzle` tells `grow`.
+// - Nothing evaporates and no flower grows, as `is_puzzle` tells `move_water`.
 pub fn Garden.staged(blades: [Blade], poses: [Pose], cloud_x: F32, rainfall: Size) -> Garden {
   claim result.has_only_airborne_drops() and result.is_fresh() and result.is_puzzle
 
   Garden {
-    leaves: List.filled_by(leaf_count, id => Leaf.posed(id, blades[id], poses[id])),
+    leaves: List.filled_by(leaf_count, id => Leaf(id, Blade { ..blades[id], pose: poses[id] })),
     weather: Weather.standing(cloud_x, rainfall),
     child: Child(helps: false),
     is_puzzle: true,
@@ -174,10 +179,10 @@ pub fn Garden.trim(edit self, id: LeafId, kept: F32) {
   @cut(id, kept)
 }
 
-// Gives a puzzle's leaf any pose, even a longer one, and a cut doesn't grow back.
+// Gives a puzzle's leaf any pose, even a longer one.
 pub fn Garden.arrange(edit self, id: LeafId, pose: Pose) {
   @trim(id, pose.kept)
-  @leaves[id].set_for_good(pose)
+  @leaves[id].set_pose(pose)
 }
 
 pub fn Garden.hold(edit self, id: LeafId) { @child.give_way(id) }
@@ -252,7 +257,10 @@ fn Garden.grow(edit self) {
   @stature = approach(@stature, if @is_withering { 0 } else { 1 }, 0.42)
   prove if @stature == 0 { @is_withering }
   if @stature == 0 { @replace_plant() }
-  for edit leaf in @leaves { leaf.grow_to(smoothstep(0, 1, @stature)) }
+  for edit leaf in @leaves {
+    leaf.grow_to(smoothstep(0, 1, @stature))
+    if not @is_puzzle { leaf.heal() }
+  }
 }
 
 fn Garden.replace_plant(edit self) {

@@ -18,11 +18,11 @@ const thickness: F32 = 1.1
 
 // A trimmed leaf waits this long before it grows back.
 const healing_seconds: F32 = 60
-const forever = F32.infinity()
 
 // `aim` is the pose that the blade is moving toward, and `usual_landing` is how far along it water
 // has been arriving lately. `last_midrib` is its shape a step ago, and `stride` is the farthest
 // that any part has moved since. `left` and `right` are the tilts that it can take on each side.
+// `healing` is how many seconds a cut has yet to wait.
 pub type Leaf {
   pub readonly id: LeafId,
   pub readonly blade: Blade,
@@ -43,13 +43,9 @@ pub type Leaf {
   claim not (if @aim.facing < 0 { @left } else { @right }).excludes(@aim.tilt)
   claim every method { identical((@left, @right), old (@left, @right)) }
 
+// Its stops are those of the whole blade, even if it starts out cut.
 pub fn Leaf.new(id: LeafId, full_grown: Blade, size: F32 = 1) -> Leaf {
   at_rest(id, full_grown, size, Sweep(full_grown, -1), Sweep(full_grown, 1))
-}
-
-// A puzzle's leaf, which stays this length. Its stops are still those of the whole blade.
-pub fn Leaf.posed(id: LeafId, whole: Blade, pose: Pose) -> Leaf {
-  Leaf { ..Leaf(id, Blade { ..whole, pose }), healing: forever }
 }
 
 fn at_rest(id: LeafId, full_grown: Blade, size: F32, left: Sweep, right: Sweep) -> Leaf {
@@ -59,10 +55,10 @@ fn at_rest(id: LeafId, full_grown: Blade, size: F32, left: Sweep, right: Sweep) 
   Leaf { id, blade, full_grown, aim, left, right, midrib, last_midrib: midrib, spring: Spring(id) }
 }
 
-// A dry copy of it in another pose, which stays that length for as long as a cut leaf does.
+// A dry copy of it in another pose.
 pub fn Leaf.model(self, pose: Pose) -> Leaf {
   blade = Blade { ..@blade, pose: @nearest_possible(pose) }
-  Leaf { ..at_rest(@id, blade, 1, @left, @right), healing: healing_seconds }
+  at_rest(@id, blade, 1, @left, @right)
 }
 
 // Its beads hold each speck that the ledger has on it once, and hold no others.
@@ -115,6 +111,12 @@ pub fn Leaf.grow_to(edit self, size: F32) {
   @blade = Blade { ..scaled(@full_grown, size), pose: @blade.pose }
 }
 
+// A cut only grows back if this is called in each step.
+pub fn Leaf.heal(edit self) {
+  @healing = approach(@healing, 0, 1)
+  if @healing == 0 { @aim.kept = 1 }
+}
+
 pub fn Leaf.shake_dry(edit self, edit ledger: Ledger, edit rng: Rng) -> List<Drop> {
   proved require @agrees_with(ledger)
   claim @id == old @id and @beads.is_empty() and @agrees_with(ledger)
@@ -161,10 +163,10 @@ pub fn Leaf.trim(edit self, share: F32) -> Clipping? {
   clipping
 }
 
-// In a puzzle, a leaf takes its length at once, and keeps it. It still swings to its tilt.
-pub fn Leaf.set_for_good(edit self, pose: Pose) {
+// It takes the pose's length at once, even a longer one, but still swings to its tilt.
+pub fn Leaf.set_pose(edit self, pose: Pose) {
   @turn(pose.facing, pose.tilt)
-  (@blade.pose.kept, @aim.kept, @healing) = (pose.kept, pose.kept, forever)
+  (@blade.pose.kept, @aim.kept) = (pose.kept, pose.kept)
   @midrib = @bent_midrib()
 }
 
@@ -178,9 +180,6 @@ pub fn Leaf.midrib_under(self, bead: Bead) -> Midrib {
 }
 
 fn Leaf.follow_aim(edit self) {
-  @healing = approach(@healing, 0, 1)
-  if @healing == 0 { @aim.kept = 1 }
-
   pose = @blade.pose
   @blade.pose = Pose {
     facing: approach(pose.facing, @aim.facing, 5),
