@@ -1,4 +1,5 @@
 // The garden, and the puzzle that's open in its place, if one is.
+import ./garden/child { Child }
 import ./garden/garden { Garden }
 import ./hand { Gesture, Hand }
 import ./puzzle/arrangement { Arrangement }
@@ -50,12 +51,14 @@ pub fn Game.player(self) -> read Hand {
   if @attempt is some(attempt) { attempt.hand } else { @hand }
 }
 
-// The garden whose leaves and water are seen.
-pub fn Game.shown(self) -> read Garden {
-  if @attempt is some(attempt) { attempt.garden() } else { @garden }
-}
+// What's seen. The child and the time of day are given apart from the garden, because in a puzzle
+// they go on whether a shower has begun, ended or been cleared away.
+pub data Scene { garden: read Garden, child: read Child, seconds: F64 }
 
-// The garden whose child and time of day are seen. They go on, whatever a puzzle's water does.
-pub fn Game.surroundings(self) -> read Garden {
-  if @attempt is some(attempt) { attempt.dry } else { @garden }
+pub fn Game.scene(self) -> Scene {
+  if @attempt is some(attempt) {
+    Scene { garden: attempt.garden(), child: attempt.dry.child, seconds: attempt.dry.seconds }
+  } else {
+    Scene { garden: @garden, child: @garden.child, seconds: @garden.seconds }
+  }
 }

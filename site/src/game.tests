@@ -31,8 +31,9 @@ test "after three stars in a puzzle, the garden goes on as if it had never been 
   game.apply(:leave)
   for _ in 0..3 {
     expect Report.of(game) == Report.of(never_left) and game.player() == never_left.player()
-    expect game.shown().ledger == never_left.garden.ledger and Report.of(game).flowers > 0
-    expect game.shown().leaves.map(it => it.midrib) == never_left.garden.leaves.map(it => it.midrib)
+    expect game.scene().garden.ledger == never_left.garden.ledger and Report.of(game).flowers > 0
+    expect game.scene().garden.leaves.map(it => it.midrib)
+      == never_left.garden.leaves.map(it => it.midrib)
     expect game.scores_in(5) == never_left.scores_in(5)
   }
 }
@@ -108,7 +109,7 @@ test "a hint's advice and its picked leaf outlast time and a wandering pointer" 
   var game = opened(:wrong_way)
   game.play([:hint])
   expect game.scores_in(60).is_empty()
-  on_it = game.shown().leaves[12].midrib.middle()
+  on_it = game.scene().garden.leaves[12].midrib.middle()
   for gesture in [Gesture.move(vec2(90, 105)), :move(on_it), :move_away, :release] {
     expect game.advice_after([gesture]) == "The child turned this leaf round."
     expect game.player().leaf == 12
@@ -121,7 +122,7 @@ test "a hint's advice and its picked leaf outlast time and a wandering pointer" 
 
 test "whatever else the player does ends a hint's advice" {
   var game = opened(:wrong_way)
-  other_leaf = game.shown().leaves[0].midrib.middle()
+  other_leaf = game.scene().garden.leaves[0].midrib.middle()
   expect game.advice_after(List.filled(each(1, 2), :hint)).starts_with("The child")
   gestures: List<Gesture> = [
     :move(other_leaf), :press(vec2(90, 105)), :withdraw, :select(1), :choose(:trim), :tilt(0.08),

@@ -25,7 +25,7 @@ pub data Report {
 }
 
 pub fn Report.of(game: Game) -> Report {
-  report = Report.of_garden(game.shown(), game.player().tool, game.player().leaf)
+  report = Report.of_garden(game.scene().garden, game.player().tool, game.player().leaf)
   attempt = game.attempt else return report
   Report { ..report, advice: puzzle_advice(attempt), progress: progress_in(attempt) }
 }

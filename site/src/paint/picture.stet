@@ -2,7 +2,7 @@
 import browser
 import graphics { Frame, RenderPass }
 import shading { black, transparent }
-import ../game { Game }
+import ../game { Game, Scene }
 import ../garden/child { Child }
 import ../garden/garden { Garden }
 import ../hand { Hand }
@@ -25,24 +25,29 @@ import ./water
 const scenery = meadow.wild_flowers() + lean_to.shelter_shapes() + meadow.grass()
 const tiles = lean_to.tiles()
 
-pub fn draw(game: Game, canvas: HTMLCanvasElement) {
-  garden = game.shown()
-  hand = game.player()
-  around = game.surroundings()
-  marks = if game.attempt is some(attempt) { bows.shapes_of(attempt.arrangement) } else { [] }
+// The shapes that differ between the garden and a puzzle.
+data Props { flowers: List<Shape> = [], seedling: List<Shape> = [], bows: List<Shape> = [] }
 
-  // A puzzle's seedling is so small that it's painted over the leaves and the water.
-  is_puzzle = game.attempt is not none
-  seedling = if is_puzzle { flower.seedling(garden.pot.specks.size) } else { [] }
-  flowers = if is_puzzle { [] } else { flower.shapes_of(garden.pot) }
+fn props_of(game: Game) -> Props {
+  attempt = game.attempt else return Props { flowers: flower.shapes_of(game.garden.pot) }
+  Props {
+    seedling: flower.seedling(attempt.garden().pot.specks.size),
+    bows: bows.shapes_of(attempt.arrangement),
+  }
+}
+
+pub fn draw(game: Game, canvas: HTMLCanvasElement) {
+  Scene { garden, child, seconds } = game.scene()
+  hand = game.player()
+  props = props_of(game)
 
   var frame = Frame.new(canvas)
   view = camera(F32(frame.width) / F32(frame.height))
-  light = Light(around.seconds, sun: garden.weather.sun, pixel: view.size.y / F32(frame.height))
+  light = Light(seconds, sun: garden.weather.sun, pixel: view.size.y / F32(frame.height))
 
-  scene = frame.render_to_texture(frame.width, frame.height, transparent, (edit pass) => {
+  behind = frame.render_to_texture(frame.width, frame.height, transparent, (edit pass) => {
     pass.camera = view
-    draw_behind_water(edit pass, garden, flowers, hand, light)
+    draw_behind_water(edit pass, garden, props.flowers, hand, light)
   })
 
   field = frame.render_to_texture(frame.width, frame.height, transparent, (edit pass) => {
@@ -52,8 +57,11 @@ pub fn draw(game: Game, canvas: HTMLCanvasElement) {
 
   frame.render_to_screen(black, (edit pass) => {
     pass.camera = view
-    pass.fill(pixel => water.over_scene(pixel, scene, field, light))
-    shapes.draw(edit pass, seedling + foreground(garden, around.child, hand, light) + marks, light)
+    pass.fill(pixel => water.over_scene(pixel, behind, field, light))
+
+    // A puzzle's seedling is so small that it's painted over the leaves and the water.
+    in_front = props.seedling + foreground(garden, child, hand, light) + props.bows
+    shapes.draw(edit pass, in_front, light)
   })
 }
 

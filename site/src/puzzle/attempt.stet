@@ -34,7 +34,7 @@ pub fn Attempt.new(puzzle: Puzzle) -> Attempt {
   Attempt { arrangement, dry: arrangement.staged(0) }
 }
 
-// The one whose leaves and water are seen.
+// The scene's garden, whose leaves and water are seen.
 pub fn Attempt.garden(self) -> read Garden {
   if @shower is some(shower) { shower.garden } else { @dry }
 }
