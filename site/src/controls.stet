@@ -3,7 +3,7 @@ import icons { Icon }
 import widgets/dialog { Dialog }
 import widgets/shortcuts { Command, Listener }
 import ./chooser { Chooser }
-import ./hand { Gesture, Tool }
+import ./hand { Gesture, Tool, key_tilt }
 import ./keeping
 import ./play
 import ./report { Progress }
@@ -13,8 +13,8 @@ type Action = gesture(Gesture) | slow_motion | show_best | puzzles | help
 const usual_commands: List<Command<Action>> = [
   Command { id: :gesture(:select(1)), label: "Pick the next leaf", keys: "right" },
   Command { id: :gesture(:select(-1)), label: "Pick the previous leaf", keys: "left" },
-  Command { id: :gesture(:tilt(-0.08)), label: "Tilt it up", keys: "up" },
-  Command { id: :gesture(:tilt(0.08)), label: "Tilt it down", keys: "down" },
+  Command { id: :gesture(:tilt(-key_tilt)), label: "Tilt it up", keys: "up" },
+  Command { id: :gesture(:tilt(key_tilt)), label: "Tilt it down", keys: "down" },
   Command { id: :gesture(:flip), label: "Turn it round", keys: "f" },
   Command { id: :gesture(:snip), label: "Snip its tip", keys: "x" },
   Command { id: :gesture(:withdraw), label: "Let go of it", keys: "escape" },

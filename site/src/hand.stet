@@ -8,6 +8,11 @@ import ./rules/ledger { LeafId, leaf_count }
 // How far from its midrib a leaf can be grasped.
 const reach: F32 = 6
 
+// One press of a key tilts a leaf by this many radians, or snips off this share of its full length.
+// The puzzles' solutions are counted in these presses.
+pub const key_tilt: F32 = 0.08
+pub const key_snip: F32 = 0.15
+
 // Only a puzzle has the third tool.
 pub type Tool = turn | trim | put_back
 
@@ -111,7 +116,7 @@ pub fn Hand.follow(edit self, gesture: Gesture, garden: Garden) -> Request? {
     :select(by) => @select(by)
     :tilt(by) => return @adjust(garden, pose => Pose { ..pose, tilt: pose.tilt + by })
     :flip => return @adjust(garden, pose => Pose { ..pose, facing: -pose.facing })
-    :snip => return @leaf.map(id => :trim(id, garden.leaves[id].blade.pose.kept - 0.15))
+    :snip => return @leaf.map(id => :trim(id, garden.leaves[id].blade.pose.kept - key_snip))
     :call_rain => return :rain
     :replant => return :replant
     :toggle_help => return :toggle_help

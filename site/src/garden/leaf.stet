@@ -19,6 +19,9 @@ const thickness: F32 = 1.1
 // A trimmed leaf waits this long before it grows back.
 const healing_seconds: F32 = 60
 
+// A spring counts in microradians, so that its proofs need only whole numbers.
+const microradians_per_radian: F32 = 1e6
+
 // `aim` is the pose that the blade is moving toward, and `usual_landing` is how far along it water
 // has been arriving lately. `last_midrib` is its shape a step ago, and `stride` is the farthest
 // that any part has moved since. `left` and `right` are the tilts that it can take on each side.
@@ -170,7 +173,7 @@ pub fn Leaf.set_pose(edit self, pose: Pose) {
   @midrib = @bent_midrib()
 }
 
-fn Leaf.bend(self) -> F32 { F32(@spring.bend) / 1e6 }
+fn Leaf.bend(self) -> F32 { F32(@spring.bend) / microradians_per_radian }
 fn Leaf.bent_midrib(self) -> Midrib { @blade.midrib(bend: @bend()) }
 
 // A bead that's beyond a fresh cut is still on the curve of the whole leaf.
@@ -287,10 +290,18 @@ pub fn Leaf.step(edit self, edit ledger: Ledger, edit rng: Rng) -> List<Drop> {
   spilled
 }
 
+// A speck bends its leaf by the sum of two parts, in microradians. One goes by its distance from
+// the base, as on a stiff lever. The other goes by the cube of that, as on a springy beam, and is
+// the larger from about 20 units out. Both figures were tuned for play.
+const lever_bend: F32 = 260
+const beam_bend: F32 = 0.62
+
+fn bend_by_speck(along: F32) -> F32 { along * lever_bend + along.powi(3) * beam_bend }
+
 // Leverage grows so steeply toward the tip that a full leaf gives way all at once: bending moves
 // the pool outward, which bends the leaf further.
 fn leverage(beads: [Bead]) -> Leverage {
-  moment = beads.sum(bead => F32(bead.specks.size) * (bead.along * 260 + bead.along.powi(3) * 0.62))
+  moment = beads.sum(bead => F32(bead.specks.size) * bend_by_speck(bead.along))
   weight = max(beads.sum(bead => bead.specks.size), 1)
   (moment / F32(weight)).to_int_clamped(0, most_leverage)
 }

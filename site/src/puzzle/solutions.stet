@@ -1,6 +1,7 @@
 // Each puzzle's one solution, which earns three stars. It's given in presses of the keys, so a
 // player can reach it exactly.
 import ../garden/blade { Pose }
+import ../hand { key_snip, key_tilt }
 import ../rules/ledger { LeafId, leaf_count }
 import ./arrangement { Arrangement }
 import ./puzzle { Puzzle }
@@ -37,10 +38,10 @@ pub fn Fix.pose_in(self, puzzle: Puzzle) -> Pose {
 
   // It rounds as the keys do, since the last digit of a tilt can change a score.
   for _ in 0..@downs.abs() {
-    pose.tilt += if @downs < 0 { -0.08 } else { 0.08 }
+    pose.tilt += if @downs < 0 { -key_tilt } else { key_tilt }
   }
 
-  for _ in 0..@snips { pose.kept -= 0.15 }
+  for _ in 0..@snips { pose.kept -= key_snip }
   pose
 }
 

@@ -119,6 +119,10 @@ pub fn Ledger.weigh(edit self, leaf: LeafId) -> Load {
 
 // ## Moving a speck
 
+// Each of the five moves says twice where its speck has to be. `require` checks that as the page
+// runs, so a wrong move panics before it spoils the counts, even in code that hasn't been proved
+// yet. `proved require` never runs, but makes each caller prove that the check can't fail.
+
 spec fn differ_only_at(id: SpeckId, before: [Speck], after: [Speck]) -> Bool {
   before.size == after.size
     and every other in 0..before.size { other == id or after[other] == before[other] }
