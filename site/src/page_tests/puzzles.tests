@@ -27,6 +27,18 @@ test "P lists eight puzzles, and the keys alone open one and leave it" {
   expect tab.texts(css("h1")) == ["Leaf to Leaf"] and tab.is_visible("Child helps")
 }
 
+test "the README's example earns three stars" {
+  set_time_limit(2m)
+  tab = open_page()
+  press(tab, "p tab enter")
+  expect tab.texts(css("h1")) == ["1. Wrong way"]
+  press(tab, "right ".repeat(13) + "f")
+  expect changed(tab) == "1 of 1 leaf changed"
+  press(tab, "r")
+  wait(31s)
+  expect result(tab) == "Score 1171, 3 of 3 stars"
+}
+
 test "each puzzle stays dry for a minute, earns no star untouched, and three by its solution" {
   set_time_limit(8m)
   (tab, puzzle) = (open_page(), each(Puzzle.all))
