@@ -137,12 +137,7 @@ fn Attempt.give_hint(edit self) {
     return
   }
 
-  @last_hint = if @arrangement.is_changed(id) {
-    :set(before.pose(id), @arrangement.pose(id))
-  } else {
-    :put_back
-  }
-
+  @last_hint = Hint.about(id, before, @arrangement)
   @hand.pick(id)
 }
 

@@ -14,7 +14,7 @@ pub type Pointer = mouse | finger
 pub fn Pointer.press(self, tab: BrowserTab, place: Vec2) {
   at = desktop.pixel_at(place).to_f64()
   if self == :finger { return tab.finger_down(css("canvas"), at.x, at.y) }
-  tab.point_at(css("canvas"), at.x, at.y)
+  point_at(tab, place)
   tab.pointer_down()
 }
 
