@@ -1,5 +1,5 @@
 // A speck that's flying through the air.
-import shading { Vec2, abs, sign, vec2 }
+import shading { Vec2, abs, sign }
 import ../rules/ledger { LeafId, SpeckId }
 import ./roof
 import ./shelter { pot_mouth, pot_radius }

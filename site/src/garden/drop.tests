@@ -1,4 +1,5 @@
 import math { tau }
+import shading { vec2 }
 import ./shelter { eave, roof_end, roof_height }
 
 fn thrown(at: Vec2, velocity: Vec2) -> Drop {

@@ -2,7 +2,7 @@
 import ../garden/blade { Pose, shortest_trim }
 import ../garden/garden { Garden }
 import ../hand { Gesture, Hand, Request }
-import ../rules/ledger { LeafId, leaf_count }
+import ../rules/ledger { leaf_count }
 import ./arrangement { Arrangement }
 import ./hint { Hint }
 import ./puzzle { Puzzle }

@@ -1,5 +1,6 @@
 import shading { Vec2, vec2 }
 import ../garden/shelter { crosses_a_solid }
+import ../rules/ledger { LeafId }
 import ./solutions { Fix, solution }
 import ./shower { outcome_of }
 
